@@ -1,0 +1,22 @@
+# Notes
+
+## Open questions about the spec
+1. **Is rank by recording date alone?** The spec gives a claim only an amount and a date, so it is.
+   Property tax and other claims that come first by law have to be given an earlier date, and the
+   price has to be entered net of closing costs.
+2. **Who is first when two claims were recorded on the same day?** The one that was listed first.
+3. **What does a limit limit?** We take "up to $30,000" to mean that the first $30,000 of the lifted
+   claim goes ahead of the creditor who signs. It isn't a further $30,000 on top of what the lifted
+   claim receives anyway.
+4. **What if two agreements share a creditor?** They can't be independent: once C is paid out of B's
+   place, it needs less out of A's. So they take effect in the order that they were drafted, and each
+   trades only what its two creditors hold by then.
+
+## Rules that must always hold
+1. The payouts and the seller's remainder add up to the price, to the cent.
+2. An agreement between two creditors never changes what a third creditor or the seller receives.
+3. Agreements that contradict each other are named before any payout is shown.
+4. Nobody is paid more than they're owed, and the seller gets nothing while a creditor is short.
+5. A creditor who gives up its place up to a limit never loses more than that limit by it.
+6. An agreement stays between the two creditors it was drafted for, however the claims are edited.
+7. What the officer has entered is never lost without a word.
