@@ -1,0 +1,28 @@
+// Dollars and cents, as people type and read them.
+
+pub type Usd = Decimal(2)
+pub type Amount = Usd where it >= 0
+
+// What a claim or a limit can be, since one of nothing would mean nothing.
+pub type Debt = Usd where it > 0
+
+// Reads an amount such as 1250, 1,250.5 or $1,250.50. Commas have to be in their places, so that
+// 12,50 isn't taken for 1,250.
+pub fn parse(typed: Str) -> Amount? {
+  number = typed.trim().trim_prefix("$")
+  (dollars, cents) = number.cut('.')
+  digits = dollars.replace(",", "")
+  if not digits.bytes.all(byte => byte.is_digit()) { return none }
+  if dollars != digits and dollars != digits.with_commas() { return none }
+  if cents is some(places) and (places.size > 2 or not places.bytes.all(byte => byte.is_digit())) {
+    return none
+  }
+
+  Amount.of(try Usd.read(number.replace(",", "")))
+}
+
+// For a column of figures, as in 1,250.50.
+pub fn figure(amount: Usd) -> Text { amount.text().with_commas() }
+
+// For a sentence, as in $1,250.50.
+pub fn dollars(amount: Amount) -> Text { "${figure(amount)}" }

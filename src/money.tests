@@ -1,0 +1,20 @@
+test "an amount is read as people write it" {
+  expect parse(each("1250.5", "1,250.50", " $1,250.50 ")) == some(1250.50)
+  expect parse(each("0", "0.00", "0.")) == some(0)
+  expect parse(".05") == some(0.05)
+}
+
+test "nothing is rounded or guessed" {
+  expect parse(each("", "$", ".", "-5", "+5", "1e3", "1.e3", "5k", "1.005", "1.000", "1.2.3"))
+    is none
+  expect parse(each("12,50", "1,2345", ",100", "100,", "1.250,50", "1 250")) is none
+}
+
+test "an amount that's too large to hold is refused" {
+  expect parse("92,233,720,368,547,758.07") == some(Usd.units(Int.max_value()))
+  expect parse("92,233,720,368,547,758.08") is none
+}
+
+test "what's shown can be typed back" (amount: Amount) {
+  expect parse(figure(amount)) == some(amount) and parse(dollars(amount)) == some(amount)
+}
