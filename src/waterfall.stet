@@ -41,3 +41,134 @@ pub fn pay_by_record(liens: [Lien], price: Amount) -> Payouts {
 
   Payouts { creditors, seller: left }
 }
+
+// The yielder gives up its place to the lifted claim: to all of that, or to its first `limit`.
+pub data Agreement { yielder: Size, lifted: Size, limit: Debt? = none }
+  where yielder != lifted, "a creditor can't agree with itself"
+
+pub fn Agreement.involves(self, who: Int) -> Bool {
+  claim result == (who == @yielder or who == @lifted)
+
+  who == @yielder or who == @lifted
+}
+
+pub spec fn are_among(agreements: [Agreement], count: Int) -> Bool {
+  every each in agreements { each.yielder < count and each.lifted < count }
+}
+
+// How much of the lifted claim goes ahead of the yielder.
+pub fn Agreement.amount_ahead(self, liens: [Lien]) -> Debt {
+  require @lifted < liens.size
+
+  whole = liens[@lifted].amount
+  min(whole, @limit else whole)
+}
+
+// The cents that a creditor receives under these agreements. Each of them, in turn, tops the lifted
+// claim up out of what the yielder holds.
+pub spec fn due(liens: [Lien], agreements: [Agreement], price: Amount, who: Int) -> Int {
+  last = agreements.last() else return due_by_record(liens, price, who)
+  earlier = agreements[..agreements.size - 1]
+  held = due(liens, earlier, price, who)
+  if who != last.yielder and who != last.lifted { return held }
+
+  lien = liens.get(last.lifted) else return held
+  promised = min(lien.amount.units, (last.limit else lien.amount).units)
+  lacking = max(0, promised - due(liens, earlier, price, last.lifted))
+  moved = min(lacking, due(liens, earlier, price, last.yielder))
+  if who == last.lifted { held + moved } else { held - moved }
+}
+
+// Moves money from the yielder to the lifted claim. The two trade only what they hold between them,
+// which is what keeps a creditor who stands between them out of it.
+fn honor(edit paid: List<Amount>, liens: [Lien], agreement: Agreement) {
+  require paid.size == liens.size, agreement.yielder < paid.size, agreement.lifted < paid.size
+
+  claim paid.sum() == (old paid).sum()
+
+  // The yielder keeps nothing while the lifted claim has less than it was promised.
+  claim paid[agreement.yielder] == 0 or paid[agreement.lifted] >= agreement.amount_ahead(liens)
+
+  ahead = agreement.amount_ahead(liens)
+  if paid[agreement.lifted] >= ahead { return }
+
+  moved = min(paid[agreement.yielder], ahead - paid[agreement.lifted])
+  paid[agreement.yielder] -= moved
+  paid[agreement.lifted] += moved
+}
+
+// Pours the price down the claims, and then honors the agreements in the order they were drafted.
+pub fn pay(liens: [Lien], agreements: [Agreement], price: Amount) -> Payouts {
+  proved require are_among(agreements, liens.size)
+
+  claim result.creditors.size == liens.size
+  claim every who in 0..liens.size {
+    result.creditors[who].units == due(liens, agreements, price, who)
+  }
+
+  // **To the cent.** The payouts and the seller's remainder add up to the price.
+  claim result.creditors.sum() + result.seller == price
+
+  // No agreement changes the seller's remainder.
+  claim result.seller.units == max(0, price.units - owed(liens))
+
+  // Nobody is overpaid, and the seller gets nothing while a creditor is short.
+  claim every who in 0..liens.size { result.creditors[who] <= liens[who].amount }
+  claim if result.seller > 0 {
+    every who in 0..liens.size { result.creditors[who] == liens[who].amount }
+  }
+
+  Payouts { creditors, seller } = pay_by_record(liens, price)
+  var paid = take creditors
+  for at, agreement in agreements {
+    invariant paid.size == liens.size and paid.sum() + seller == price
+    invariant every who in 0..liens.size {
+      paid[who].units == due(liens, agreements[..at], price, who)
+    }
+
+    invariant every who in 0..liens.size { paid[who] <= liens[who].amount }
+    invariant if seller > 0 {
+      every who in 0..liens.size { paid[who] == liens[who].amount }
+    }
+
+    honor(edit paid, liens, agreement)
+  }
+
+  Payouts { creditors: paid, seller }
+}
+
+// **Third parties.** One more agreement changes what nobody receives but its own two creditors.
+// The yielder never gains by it, and never loses more than its limit.
+pub proof fn an_agreement_binds_only_its_creditors(
+  liens: [Lien],
+  before: [Agreement],
+  after: [Agreement],
+  added: Agreement,
+  price: Amount,
+  who: Int,
+) {
+  require after == before + [added], are_among(after, liens.size), 0 <= who < liens.size
+
+  spec had = pay(liens, before, price).creditors[who]
+  spec has = pay(liens, after, price).creditors[who]
+  claim if not added.involves(who) { has == had }
+  claim if who == added.lifted { has >= had }
+  claim if who == added.yielder { has <= had }
+  claim if added.limit is some(limit) { had - has <= limit }
+}
+
+// A creditor who signs nothing receives just what recording order gives it, whatever others agree.
+pub proof fn a_bystander_is_paid_by_record(
+  liens: [Lien],
+  agreements: [Agreement],
+  price: Amount,
+  who: Int,
+) {
+  require every each in agreements { not each.involves(who) }
+
+  claim due(liens, agreements, price, who) == due_by_record(liens, price, who)
+
+  if agreements.size > 0 {
+    a_bystander_is_paid_by_record(liens, agreements[..agreements.size - 1], price, who)
+  }
+}
