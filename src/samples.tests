@@ -1,7 +1,7 @@
 // Claims for the tests to share.
 import time
-import ./money { Debt }
-import ./waterfall { Lien }
+import ./money { Debt, Usd }
+import ./waterfall { Agreement, Lien }
 
 pub fn date(text: Str) -> time.Date { time.Date.parse(text) else panic("{text} isn't a date") }
 
@@ -12,4 +12,27 @@ pub fn liens_of(amounts: [Debt]) -> List<Lien> {
     amount: amounts[at],
     recorded: date("{2001 + at}-01-01"),
   })
+}
+
+// Small numbers make ties and overlaps likely, and let a test try every price.
+pub type Few = Int where 1 <= it <= 12
+pub data Lift { yielder: u8, lifted: u8, limit: Few? }
+
+// One to five claims of a few cents each.
+pub fn small_liens(first: Few, rest: [Few]) -> List<Lien> {
+  var amounts: List<Debt> = [Usd.units(first)]
+  for cents in rest.first_items(4) { amounts.push(Usd.units(cents)) }
+  liens_of(amounts)
+}
+
+// Agreements among this many creditors, which may well contradict each other.
+pub fn agreements_of(lifts: [Lift], count: Size) -> List<Agreement> {
+  var agreements = List<Agreement>()
+  for lift in lifts.first_items(8) {
+    (yielder, lifted) = (Int(lift.yielder) % count, Int(lift.lifted) % count)
+    limit: Debt? = if lift.limit is some(cents) { Usd.units(cents) } else { none }
+    if yielder != lifted { agreements.push(Agreement { yielder, lifted, limit }) }
+  }
+
+  agreements
 }

@@ -1,0 +1,94 @@
+// The order in which the dollars of a sale are paid, whatever the price. An agreement can put part
+// of a claim in one place and leave the rest in another, so a claim may have several rungs.
+import ./money { Amount, Debt }
+import ./waterfall { Agreement, Lien, Payouts }
+
+// A stretch of one claim. `above` is how much of that claim stands on higher rungs.
+pub data Rung { who: Size, amount: Debt, above: Amount = 0 }
+
+pub data Ladder {
+  rungs: List<Rung>,
+  // For each agreement, whether it moves any rung. An edit to a claim can leave one with no effect.
+  is_needed: List<Bool>,
+}
+
+pub fn Ladder.new(liens: [Lien], agreements: [Agreement]) -> Ladder {
+  var rungs = List.filled_by(liens.size, who => Rung { who, amount: liens[who].amount })
+  var is_needed = List<Bool>()
+  for agreement in agreements {
+    lifted = lift(rungs, agreement, agreement.amount_ahead(liens))
+    is_needed.push(lifted != rungs)
+    rungs = lifted
+  }
+
+  count_above(edit rungs, liens.size)
+  Ladder { rungs, is_needed }
+}
+
+// This rung's share of its creditor's payout, which fills that creditor's rungs from the top.
+pub fn Rung.paid(self, payouts: Payouts) -> Amount {
+  min(@amount, max(0, payouts.creditors[@who] - @above))
+}
+
+// The creditors that this rung could be lifted over, from the top down.
+pub fn Ladder.creditors_above(self, rung: Size) -> List<Size> {
+  lifted = @rungs[rung].who
+  Set.of(@rungs[..rung].map(higher => higher.who)).filter(who => who != lifted).keys()
+}
+
+// Deals the two creditors' rungs out again between them. Everyone else's stay where they are.
+fn lift(rungs: [Rung], agreement: Agreement, ahead: Debt) -> List<Rung> {
+  var waiting = agreed_order(rungs, agreement, ahead), dealt = List<Rung>()
+  for rung in rungs {
+    if not agreement.involves(rung.who) {
+      add(edit dealt, rung.who, rung.amount)
+      continue
+    }
+
+    var room: Amount = rung.amount
+    while room > 0 {
+      next = waiting.pop_front() else panic("the two creditors' rungs add up as they did before")
+      part: Debt = min(room, next.amount)
+      add(edit dealt, next.who, part)
+      room -= part
+      if part < next.amount {
+        waiting.push_front(Rung { who: next.who, amount: next.amount - part })
+      }
+    }
+  }
+
+  dealt
+}
+
+// The order between the two creditors: what was promised comes first, and the rest is as it was.
+fn agreed_order(rungs: [Rung], agreement: Agreement, ahead: Debt) -> Deque<Rung> {
+  var order = Deque<Rung>(), to_move: Amount = ahead
+  order.push_back(Rung { who: agreement.lifted, amount: ahead })
+  for rung in rungs {
+    if not agreement.involves(rung.who) { continue }
+    moved: Amount = if rung.who == agreement.lifted { min(to_move, rung.amount) } else { 0 }
+    to_move -= moved
+    if moved < rung.amount {
+      order.push_back(Rung { who: rung.who, amount: rung.amount - moved })
+    }
+  }
+
+  order
+}
+
+// Adds a rung at the bottom, or widens the last one if it's the same creditor's.
+fn add(edit rungs: List<Rung>, who: Size, amount: Debt) {
+  if rungs.last()?.who == some(who) {
+    rungs[rungs.size - 1].amount += amount
+  } else {
+    rungs.push(Rung { who, amount })
+  }
+}
+
+fn count_above(edit rungs: List<Rung>, creditor_count: Size) {
+  var seen = List<Amount>.filled(creditor_count, 0)
+  for edit rung in rungs {
+    rung.above = seen[rung.who]
+    seen[rung.who] += rung.amount
+  }
+}
