@@ -1,5 +1,6 @@
 // Claims for the tests to share.
 import time
+import ./closing { Closing }
 import ./money { Debt, Usd }
 import ./waterfall { Agreement, Lien }
 
@@ -35,4 +36,14 @@ pub fn agreements_of(lifts: [Lift], count: Size) -> List<Agreement> {
   }
 
   agreements
+}
+
+pub fn closing_of(liens: [Lien], agreements: [Agreement]) -> Closing {
+  var closing = Closing()
+  for lien in liens {
+    _ = closing.add_lien(lien) catch _ { panic("the names differ") }
+  }
+
+  for agreement in agreements { closing.draft(agreement) }
+  closing
 }

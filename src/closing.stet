@@ -1,0 +1,162 @@
+// One sale: its price, the claims against the house and the agreements between their creditors.
+import unicode
+import ./contradictions { Contradiction, has_rival, is_circle }
+import ./money { Amount }
+import ./waterfall { Agreement, Lien, Payouts, are_among, due }
+
+pub type Closing {
+  pub price: Amount? = none,
+  pub readonly liens: List<Lien> = [],
+  // In the order that they were drafted, which is the order that they take effect.
+  pub readonly agreements: List<Agreement> = [],
+}
+  claim is_in_recording_order(@liens)
+  claim are_among(@agreements, @liens.size)
+
+spec fn is_in_recording_order(liens: [Lien]) -> Bool {
+  every i in 0..liens.size {
+    every j in i..liens.size { liens[i].recorded <= liens[j].recorded }
+  }
+}
+
+pub data NameTaken {}
+
+pub fn Closing.new() -> Closing { Closing {} }
+
+pub fn Closing.contradictions(self) -> List<Contradiction> {
+  contradictions.find(@agreements, @liens.size)
+}
+
+// The only way for the rest of the program to get a payout.
+pub fn Closing.payouts(self, price: Amount) -> Payouts? {
+  // **No payout under a contradiction.**
+  claim (result is none) == (@contradictions().size > 0)
+  claim every path: List<Size> {
+    if is_circle(@agreements, path) { result is none }
+  }
+
+  claim every each in @agreements {
+    if has_rival(@agreements, each) { result is none }
+  }
+
+  claim if result is some(paid) { paid.creditors.sum() + paid.seller == price }
+  claim if result is some(paid) {
+    every who in 0..@liens.size {
+      paid.creditors[who].units == due(@liens, @agreements, price, who)
+    }
+  }
+
+  if not @contradictions().is_empty() { return none }
+  waterfall.pay(@liens, @agreements, price)
+}
+
+// Agreements name their creditors, so two names have to differ by more than their case.
+pub fn Closing.find_creditor(self, name: Str) -> Size? {
+  key = unicode.name_key(name)
+  @liens.find_where(lien => unicode.name_key(lien.creditor) == key)
+}
+
+// Lists a claim, and returns its position.
+pub fn Closing.add_lien(edit self, lien: Lien) -> Size {
+  claim if fails { identical(self, old self) }
+  claim if succeeds {
+    @liens[result] == lien and @liens.without(result) == old @liens
+  }
+
+  // **Same creditors.** Each agreement is still between the claims that it was between.
+  claim @agreements.size == (old @agreements).size
+  claim every at, was in old @agreements {
+    @liens[@agreements[at].yielder] == (old @liens)[was.yielder]
+      and @liens[@agreements[at].lifted] == (old @liens)[was.lifted]
+      and @agreements[at].limit == was.limit
+  }
+
+  if @find_creditor(lien.creditor) is not none { fail NameTaken {} }
+  (from, to) = (@liens.size, place_for(@liens, lien))
+  @liens.insert(to, lien)
+  @agreements = @agreements.map(each => after_move(each, from, to))
+  to
+}
+
+// Corrects a claim, and returns its position, which a new date may have changed.
+pub fn Closing.replace_lien(edit self, from: Size, lien: Lien) -> Size {
+  require from < @liens.size
+
+  claim if fails { identical(self, old self) }
+  claim if succeeds {
+    @liens[result] == lien and @liens.without(result) == (old @liens).without(from)
+  }
+
+  // **Same creditors.** The corrected claim keeps its agreements, and so do the others.
+  claim @agreements.size == (old @agreements).size
+  claim if succeeds {
+    every at, was in old @agreements {
+      @liens[@agreements[at].yielder] == (old @liens).with_item_at(from, lien)[was.yielder]
+        and @liens[@agreements[at].lifted] == (old @liens).with_item_at(from, lien)[was.lifted]
+        and @agreements[at].limit == was.limit
+    }
+  }
+
+  if @find_creditor(lien.creditor) is some(holder) and holder != from { fail NameTaken {} }
+
+  // It keeps its turn among the claims of its day.
+  if @liens[from].recorded == lien.recorded {
+    @liens[from] = lien
+    return from
+  }
+
+  _ = @liens.remove(from)
+  to = place_for(@liens, lien)
+  @liens.insert(to, lien)
+  @agreements = @agreements.map(each => after_move(each, from, to))
+  to
+}
+
+// Removes a claim, and the agreements that its creditor is a party to.
+pub fn Closing.remove_lien(edit self, who: Size) {
+  require who < @liens.size
+
+  claim @liens == (old @liens).without(who)
+
+  // **Same creditors.** The other agreements are still between the claims that they were between.
+  spec kept = (old @agreements).filter(each => not each.involves(who))
+  claim @agreements.size == kept.size
+  claim every at, was in kept {
+    @liens[@agreements[at].yielder] == (old @liens)[was.yielder]
+      and @liens[@agreements[at].lifted] == (old @liens)[was.lifted]
+      and @agreements[at].limit == was.limit
+  }
+
+  _ = @liens.remove(who)
+  end = @liens.size
+  @agreements =
+    @agreements.filter(each => not each.involves(who)).map(each => after_move(each, who, end))
+}
+
+// Adds an agreement after the others, even if it contradicts them.
+pub fn Closing.draft(edit self, agreement: Agreement) {
+  require agreement.yielder < @liens.size, agreement.lifted < @liens.size
+
+  claim @liens == old @liens and @agreements == old @agreements + [agreement]
+
+  @agreements.push(agreement)
+}
+
+// A claim goes after those that were recorded on the same day.
+fn place_for(liens: [Lien], lien: Lien) -> Size {
+  liens.find_where(other => other.recorded > lien.recorded) else liens.size
+}
+
+// Renumbers an agreement's creditors for when the claim at `from` has moved to `to`.
+fn after_move(agreement: Agreement, from: Size, to: Size) -> Agreement {
+  Agreement {
+    yielder: position_after_move(agreement.yielder, from, to),
+    lifted: position_after_move(agreement.lifted, from, to),
+    limit: agreement.limit,
+  }
+}
+
+fn position_after_move(who: Size, from: Size, to: Size) -> Size {
+  if who == from { return to }
+  if from < who <= to { who - 1 } else if to <= who < from { who + 1 } else { who }
+}

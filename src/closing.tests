@@ -1,0 +1,47 @@
+import ./samples { closing_of, date, liens_of }
+
+fn lien(creditor: waterfall.Name, recorded: Str) -> Lien {
+  Lien { creditor, amount: 10, recorded: date(recorded) }
+}
+
+fn Closing.order(self) -> Text { @liens.map(lien => lien.creditor).join("") }
+
+// Each agreement as its yielder and then its lifted claim.
+fn Closing.pairs(self) -> List<Text> {
+  @agreements.map(each => "{@liens[each.yielder].creditor}{@liens[each.lifted].creditor}")
+}
+
+fn three_with_two_agreements() -> Closing {
+  lifts = [Agreement { yielder: 1, lifted: 2 }, Agreement { yielder: 0, lifted: 2 }]
+  closing_of(liens_of([100, 50, 30]), lifts)
+}
+
+test "claims rank by date, and within a day by which was listed first" {
+  listed = [lien("Z", "2020-05-01"), lien("Y", "2019-12-31"), lien("X", "2020-05-01")]
+  var closing = closing_of(listed, [])
+  expect closing.order() == "YZX"
+  expect closing.replace_lien(1, lien("W", "2020-05-01")) == 1 and closing.order() == "YWX"
+  expect closing.replace_lien(0, lien("Y", "2020-05-01")) == 2 and closing.order() == "WXY"
+}
+
+test "two claims can't have one name" {
+  var closing = closing_of(liens_of([10, 10]), [])
+  expect closing.add_lien(lien("a", "2020-01-01")) fails NameTaken {}
+  expect closing.replace_lien(1, lien("A", "2020-01-01")) fails NameTaken {}
+  expect closing.replace_lien(0, lien("a", "2001-01-01")) == 0
+}
+
+test "agreements follow their creditors as claims come, move and go" {
+  var closing = three_with_two_agreements()
+  expect closing.add_lien(lien("D", "1999-01-01")) == 0 and closing.pairs() == ["BC", "AC"]
+  expect closing.replace_lien(1, lien("E", "9999-12-31")) == 3 and closing.pairs() == ["BC", "EC"]
+  closing.remove_lien(1)
+  expect closing.order() == "DCE" and closing.pairs() == ["EC"]
+}
+
+test "there are no payouts while agreements contradict each other" {
+  var closing = three_with_two_agreements()
+  expect closing.payouts(140) == Payouts { creditors: [100, 10, 30], seller: 0 }
+  closing.draft(Agreement { yielder: 2, lifted: 0 })
+  expect closing.payouts(140) is none and closing.contradictions()[0].agreements == [1, 2]
+}
