@@ -10,7 +10,9 @@
    claim receives anyway.
 4. **What if two agreements share a creditor?** They can't be independent: once C is paid out of B's
    place, it needs less out of A's. So they take effect in the order that they were drafted, and each
-   trades only what its two creditors hold by then.
+   trades only what its two creditors hold by then. To keep rule 2, an agreement can't be withdrawn
+   or given another limit while a later one has either of its creditors, unless it's part of a
+   contradiction.
 
 ## Rules that must always hold
 1. The payouts and the seller's remainder add up to the price, to the cent.
@@ -20,3 +22,9 @@
 5. A creditor who gives up its place up to a limit never loses more than that limit by it.
 6. An agreement stays between the two creditors it was drafted for, however the claims are edited.
 7. What the officer has entered is never lost without a word.
+
+## Other rules
+- Each claim has its own name, and case doesn't tell names apart. A creditor with two claims needs
+  two names, such as "First Bank" and "First Bank credit line".
+- A claim whose date is corrected goes after the others of its new day.
+- Removing a claim removes the agreements that its creditor is a party to.

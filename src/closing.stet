@@ -1,8 +1,8 @@
 // One sale: its price, the claims against the house and the agreements between their creditors.
 import unicode
-import ./contradictions { Contradiction, has_rival, is_circle }
-import ./money { Amount }
-import ./waterfall { Agreement, Lien, Payouts, are_among, due }
+import ./contradictions { Contradiction, has_rival, is_circle, is_named }
+import ./money { Amount, Debt }
+import ./waterfall { Agreement, Lien, Payouts, are_among, due, has_no_successor }
 
 pub type Closing {
   pub price: Amount? = none,
@@ -20,6 +20,9 @@ spec fn is_in_recording_order(liens: [Lien]) -> Bool {
 }
 
 pub data NameTaken {}
+
+// The agreement at position `later` rests on the one that was to be changed.
+pub data RestedOn { later: Size }
 
 pub fn Closing.new() -> Closing { Closing {} }
 
@@ -140,6 +143,81 @@ pub fn Closing.draft(edit self, agreement: Agreement) {
   claim @liens == old @liens and @agreements == old @agreements + [agreement]
 
   @agreements.push(agreement)
+}
+
+// Returns the last agreement that stands in the way of changing this one. A later agreement with
+// one of the same creditors trades the places that this one left, so a change here would reach its
+// other creditor. Under a contradiction there are no payouts to protect, and any agreement in it
+// may give way.
+pub fn Closing.obstacle(self, at: Size) -> Size? {
+  require at < @agreements.size
+
+  claim (result is none) == (has_no_successor(@agreements, at) or is_named(@contradictions(), at))
+
+  if is_named(@contradictions(), at) { return none }
+  one = @agreements[at]
+  last = try @agreements.find_last_where(each => {
+    each.involves(one.yielder) or each.involves(one.lifted)
+  })
+
+  if last > at { last } else { none }
+}
+
+pub fn Closing.withdraw(edit self, at: Size) {
+  require at < @agreements.size
+
+  claim succeeds == ((old self).obstacle(at) is none)
+  claim @liens == old @liens
+  claim @agreements == if succeeds { (old @agreements).without(at) } else { old @agreements }
+  claim if (old self).contradictions().is_empty() { spares_third_parties(old self, self, at) }
+
+  if @obstacle(at) is some(later) { fail RestedOn { later } }
+  proof if has_no_successor(@agreements, at) { can_be_taken_out(@liens, @agreements, at) }
+  _ = @agreements.remove(at)
+}
+
+pub fn Closing.set_limit(edit self, at: Size, limit: Debt?) {
+  require at < @agreements.size
+
+  claim succeeds == ((old self).obstacle(at) is none)
+  claim @liens == old @liens and @agreements.without(at) == (old @agreements).without(at)
+  claim if succeeds {
+    @agreements[at] == Agreement { ..(old @agreements)[at], limit }
+  }
+
+  claim if (old self).contradictions().is_empty() { spares_third_parties(old self, self, at) }
+
+  if @obstacle(at) is some(later) { fail RestedOn { later } }
+  proof if has_no_successor(@agreements, at) { can_be_taken_out(@liens, @agreements, at) }
+  @agreements[at].limit = limit
+  proof if has_no_successor(@agreements, at) { can_be_taken_out(@liens, @agreements, at) }
+}
+
+// **Third parties.** At every price, all but this agreement's two creditors are paid as before.
+spec fn spares_third_parties(before: Closing, after: Closing, at: Int) -> Bool {
+  changed = before.agreements.get(at) else return false
+  every price: Amount {
+    every who in 0..before.liens.size {
+      changed.involves(who)
+        or due(after.liens, after.agreements, price, who)
+          == due(before.liens, before.agreements, price, who)
+    }
+  }
+}
+
+proof fn can_be_taken_out(liens: [Lien], agreements: [Agreement], at: Int) {
+  require has_no_successor(agreements, at)
+
+  claim every price: Amount {
+    every who in 0..liens.size {
+      agreements[at].involves(who)
+        or due(liens, agreements, price, who) == due(liens, agreements.without(at), price, who)
+    }
+  } by {
+    if not agreements[at].involves(who) {
+      waterfall.others_are_paid_as_without_it(liens, agreements, at, price, who)
+    }
+  }
 }
 
 // A claim goes after those that were recorded on the same day.

@@ -45,3 +45,26 @@ test "there are no payouts while agreements contradict each other" {
   closing.draft(Agreement { yielder: 2, lifted: 0 })
   expect closing.payouts(140) is none and closing.contradictions()[0].agreements == [1, 2]
 }
+
+test "an agreement can't be changed while a later one rests on it" {
+  var closing = three_with_two_agreements()
+  expect closing.withdraw(0) fails RestedOn { later: 1 }
+  expect closing.set_limit(0, 5) fails RestedOn { later: 1 }
+  closing.withdraw(1)
+  closing.set_limit(0, 5)
+  expect closing.agreements == [Agreement { yielder: 1, lifted: 2, limit: 5 }]
+}
+
+test "a later agreement between other creditors is no obstacle" {
+  lifts = [Agreement { yielder: 0, lifted: 2 }, Agreement { yielder: 1, lifted: 3 }]
+  var closing = closing_of(liens_of([10, 10, 10, 10]), lifts)
+  closing.withdraw(0)
+  expect closing.pairs() == ["BD"]
+}
+
+test "either side of a contradiction may give way" {
+  var closing = three_with_two_agreements()
+  closing.draft(Agreement { yielder: 2, lifted: 0 })
+  closing.withdraw(each(1, 2))
+  expect closing.contradictions() == []
+}

@@ -172,3 +172,31 @@ pub proof fn a_bystander_is_paid_by_record(
     a_bystander_is_paid_by_record(liens, agreements[..agreements.size - 1], price, who)
   }
 }
+
+// Whether no agreement after the one at this position has either of its creditors.
+pub spec fn has_no_successor(agreements: [Agreement], at: Int) -> Bool {
+  0 <= at < agreements.size and every later in agreements[at + 1..] {
+    not later.involves(agreements[at].yielder) and not later.involves(agreements[at].lifted)
+  }
+}
+
+// Such an agreement can be taken out without changing what anyone else receives.
+pub proof fn others_are_paid_as_without_it(
+  liens: [Lien],
+  agreements: [Agreement],
+  at: Int,
+  price: Amount,
+  who: Int,
+) {
+  require has_no_successor(agreements, at), not agreements[at].involves(who)
+
+  claim due(liens, agreements, price, who) == due(liens, agreements.without(at), price, who)
+
+  end = agreements.size - 1
+  if at < end {
+    prove agreements.without(at)[..end - 1] == agreements[..end].without(at)
+    others_are_paid_as_without_it(liens, agreements[..end], at, price, who)
+    others_are_paid_as_without_it(liens, agreements[..end], at, price, agreements[end].yielder)
+    others_are_paid_as_without_it(liens, agreements[..end], at, price, agreements[end].lifted)
+  }
+}
