@@ -1,6 +1,7 @@
 // One sale: its price, the claims against the house and the agreements between their creditors.
 import unicode
 import ./contradictions { Contradiction, has_rival, is_circle, is_named }
+import ./ladder { Ladder }
 import ./money { Amount, Debt }
 import ./waterfall { Agreement, Lien, Payouts, are_among, due, has_no_successor }
 
@@ -51,6 +52,13 @@ pub fn Closing.payouts(self, price: Amount) -> Payouts? {
 
   if not @contradictions().is_empty() { return none }
   waterfall.pay(@liens, @agreements, price)
+}
+
+pub fn Closing.expected_payouts(self) -> Payouts? { @payouts(try @price) }
+
+// Agreements that contradict each other settle no order, so the claims then stand as recorded.
+pub fn Closing.ladder(self) -> Ladder {
+  if @contradictions().is_empty() { Ladder(@liens, @agreements) } else { Ladder(@liens, []) }
 }
 
 // Agreements name their creditors, so two names have to differ by more than their case.

@@ -1,37 +1,43 @@
 // What the screen shows, and what each key does.
 import extra/term_ui as ui
-import extra/tui { Style }
 import ./app { App }
+import ./dialogs
+import ./forms { LienForm }
+import ./ladder_view
 import ./money
-
-const bold = Style { bold: true }
+import ./styles
 
 // This runs again after every key, so change the state only inside a handler.
 pub fn show(edit app: App) {
+  // A notice lasts until the next key.
+  ui.intercept_keys(_ => {
+    app.notice = none
+    false
+  })
+
   title_bar(app)
-  ui.spacer()
-  if ui.is_pressed(:char('p'), help: "price") { app.ask_for_price() }
+  ladder_view.show(edit app)
+  if ui.is_pressed(:char('a'), help: "add") { app.prompt = :lien(LienForm {}) }
+  if ui.is_pressed(:char('p'), help: "price") { app.prompt = :price("") }
   if ui.is_pressed(:char('q'), help: "quit") { ui.quit() }
+  notice_line(app)
   ui.key_help()
-  prompt_dialog(edit app)
+  dialogs.show(edit app)
 }
 
 fn title_bar(app: App) {
-  ui.row(padding: (1, 0), () => {
-    ui.label("Who Gets Paid First", style: bold)
-    ui.spacer()
-    price = if app.price is some(price) { money.dollars(price) } else { "not set" }
-    ui.label("Expected price {price}", style: bold)
+  ui.row(gap: 2, padding: (1, 0), () => {
+    ui.label("Who Gets Paid First", style: styles.bold, width: :fill)
+    price = if app.closing.price is some(price) { money.dollars(price) } else { "not set" }
+    ui.label("Expected price {price}", style: styles.bold)
   })
 }
 
-fn prompt_dialog(edit app: App) {
-  if app.prompt is none { return }
-  ui.dialog("price", "Expected sale price", () => {
-    var is_done = false
-    if edit app.prompt is some(:price(typed)) { is_done = ui.text_input("price", edit typed) }
-    if is_done { app.submit() }
-    if ui.is_pressed(:escape) { app.close_prompt() }
-    if not app.refusal.is_empty() { ui.text(app.refusal, style: ui.theme().error) }
-  })
+// While a dialog is open, it shows the notice itself.
+fn notice_line(app: App) {
+  if app.prompt is not none { return }
+  match app.notice else return {
+    :done(text) => ui.text(text, style: styles.good)
+    :refused(text) => ui.text(text, style: styles.bad)
+  }
 }

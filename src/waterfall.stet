@@ -3,7 +3,7 @@
 import time
 import ./money { Amount, Debt }
 
-pub type Name = Text where not it.is_blank()
+pub type Name = Text where not it.is_blank() and not it.chars.any(char => char.is_unsafe_to_print())
 
 // A claim against the house. It's called a lien in the code, where `claim` is a keyword.
 pub data Lien { creditor: Name, amount: Debt, recorded: time.Date }

@@ -1,0 +1,33 @@
+// Runs the view with no terminal.
+import extra/term_ui as ui
+import ./app { App }
+import ./styles
+import ./view
+
+pub data Desk { app: App, session: ui.Session }
+
+pub const up = "\x1b[A"
+pub const down = "\x1b[B"
+pub const escape = "\x1b"
+pub const clear = "\x15"
+
+pub fn Desk.new() -> Desk {
+  Desk { app: App {}, session: ui.Session.new((80, 24), styles.theme) }
+}
+
+// Three claims that the price doesn't cover, with the last of them selected.
+pub fn Desk.with_house() -> Desk {
+  var desk = Desk()
+  _ = desk.press("aCredit Union\r60000\r2018-09-14\r")
+  _ = desk.press("aFirst Bank\r250000\r2015-03-02\r")
+  _ = desk.press("aRoofer\r30000\r2023-06-30\r")
+  _ = desk.press("p280000\r")
+  desk
+}
+
+// Returns the screen after these keys are typed, with one space between the words of each row.
+pub fn Desk.press(edit self, keys: Str) -> Text {
+  @session.send_keys(keys, uses_alt: false)
+  frame = @session.render((edit provider) => with ui.View = edit provider { view.show(edit @app) })
+  frame.text().lines().map(line => line.replace("│", " ").words().list().join(" ")).join("\n")
+}

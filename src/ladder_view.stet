@@ -1,0 +1,147 @@
+// The ladder of claims, with the money poured down it.
+import extra/term_ui as ui
+import extra/tui { Style }
+import ./app { App }
+import ./ladder { Rung }
+import ./money { Amount }
+import ./styles
+import ./waterfall { Lien, Payouts }
+
+const bar_width = 10
+
+// A narrower screen leaves out the dates and the bars, to keep the figures whole.
+const wide_columns = 72
+
+data Layout { rank: Size, figure: Size, is_wide: Bool }
+
+// The text of one row.
+data Line {
+  rank: Text = "",
+  creditor: Text,
+  recorded: Text = "",
+  owed: Text = "",
+  paid: Text = "",
+  bar: Text = "",
+}
+
+pub fn show(edit app: App) {
+  ui.panel("Ladder", height: :fill, padding: (1, 0), () => {
+    if app.closing.liens.is_empty() {
+      ui.text("No claims yet. Press a to add one, and p to enter the expected price.")
+    }
+
+    ui.with_size((columns, _) => rungs(edit app, columns))
+    if app.closing.liens.is_empty() { return }
+    if ui.is_pressed(:char('e'), help: "edit") or ui.is_pressed(:enter) { app.start_correcting() }
+    if ui.is_pressed(:char('d'), help: "delete") { app.remove_claim() }
+  })
+}
+
+fn rungs(edit app: App, columns: Size) {
+  liens = app.closing.liens
+  all = app.closing.ladder().rungs
+  payouts = app.closing.expected_payouts()
+  largest = max(liens.map(lien => lien.amount).max() else 0, app.closing.price else 0)
+  layout = Layout {
+    rank: "{all.size}".size,
+    figure: money.figure(largest).size,
+    is_wide: columns >= wide_columns,
+  }
+
+  first_short = if payouts is some(paid) {
+    all.find_where(rung => rung.paid(paid) < rung.amount)
+  } else {
+    none
+  }
+
+  heading = Line {
+    rank: "#",
+    creditor: "Creditor",
+    recorded: "Recorded",
+    owed: "Owed",
+    paid: "Paid",
+  }
+
+  if not all.is_empty() { fixed_row(heading, layout, styles.dim) }
+  selected = app.rung
+  has_focus = ui.has_focus("ladder")
+  app.rung = ui.list("ladder", all.size, selected, at => {
+    rung = all[at]
+    paid = payouts.map(each => rung.paid(each))
+    name_style = styles.highlight(has_focus and at == selected)
+    row(rung_line(at, rung, liens[rung.who], paid), layout, name_style, paid_style(rung, paid))
+    if first_short == some(at) {
+      dry_line(rung.amount - (paid else panic("it was paid short")))
+    }
+  })
+
+  if payouts is some(paid) { totals(paid, layout) }
+}
+
+fn rung_line(at: Size, rung: Rung, lien: Lien, paid: Amount?) -> Line {
+  line = Line {
+    rank: "{at + 1}",
+    creditor: lien.creditor,
+    recorded: "{lien.recorded}",
+    owed: money.figure(rung.amount),
+  }
+
+  received = paid else return line
+  Line { ..line, paid: money.figure(received), bar: bar(received, rung.amount) }
+}
+
+// A bar is empty only if nothing is paid, and full only if everything is.
+fn bar(paid: Amount, owed: money.Debt) -> Text {
+  share = Int(i128(paid.units) * bar_width / owed.units)
+  filled = if paid > 0 { max(share, 1) } else { 0 }
+  "█".repeat(filled) + "░".repeat(bar_width - filled)
+}
+
+fn paid_style(rung: Rung, paid: Amount?) -> Style {
+  received = paid else return styles.plain
+  if received == rung.amount {
+    styles.good
+  } else if received > 0 {
+    styles.warning
+  } else {
+    styles.bad
+  }
+}
+
+fn dry_line(short: Amount) {
+  text = "── The money runs out here, {money.dollars(short)} short of that rung "
+  ui.canvas(height: :fixed(1), (edit frame) => {
+    frame.put(0, 0, text + "─".repeat(frame.columns), styles.warning)
+  })
+}
+
+fn totals(payouts: Payouts, layout: Layout) {
+  seller = Line { creditor: "Seller's remainder", paid: money.figure(payouts.seller) }
+  total = Line { creditor: "Total", paid: money.figure(payouts.creditors.sum() + payouts.seller) }
+  fixed_row(seller, layout, styles.plain)
+  fixed_row(total, layout, styles.bold)
+}
+
+// A row outside the list, which leaves room for the list's scrollbar so that the columns line up.
+fn fixed_row(line: Line, layout: Layout, style: Style) {
+  ui.row(style: style, () => {
+    row(line, layout, style, style)
+    ui.label(" ")
+  })
+}
+
+fn row(line: Line, layout: Layout, name_style: Style, paid_style: Style) {
+  ui.row(gap: 2, () => {
+    ui.label(line.rank, style: styles.dim, align: :right, width: :fixed(layout.rank))
+    ui.label(line.creditor, style: name_style, width: :fill)
+    if layout.is_wide {
+      ui.label(line.recorded, style: styles.dim, width: :fixed(10))
+    }
+
+    ui.label(line.owed, align: :right, width: :fixed(layout.figure))
+    ui.label(line.paid, style: paid_style, align: :right, width: :fixed(layout.figure))
+    if layout.is_wide {
+      ui.label(line.bar, style: paid_style, width: :fixed(bar_width))
+    }
+  })
+}

@@ -1,0 +1,15 @@
+// How things look. No meaning rests on a color alone.
+import extra/term_ui as ui
+import extra/tui { Style }
+
+pub const plain = Style {}
+pub const bold = Style { bold: true }
+pub const dim = Style { dim: true }
+pub const good = Style { color: :green }
+pub const warning = Style { color: :yellow }
+pub const bad = Style { color: :red }
+
+// Lists highlight only a name, since a bar in reverse video would look full when it's empty.
+pub const theme = ui.Theme { selection: plain, inactive_selection: plain }
+
+pub fn highlight(is_selected: Bool) -> Style { Style { reverse: is_selected } }
