@@ -1,16 +1,17 @@
 // The state of the interface, and what the officer can do to it. There are no ports here.
 import ./closing { Closing }
-import ./forms { LienForm, Refusal }
+import ./forms { LienForm, LiftForm, Refusal }
 
 // What has the keyboard, if the main screen doesn't.
-pub type Prompt = price(Text) | lien(LienForm)
+pub type Prompt = price(Text) | lien(LienForm) | lift(LiftForm)
 
 pub type Notice = done(Text) | refused(Text)
 
 pub data App {
   closing: Closing = Closing(),
-  // The selected rung of the ladder.
+  // The selected row of each list.
   rung: Size = 0,
+  agreement: Size = 0,
   prompt: Prompt? = none,
   // What came of the last key.
   notice: Notice? = none,
@@ -30,18 +31,27 @@ pub fn App.start_correcting(edit self) {
 
 pub fn App.remove_claim(edit self) {
   who = @selected_creditor() else return
-  @notice = :done("Removed {@closing.liens[who].creditor}.")
+  signed = @closing.agreements.count(each => each.involves(who))
+  along = if signed > 0 { ", with its {signed.with_noun("agreement", "agreements")}" } else { "" }
+  @notice = :done("Removed {@closing.name(who)}{along}.")
   @closing.remove_lien(who)
 }
+
+pub fn App.start_lifting(edit self) {
+  lifted = @selected_creditor() else return
+  if not @closing.contradictions().is_empty() { return @refuse("Settle the contradiction first.") }
+
+  above = @closing.ladder().creditors_above(@rung)
+  if above.is_empty() { return @refuse("No other creditor is above that rung.") }
+  @prompt = :lift(LiftForm { lifted, choice: above.size - 1, above })
+}
+
+fn App.refuse(edit self, why: Str) { @notice = :refused(why) }
 
 // Acts on the prompt's answer. If that's refused, the prompt stays open and says why.
 pub fn App.submit(edit self) {
   prompt = @prompt else return
-  @answer(prompt) catch refusal {
-    @notice = :refused(refusal.message)
-    return
-  }
-
+  @answer(prompt) catch refusal { return @refuse(refusal.message) }
   @prompt = none
 }
 
@@ -49,7 +59,28 @@ fn App.answer(edit self, prompt: Prompt) {
   match prompt {
     :price(typed) => @closing.price = forms.read_amount(typed, "price")
     :lien(form) => @enter_lien(form)
+    :lift(form) => @lift(form)
   }
+}
+
+fn App.lift(edit self, form: LiftForm) {
+  @closing = lifted(@closing, form)
+  @agreement = @closing.agreements.size - 1
+  @select_creditor(form.lifted)
+  @notice = :done(
+    "Drafted agreement {@agreement + 1}, for {@closing.name(form.above[form.choice])} to sign."
+  )
+}
+
+// Returns the closing as it would be with the form's agreement.
+pub fn lifted(closing: Closing, form: LiftForm) -> Closing {
+  var drafted = copy closing
+  drafted.draft(form.read())
+  if drafted.contradictions().is_empty() and drafted.ladder().is_needed.last() == false {
+    fail Refusal { message: "That much is ahead already, so no agreement is needed." }
+  }
+
+  drafted
 }
 
 fn App.enter_lien(edit self, form: LienForm) {

@@ -27,6 +27,8 @@ pub data RestedOn { later: Size }
 
 pub fn Closing.new() -> Closing { Closing {} }
 
+pub fn Closing.name(self, who: Size) -> Str { @liens[who].creditor }
+
 pub fn Closing.contradictions(self) -> List<Contradiction> {
   contradictions.find(@agreements, @liens.size)
 }

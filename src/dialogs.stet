@@ -1,14 +1,18 @@
 // The dialogs that ask for something to be typed.
 import extra/term_ui as ui
 import ./app { App, Prompt }
-import ./forms { LienForm }
+import ./closing { Closing }
+import ./forms { LienForm, LiftForm }
 import ./styles
 
+const label_width = 10
+const max_choices = 6
+
 pub fn show(edit app: App) {
-  heading = title(app.prompt else return)
+  heading = title(app.prompt else return, app.closing)
   ui.dialog("prompt", heading, width: :fixed(72), () => ui.column(padding: (1, 0), () => {
     edit prompt = app.prompt else return
-    if fields(edit prompt) { app.submit() }
+    if fields(edit prompt, app.closing) { app.submit() }
     if ui.is_pressed(:escape) { app.prompt = none }
 
     if app.notice is some(:refused(why)) {
@@ -19,19 +23,34 @@ pub fn show(edit app: App) {
   }))
 }
 
-fn title(prompt: Prompt) -> Text {
+fn title(prompt: Prompt, closing: Closing) -> Text {
   match prompt {
     :price(_) => "Expected sale price"
     :lien(form) => if form.replaces is none { "Add a claim" } else { "Edit a claim" }
+    :lift(form) => "Lift {closing.name(form.lifted)}"
   }
 }
 
 // Returns true when Enter is pressed in the last field.
-fn fields(edit prompt: Prompt) -> Bool {
+fn fields(edit prompt: Prompt, closing: Closing) -> Bool {
   match edit prompt {
     :price(typed) => field("Price", edit typed, "dollars and cents")
     :lien(form) => lien_fields(edit form)
+    :lift(form) => lift_fields(edit form, closing)
   }
+}
+
+fn lift_fields(edit form: LiftForm, closing: Closing) -> Bool {
+  ui.row(() => {
+    ui.label("Above ↑↓", width: :fixed(label_width))
+    (count, chosen) = (form.above.size, form.choice)
+    height: ui.Length = :fixed(min(count, max_choices))
+    form.choice = ui.list("above", count, chosen, takes_focus: false, height: height, at => {
+      ui.label(closing.name(form.above[at]), style: styles.highlight(at == chosen), width: :fit)
+    })
+  })
+
+  field("Limit", edit form.limit, "leave empty to lift the whole claim")
 }
 
 fn lien_fields(edit form: LienForm) -> Bool {
@@ -45,7 +64,7 @@ fn field(name: Str, edit value: Text, hint: Str) -> Bool {
   var is_entered = false
   ui.row(() => {
     style = if ui.has_focus(name) { ui.theme().focus } else { styles.plain }
-    ui.label(name, style: style, width: :fixed(10))
+    ui.label(name, style: style, width: :fixed(label_width))
     is_entered = ui.text_input(name, edit value, placeholder: hint)
   })
 

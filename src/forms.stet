@@ -2,7 +2,7 @@
 import time
 import unicode
 import ./money { Amount, Debt }
-import ./waterfall { Lien, Name }
+import ./waterfall { Agreement, Lien, Name }
 
 // Why something wasn't done, in a sentence for the officer.
 pub data Refusal { message: Text }
@@ -32,6 +32,23 @@ pub fn LienForm.read(self) -> Lien {
     else fail Refusal { message: "Write a real date as year-month-day, like 2019-03-28." }
 
   Lien { creditor, amount, recorded }
+}
+
+pub data LiftForm {
+  lifted: Size,
+  // The creditors that it could be lifted over, and which of them is chosen.
+  above: List<Size>,
+  choice: Size,
+  limit: Text = "",
+}
+
+pub fn LiftForm.read(self) -> Agreement {
+  Agreement { yielder: @above[@choice], lifted: @lifted, limit: read_limit(@limit) }
+}
+
+// With no limit, the place is given up wholly.
+pub fn read_limit(typed: Str) -> Debt? {
+  if typed.is_blank() { none } else { read_debt(typed, "limit") }
 }
 
 pub fn read_amount(typed: Str, what: Str) -> Amount {

@@ -32,6 +32,7 @@ pub fn show(edit app: App) {
 
     ui.with_size((columns, _) => rungs(edit app, columns))
     if app.closing.liens.is_empty() { return }
+    if ui.is_pressed(:char('l'), help: "lift") { app.start_lifting() }
     if ui.is_pressed(:char('e'), help: "edit") or ui.is_pressed(:enter) { app.start_correcting() }
     if ui.is_pressed(:char('d'), help: "delete") { app.remove_claim() }
   })
@@ -81,13 +82,21 @@ fn rungs(edit app: App, columns: Size) {
 fn rung_line(at: Size, rung: Rung, lien: Lien, paid: Amount?) -> Line {
   line = Line {
     rank: "{at + 1}",
-    creditor: lien.creditor,
+    creditor: if rung.amount < lien.amount {
+      "{part_name(rung, lien)} {lien.creditor}"
+    } else {
+      lien.creditor
+    },
     recorded: "{lien.recorded}",
     owed: money.figure(rung.amount),
   }
 
   received = paid else return line
   Line { ..line, paid: money.figure(received), bar: bar(received, rung.amount) }
+}
+
+fn part_name(rung: Rung, lien: Lien) -> Str {
+  if rung.above + rung.amount == lien.amount { "rest of" } else { "part of" }
 }
 
 // A bar is empty only if nothing is paid, and full only if everything is.

@@ -1,5 +1,6 @@
 // What the screen shows, and what each key does.
 import extra/term_ui as ui
+import ./agreements_view
 import ./app { App }
 import ./dialogs
 import ./forms { LienForm }
@@ -16,7 +17,10 @@ pub fn show(edit app: App) {
   })
 
   title_bar(app)
+  agreements_view.show_contradictions(app.closing)
   ladder_view.show(edit app)
+  agreements_view.show(edit app)
+  ui.autofocus("ladder")
   if ui.is_pressed(:char('a'), help: "add") { app.prompt = :lien(LienForm {}) }
   if ui.is_pressed(:char('p'), help: "price") { app.prompt = :price("") }
   if ui.is_pressed(:char('q'), help: "quit") { ui.quit() }

@@ -1,4 +1,4 @@
-import ./desk { Desk, clear, escape, up }
+import ./desk { Desk, clear, down, escape, up }
 
 test "p sets the price" {
   var desk = Desk()
@@ -53,4 +53,59 @@ test "e corrects the selected claim, and d deletes it" {
   screen = desk.press("{up}d")
   expect screen.contains("Removed Roofer") and screen.contains("1 First Bank")
   expect desk.press("ddd").contains("No claims yet")
+}
+
+test "lifting over the top claim drafts one agreement, and the claim between is paid as before" {
+  var desk = Desk.with_house()
+  screen = desk.press("l{up}\r")
+  expect screen.contains("Drafted agreement 1, for First Bank to sign.")
+  expect screen.contains("1 First Bank gives up its place to Roofer wholly")
+  expect screen.contains("1 Roofer 2023-06-30 30,000.00 30,000.00")
+  expect screen.contains("2 part of First Bank 2015-03-02 220,000.00 220,000.00")
+  expect screen.contains("3 Credit Union 2018-09-14 60,000.00 30,000.00")
+  expect screen.contains("4 rest of First Bank 2015-03-02 30,000.00 0.00")
+}
+
+test "a limit lifts only part of a claim" {
+  var desk = Desk.with_house()
+  screen = desk.press("l10,000\r")
+  expect screen.contains("Credit Union gives up its place to Roofer up to $10,000.00")
+  expect screen.contains("2 part of Roofer 2023-06-30 10,000.00 10,000.00")
+  expect screen.contains("3 Credit Union 2018-09-14 60,000.00 20,000.00")
+}
+
+test "a lift that would change nothing drafts nothing" {
+  var desk = Desk.with_house()
+  expect desk.press("{up}{up}l").contains("No other creditor is above")
+  expect desk.press("{down}{down}l10000\r{down}{down}l10000\r").contains("no agreement is needed")
+  expect desk.app.closing.agreements.size == 1
+}
+
+test "a circle is named, and no payout is shown" {
+  var desk = Desk.with_house()
+  screen = desk.press("l\r{down}l\r")
+  expect screen.replace("\n", " ").contains(
+    "Agreements 1 and 2 go in a circle: 1 puts Roofer ahead of Credit Union and 2 puts Credit Union ahead of Roofer."
+  )
+  expect screen.contains("1 First Bank 2015-03-02 250,000.00\n") and not screen.contains("Seller")
+  expect screen.count("contradicted") == 2
+  expect desk.press("l").contains("Settle the contradiction first")
+}
+
+test "two limits on one lift are named" {
+  var desk = Desk.with_house()
+  screen = desk.press("l10000\r{down}{down}l20000\r")
+  expect screen.contains(
+    "Agreements 1 and 2 put Roofer ahead of Credit Union with different limits"
+  )
+}
+
+test "an agreement that a corrected date has made idle is marked" {
+  var desk = Desk.with_house()
+  expect desk.press("l\re\r\r{clear}2016-01-01\r").contains("to Roofer wholly not needed")
+}
+
+test "deleting a claim says that its agreements went with it" {
+  var desk = Desk.with_house()
+  expect desk.press("l\rd").contains("Removed Roofer, with its 1 agreement.")
 }

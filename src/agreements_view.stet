@@ -1,0 +1,54 @@
+// The list of agreements, and the contradictions among them.
+import extra/term_ui as ui
+import ./app { App }
+import ./closing { Closing }
+import ./contradictions { is_named }
+import ./styles
+import ./wording
+
+const max_rows = 5
+
+pub fn show(edit app: App) {
+  count = app.closing.agreements.size
+  if count == 0 { return }
+
+  ui.panel("Agreements, in the order they take effect", padding: (1, 0), () => {
+    found = app.closing.contradictions()
+    is_needed = app.closing.ladder().is_needed
+    selected = app.agreement
+    has_focus = ui.has_focus("agreements")
+    app.agreement = ui.list(
+      "agreements",
+      count,
+      selected,
+      height: :fixed(min(count, max_rows)),
+      at => {
+        ui.row(gap: 2, () => {
+          agreement = app.closing.agreements[at]
+          style = styles.highlight(has_focus and at == selected)
+          ui.label("{at + 1}", align: :right, width: :fixed("{count}".size))
+          ui.label(wording.parties(app.closing, agreement), style: style, width: :fill)
+          ui.label(wording.terms(agreement))
+          if is_named(found, at) { ui.label("contradicted", style: styles.bad) }
+          if found.is_empty() and not is_needed[at] {
+            ui.label("not needed", style: styles.warning)
+          }
+        })
+      },
+    )
+  })
+}
+
+pub fn show_contradictions(closing: Closing) {
+  found = closing.contradictions()
+  if found.is_empty() { return }
+
+  title = "No payouts until these contradictions are settled"
+  ui.panel(title, padding: (1, 0), border_style: styles.bad, () => {
+    ui.scroll("contradictions", height: :at_most(max_rows), () => {
+      for one in found {
+        ui.text(wording.contradiction(closing, one), style: styles.bad)
+      }
+    })
+  })
+}

@@ -1,0 +1,37 @@
+// Sentences about agreements. People count agreements from 1.
+import ./closing { Closing }
+import ./contradictions { Contradiction }
+import ./money
+import ./waterfall { Agreement }
+
+pub fn parties(closing: Closing, agreement: Agreement) -> Text {
+  "{closing.name(agreement.yielder)} gives up its place to {closing.name(agreement.lifted)}"
+}
+
+pub fn terms(agreement: Agreement) -> Text {
+  if agreement.limit is some(limit) { "up to {money.dollars(limit)}" } else { "wholly" }
+}
+
+pub fn contradiction(closing: Closing, found: Contradiction) -> Text {
+  numbers = series(found.agreements.map(at => "{at + 1}"))
+  match found.cause {
+    :circle(_) => {
+      steps = found.agreements.map(at => "{at + 1} puts {order(closing, closing.agreements[at])}")
+      "Agreements {numbers} go in a circle: {series(steps)}."
+    }
+    :limits(yielder, lifted) => {
+      order_text = order(closing, Agreement { yielder, lifted })
+      "Agreements {numbers} put {order_text} with different limits."
+    }
+  }
+}
+
+fn order(closing: Closing, agreement: Agreement) -> Text {
+  "{closing.name(agreement.lifted)} ahead of {closing.name(agreement.yielder)}"
+}
+
+// As in "a, b and c".
+pub fn series(items: [Text]) -> Text {
+  if items.size < 2 { return items.join("") }
+  "{items[..items.size - 1].join(", ")} and {items[items.size - 1]}"
+}
