@@ -12,7 +12,7 @@ pub fn show(edit app: App) {
   count = app.closing.agreements.size
   if count == 0 { return }
 
-  ui.panel("Agreements, in the order they take effect", padding: (1, 0), () => {
+  ui.panel("Agreements, in the order they take effect (Tab)", padding: (1, 0), () => {
     found = app.closing.contradictions()
     is_needed = app.closing.ladder().is_needed
     selected = app.agreement
@@ -36,6 +36,9 @@ pub fn show(edit app: App) {
         })
       },
     )
+
+    if ui.is_pressed(:char('e'), help: "limit") or ui.is_pressed(:enter) { app.start_limiting() }
+    if ui.is_pressed(:char('d'), help: "withdraw") { app.withdraw() }
   })
 }
 

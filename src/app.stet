@@ -1,9 +1,14 @@
 // The state of the interface, and what the officer can do to it. There are no ports here.
-import ./closing { Closing }
+import ./closing { Closing, RestedOn }
 import ./forms { LienForm, LiftForm, Refusal }
+import ./money
 
 // What has the keyboard, if the main screen doesn't.
-pub type Prompt = price(Text) | lien(LienForm) | lift(LiftForm)
+pub type Prompt =
+  | price(Text)
+  | lien(LienForm)
+  | lift(LiftForm)
+  | limit(agreement: Size, typed: Text)
 
 pub type Notice = done(Text) | refused(Text)
 
@@ -46,6 +51,21 @@ pub fn App.start_lifting(edit self) {
   @prompt = :lift(LiftForm { lifted, choice: above.size - 1, above })
 }
 
+pub fn App.start_limiting(edit self) {
+  if @closing.obstacle(@agreement) is some(later) { return @refuse(rests_on(later, @agreement)) }
+  limit = @closing.agreements[@agreement].limit
+  @prompt = :limit(@agreement, limit.map(amount => money.figure(amount)) else "")
+}
+
+pub fn App.withdraw(edit self) {
+  @closing.withdraw(@agreement) catch e { return @refuse(rests_on(e.later, @agreement)) }
+  @notice = :done("Withdrew agreement {@agreement + 1}.")
+}
+
+fn rests_on(later: Size, earlier: Size) -> Text {
+  "Withdraw agreement {later + 1} first. It rests on agreement {earlier + 1}, so a change there could reach a third creditor."
+}
+
 fn App.refuse(edit self, why: Str) { @notice = :refused(why) }
 
 // Acts on the prompt's answer. If that's refused, the prompt stays open and says why.
@@ -60,6 +80,7 @@ fn App.answer(edit self, prompt: Prompt) {
     :price(typed) => @closing.price = forms.read_amount(typed, "price")
     :lien(form) => @enter_lien(form)
     :lift(form) => @lift(form)
+    :limit(at, typed) => @closing = limited(@closing, at, typed)
   }
 }
 
@@ -81,6 +102,16 @@ pub fn lifted(closing: Closing, form: LiftForm) -> Closing {
   }
 
   drafted
+}
+
+// Returns the closing as it would be with this limit on that agreement.
+pub fn limited(closing: Closing, at: Size, typed: Str) -> Closing {
+  var changed = copy closing
+  changed.set_limit(at, forms.read_limit(typed)) catch RestedOn(e) {
+    fail Refusal { message: rests_on(e.later, at) }
+  }
+
+  changed
 }
 
 fn App.enter_lien(edit self, form: LienForm) {

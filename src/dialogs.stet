@@ -1,9 +1,11 @@
 // The dialogs that ask for something to be typed.
 import extra/term_ui as ui
-import ./app { App, Prompt }
+import ./app { App, Prompt, lifted, limited }
 import ./closing { Closing }
 import ./forms { LienForm, LiftForm }
+import ./money
 import ./styles
+import ./wording
 
 const label_width = 10
 const max_choices = 6
@@ -15,11 +17,14 @@ pub fn show(edit app: App) {
     if fields(edit prompt, app.closing) { app.submit() }
     if ui.is_pressed(:escape) { app.prompt = none }
 
+    ui.label("")
     if app.notice is some(:refused(why)) {
       ui.text(why, style: styles.bad)
-    } else {
-      ui.label("Enter accepts, and Esc cancels.", style: styles.dim)
+    } else if app.prompt is some(open) {
+      preview(open, app.closing)
     }
+
+    ui.label("Enter accepts, and Esc cancels.", style: styles.dim)
   }))
 }
 
@@ -28,6 +33,7 @@ fn title(prompt: Prompt, closing: Closing) -> Text {
     :price(_) => "Expected sale price"
     :lien(form) => if form.replaces is none { "Add a claim" } else { "Edit a claim" }
     :lift(form) => "Lift {closing.name(form.lifted)}"
+    :limit(at, _) => wording.parties(closing, closing.agreements[at])
   }
 }
 
@@ -37,6 +43,7 @@ fn fields(edit prompt: Prompt, closing: Closing) -> Bool {
     :price(typed) => field("Price", edit typed, "dollars and cents")
     :lien(form) => lien_fields(edit form)
     :lift(form) => lift_fields(edit form, closing)
+    :limit(_, typed) => limit_field(edit typed)
   }
 }
 
@@ -50,7 +57,41 @@ fn lift_fields(edit form: LiftForm, closing: Closing) -> Bool {
     })
   })
 
-  field("Limit", edit form.limit, "leave empty to lift the whole claim")
+  limit_field(edit form.limit)
+}
+
+fn limit_field(edit typed: Text) -> Bool {
+  field("Limit", edit typed, "leave empty to lift the whole claim")
+}
+
+// Says what Enter would do to an agreement, before it's done.
+fn preview(prompt: Prompt, closing: Closing) {
+  {
+    match prompt {
+      :lift(form) => show_effect(closing, lifted(closing, form), closing.agreements.size)
+      :limit(at, typed) => show_effect(closing, limited(closing, at, typed), at)
+      :price(_) | :lien(_) => {}
+    }
+  } catch refusal {
+    ui.text(refusal.message, style: styles.dim)
+  }
+}
+
+// Compares the closing before and after a change to the agreement at this position.
+fn show_effect(before: Closing, after: Closing, at: Size) {
+  if after.contradictions().first_where(each => each.agreements.has(at)) is some(found) {
+    return ui.text(wording.contradiction(after, found), style: styles.bad)
+  }
+
+  agreement = after.agreements[at]
+  ui.text("{after.name(agreement.yielder)} has to sign. No third party's payout changes.")
+  (some(had), some(has)) = (before.expected_payouts(), after.expected_payouts()) else return
+  for who in [agreement.lifted, agreement.yielder] {
+    ui.row(gap: 2, () => {
+      ui.label(after.name(who), width: :fill)
+      ui.label("{money.dollars(had.creditors[who])} → {money.dollars(has.creditors[who])}")
+    })
+  }
 }
 
 fn lien_fields(edit form: LienForm) -> Bool {

@@ -109,3 +109,38 @@ test "deleting a claim says that its agreements went with it" {
   var desk = Desk.with_house()
   expect desk.press("l\rd").contains("Removed Roofer, with its 1 agreement.")
 }
+
+test "before a lift is drafted, it says who signs and what that does at the expected price" {
+  var desk = Desk.with_house()
+  expect desk.press("l").contains("Credit Union has to sign")
+  screen = desk.press("{up}5000")
+  expect screen.contains("First Bank has to sign") and screen.contains("Roofer $0.00 → $5,000.00")
+  expect screen.contains("First Bank $250,000.00 → $245,000.00")
+  _ = desk.press(escape)
+  expect desk.app.closing.agreements == []
+}
+
+test "a lift that would contradict an agreement says so first" {
+  var desk = Desk.with_house()
+  expect desk.press("l\r{down}l").contains("Agreements 1 and 2 go in a circle")
+  expect desk.app.closing.agreements.size == 1
+}
+
+test "an agreement's limit is set and taken off again" {
+  var desk = Desk.with_house()
+  expect desk.press("l\r\te5000").contains("Roofer $30,000.00 → $5,000.00")
+  expect desk.press("\r").contains("to Roofer up to $5,000.00")
+  expect desk.press("e{clear}\r").contains("to Roofer wholly")
+}
+
+test "withdrawing one side of a contradiction brings the payouts back" {
+  var desk = Desk.with_house()
+  screen = desk.press("l\r{down}l\r\td")
+  expect screen.contains("Withdrew agreement 2.") and screen.contains("Total 280,000.00")
+}
+
+test "an agreement that a later one rests on says which" {
+  var desk = Desk.with_house()
+  expect desk.press("l\rl\r\t{up}{each("d", "e")}").contains("Withdraw agreement 2 first")
+  expect desk.press("{down}dd").contains("3 Roofer") and desk.app.closing.agreements == []
+}
