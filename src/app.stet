@@ -1,7 +1,7 @@
 // The state of the interface, and what the officer can do to it. There are no ports here.
 import ./closing { Closing, RestedOn }
 import ./forms { LienForm, LiftForm, Refusal }
-import ./money
+import ./money { Amount }
 
 // What has the keyboard, if the main screen doesn't.
 pub type Prompt =
@@ -14,12 +14,25 @@ pub type Notice = done(Text) | refused(Text)
 
 pub data App {
   closing: Closing = Closing(),
+  // What the closing was before each change, for undo.
+  earlier: List<Frozen<Closing>> = [],
   // The selected row of each list.
   rung: Size = 0,
   agreement: Size = 0,
   prompt: Prompt? = none,
   // What came of the last key.
   notice: Notice? = none,
+}
+
+// Every change to the closing goes through here, so that it can be undone.
+fn App.adopt(edit self, take changed: Closing) {
+  if changed != @closing { @earlier.push(Frozen.of(replace(edit @closing, changed))) }
+}
+
+pub fn App.undo(edit self) {
+  previous = @earlier.pop() else return @refuse("There's nothing to undo.")
+  @closing = previous.value
+  @notice = :done("Undid the last change.")
 }
 
 pub fn App.selected_creditor(self) -> Size? { @closing.ladder().rungs.get(@rung)?.who }
@@ -38,8 +51,11 @@ pub fn App.remove_claim(edit self) {
   who = @selected_creditor() else return
   signed = @closing.agreements.count(each => each.involves(who))
   along = if signed > 0 { ", with its {signed.with_noun("agreement", "agreements")}" } else { "" }
-  @notice = :done("Removed {@closing.name(who)}{along}.")
-  @closing.remove_lien(who)
+  @notice = :done("Removed {@closing.name(who)}{along}. Press u to undo that.")
+
+  var changed = copy @closing
+  changed.remove_lien(who)
+  @adopt(changed)
 }
 
 pub fn App.start_lifting(edit self) {
@@ -58,7 +74,9 @@ pub fn App.start_limiting(edit self) {
 }
 
 pub fn App.withdraw(edit self) {
-  @closing.withdraw(@agreement) catch e { return @refuse(rests_on(e.later, @agreement)) }
+  var changed = copy @closing
+  changed.withdraw(@agreement) catch e { return @refuse(rests_on(e.later, @agreement)) }
+  @adopt(changed)
   @notice = :done("Withdrew agreement {@agreement + 1}.")
 }
 
@@ -77,15 +95,21 @@ pub fn App.submit(edit self) {
 
 fn App.answer(edit self, prompt: Prompt) {
   match prompt {
-    :price(typed) => @closing.price = forms.read_amount(typed, "price")
+    :price(typed) => @set_price(forms.read_amount(typed, "price"))
     :lien(form) => @enter_lien(form)
     :lift(form) => @lift(form)
-    :limit(at, typed) => @closing = limited(@closing, at, typed)
+    :limit(at, typed) => @adopt(limited(@closing, at, typed))
   }
 }
 
+fn App.set_price(edit self, price: Amount) {
+  var changed = copy @closing
+  changed.price = price
+  @adopt(changed)
+}
+
 fn App.lift(edit self, form: LiftForm) {
-  @closing = lifted(@closing, form)
+  @adopt(lifted(@closing, form))
   @agreement = @closing.agreements.size - 1
   @select_creditor(form.lifted)
   @notice = :done(
@@ -116,15 +140,17 @@ pub fn limited(closing: Closing, at: Size, typed: Str) -> Closing {
 
 fn App.enter_lien(edit self, form: LienForm) {
   lien = form.read()
+  var changed = copy @closing
   who = {
     if form.replaces is some(from) {
-      @closing.replace_lien(from, lien)
+      changed.replace_lien(from, lien)
     } else {
-      @closing.add_lien(lien)
+      changed.add_lien(lien)
     }
   } catch _ {
     fail Refusal { message: "Another claim has that name. Add a word to tell them apart." }
   }
 
+  @adopt(changed)
   @select_creditor(who)
 }

@@ -23,6 +23,7 @@ pub fn show(edit app: App) {
   ui.autofocus("ladder")
   if ui.is_pressed(:char('a'), help: "add") { app.prompt = :lien(LienForm {}) }
   if ui.is_pressed(:char('p'), help: "price") { app.prompt = :price("") }
+  if ui.is_pressed(:char('u'), help: "undo") { app.undo() }
   if ui.is_pressed(:char('q'), help: "quit") { ui.quit() }
   notice_line(app)
   ui.key_help()

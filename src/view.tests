@@ -144,3 +144,15 @@ test "an agreement that a later one rests on says which" {
   expect desk.press("l\rl\r\t{up}{each("d", "e")}").contains("Withdraw agreement 2 first")
   expect desk.press("{down}dd").contains("3 Roofer") and desk.app.closing.agreements == []
 }
+
+test "u undoes each change in turn" {
+  var desk = Desk.with_house()
+  house = copy desk.app.closing
+  _ = desk.press("l\r")
+  with_agreement = copy desk.app.closing
+  _ = desk.press("dp5\ruu")
+  expect desk.app.closing == with_agreement
+  _ = desk.press("u")
+  expect desk.app.closing == house
+  expect desk.press("uuuuu").contains("nothing to undo") and desk.app.closing.liens == []
+}
