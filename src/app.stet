@@ -1,7 +1,8 @@
 // The state of the interface, and what the officer can do to it. There are no ports here.
 import ./closing { Closing, RestedOn }
-import ./forms { LienForm, LiftForm, Refusal }
+import ./forms { LienForm, LiftForm, RangeForm, Refusal }
 import ./money { Amount }
+import ./price_range { PriceRange }
 
 // What has the keyboard, if the main screen doesn't.
 pub type Prompt =
@@ -9,6 +10,7 @@ pub type Prompt =
   | lien(LienForm)
   | lift(LiftForm)
   | limit(agreement: Size, typed: Text)
+  | range(RangeForm)
 
 pub type Notice = done(Text) | refused(Text)
 
@@ -19,6 +21,8 @@ pub data App {
   // The selected row of each list.
   rung: Size = 0,
   agreement: Size = 0,
+  // The prices that are being compared, or none while the ladder is shown.
+  range: PriceRange? = none,
   prompt: Prompt? = none,
   // What came of the last key.
   notice: Notice? = none,
@@ -84,6 +88,15 @@ fn rests_on(later: Size, earlier: Size) -> Text {
   "Withdraw agreement {later + 1} first. It rests on agreement {earlier + 1}, so a change there could reach a third creditor."
 }
 
+pub fn App.start_comparing(edit self) {
+  price = @closing.price else return @refuse("Press p to enter the expected price first.")
+  @range = PriceRange.around(price)
+}
+
+pub fn App.start_choosing_range(edit self, range: PriceRange) {
+  @prompt = :range(RangeForm { low: money.figure(range.low), high: money.figure(range.high) })
+}
+
 fn App.refuse(edit self, why: Str) { @notice = :refused(why) }
 
 // Acts on the prompt's answer. If that's refused, the prompt stays open and says why.
@@ -97,6 +110,7 @@ fn App.answer(edit self, prompt: Prompt) {
   match prompt {
     :price(typed) => @set_price(forms.read_amount(typed, "price"))
     :lien(form) => @enter_lien(form)
+    :range(form) => @range = form.read()
     :lift(form) => @lift(form)
     :limit(at, typed) => @adopt(limited(@closing, at, typed))
   }
@@ -106,6 +120,7 @@ fn App.set_price(edit self, price: Amount) {
   var changed = copy @closing
   changed.price = price
   @adopt(changed)
+  if @range is not none { @range = PriceRange.around(price) }
 }
 
 fn App.lift(edit self, form: LiftForm) {

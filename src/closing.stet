@@ -58,6 +58,8 @@ pub fn Closing.payouts(self, price: Amount) -> Payouts? {
 
 pub fn Closing.expected_payouts(self) -> Payouts? { @payouts(try @price) }
 
+pub fn Closing.without_agreements(self) -> Closing { Closing { ..self, agreements: [] } }
+
 // Agreements that contradict each other settle no order, so the claims then stand as recorded.
 pub fn Closing.ladder(self) -> Ladder {
   if @contradictions().is_empty() { Ladder(@liens, @agreements) } else { Ladder(@liens, []) }

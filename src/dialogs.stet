@@ -2,7 +2,7 @@
 import extra/term_ui as ui
 import ./app { App, Prompt, lifted, limited }
 import ./closing { Closing }
-import ./forms { LienForm, LiftForm }
+import ./forms { LienForm, LiftForm, RangeForm }
 import ./money
 import ./styles
 import ./wording
@@ -33,6 +33,7 @@ fn title(prompt: Prompt, closing: Closing) -> Text {
     :price(_) => "Expected sale price"
     :lien(form) => if form.replaces is none { "Add a claim" } else { "Edit a claim" }
     :lift(form) => "Lift {closing.name(form.lifted)}"
+    :range(_) => "Prices to compare"
     :limit(at, _) => wording.parties(closing, closing.agreements[at])
   }
 }
@@ -43,8 +44,14 @@ fn fields(edit prompt: Prompt, closing: Closing) -> Bool {
     :price(typed) => field("Price", edit typed, "dollars and cents")
     :lien(form) => lien_fields(edit form)
     :lift(form) => lift_fields(edit form, closing)
+    :range(form) => range_fields(edit form)
     :limit(_, typed) => limit_field(edit typed)
   }
+}
+
+fn range_fields(edit form: RangeForm) -> Bool {
+  if field("Lowest", edit form.low, "dollars and cents") { ui.focus("Highest") }
+  field("Highest", edit form.high, "dollars and cents")
 }
 
 fn lift_fields(edit form: LiftForm, closing: Closing) -> Bool {
@@ -70,7 +77,7 @@ fn preview(prompt: Prompt, closing: Closing) {
     match prompt {
       :lift(form) => show_effect(closing, lifted(closing, form), closing.agreements.size)
       :limit(at, typed) => show_effect(closing, limited(closing, at, typed), at)
-      :price(_) | :lien(_) => {}
+      :price(_) | :lien(_) | :range(_) => {}
     }
   } catch refusal {
     ui.text(refusal.message, style: styles.dim)

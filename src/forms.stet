@@ -2,6 +2,7 @@
 import time
 import unicode
 import ./money { Amount, Debt }
+import ./price_range { PriceRange }
 import ./waterfall { Agreement, Lien, Name }
 
 // Why something wasn't done, in a sentence for the officer.
@@ -44,6 +45,17 @@ pub data LiftForm {
 
 pub fn LiftForm.read(self) -> Agreement {
   Agreement { yielder: @above[@choice], lifted: @lifted, limit: read_limit(@limit) }
+}
+
+pub data RangeForm { low: Text, high: Text }
+
+pub fn RangeForm.read(self) -> PriceRange {
+  (low, high) = (read_amount(@low, "lowest price"), read_amount(@high, "highest price"))
+  if low >= high {
+    fail Refusal { message: "The highest price has to be above the lowest." }
+  }
+
+  PriceRange { low, high }
 }
 
 // With no limit, the place is given up wholly.

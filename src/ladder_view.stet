@@ -69,8 +69,9 @@ fn rungs(edit app: App, columns: Size) {
   app.rung = ui.list("ladder", all.size, selected, at => {
     rung = all[at]
     paid = payouts.map(each => rung.paid(each))
+    paid_style = paid.map(received => styles.paid(received, rung.amount)) else styles.plain
     name_style = styles.highlight(has_focus and at == selected)
-    row(rung_line(at, rung, liens[rung.who], paid), layout, name_style, paid_style(rung, paid))
+    row(rung_line(at, rung, liens[rung.who], paid), layout, name_style, paid_style)
     if first_short == some(at) {
       dry_line(rung.amount - (paid else panic("it was paid short")))
     }
@@ -104,17 +105,6 @@ fn bar(paid: Amount, owed: money.Debt) -> Text {
   share = Int(i128(paid.units) * bar_width / owed.units)
   filled = if paid > 0 { max(share, 1) } else { 0 }
   "█".repeat(filled) + "░".repeat(bar_width - filled)
-}
-
-fn paid_style(rung: Rung, paid: Amount?) -> Style {
-  received = paid else return styles.plain
-  if received == rung.amount {
-    styles.good
-  } else if received > 0 {
-    styles.warning
-  } else {
-    styles.bad
-  }
 }
 
 fn dry_line(short: Amount) {

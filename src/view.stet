@@ -2,10 +2,12 @@
 import extra/term_ui as ui
 import ./agreements_view
 import ./app { App }
+import ./comparison_view
 import ./dialogs
 import ./forms { LienForm }
 import ./ladder_view
 import ./money
+import ./price_range { PriceRange }
 import ./styles
 
 // This runs again after every key, so change the state only inside a handler.
@@ -18,16 +20,32 @@ pub fn show(edit app: App) {
 
   title_bar(app)
   agreements_view.show_contradictions(app.closing)
-  ladder_view.show(edit app)
-  agreements_view.show(edit app)
-  ui.autofocus("ladder")
-  if ui.is_pressed(:char('a'), help: "add") { app.prompt = :lien(LienForm {}) }
+  if app.range is some(range) {
+    comparison_screen(edit app, range)
+  } else {
+    ladder_screen(edit app)
+  }
+
   if ui.is_pressed(:char('p'), help: "price") { app.prompt = :price("") }
   if ui.is_pressed(:char('u'), help: "undo") { app.undo() }
   if ui.is_pressed(:char('q'), help: "quit") { ui.quit() }
   notice_line(app)
   ui.key_help()
   dialogs.show(edit app)
+}
+
+fn ladder_screen(edit app: App) {
+  ladder_view.show(edit app)
+  agreements_view.show(edit app)
+  ui.autofocus("ladder")
+  if ui.is_pressed(:char('a'), help: "add") { app.prompt = :lien(LienForm {}) }
+  if ui.is_pressed(:char('c'), help: "compare") { app.start_comparing() }
+}
+
+fn comparison_screen(edit app: App, range: PriceRange) {
+  comparison_view.show(edit app, range)
+  ui.autofocus("comparison")
+  if ui.is_pressed(:char('c'), help: "ladder") or ui.is_pressed(:escape) { app.range = none }
 }
 
 fn title_bar(app: App) {

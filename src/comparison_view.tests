@@ -1,0 +1,41 @@
+import ./desk { Desk, clear, down, escape, up }
+
+test "each price has a column that adds up, and agreements show what they change" {
+  var desk = Desk.with_house()
+  rows = desk.press("l{up}\rc").lines().map(row => Text(row))
+  expect rows[2] == "Sale price 240,000.00 260,000.00 280,000.00 300,000.00 320,000.00"
+  expect rows[4..9] == [
+    "First Bank 210,000.00 220,000.00 220,000.00 220,000.00 230,000.00",
+    "by agreement -30,000.00 -30,000.00 -30,000.00 -30,000.00 -20,000.00",
+    "Credit Union 0.00 10,000.00 30,000.00 50,000.00 60,000.00",
+    "Roofer 30,000.00 30,000.00 30,000.00 30,000.00 30,000.00",
+    "by agreement +30,000.00 +30,000.00 +30,000.00 +30,000.00 +20,000.00",
+  ]
+  expect rows.has("Total 240,000.00 260,000.00 280,000.00 300,000.00 320,000.00")
+}
+
+test "the arrows slide the range, and r sets it" {
+  var desk = Desk.with_house()
+  expect desk.press("c\x1b[C\x1b[C").contains("Seller 0.00 0.00 0.00 0.00 20,000.00")
+  expect desk.press("\x1b[D").contains("Sale price 260,000.00")
+  expect desk.press("r{clear}100\r{clear}100\r").contains("has to be above the lowest")
+  expect desk.press("{clear}500\r").contains("Sale price 100.00 200.00 300.00 400.00 500.00")
+  expect desk.press(escape).contains("Ladder") and desk.session.focused_name() == "ladder"
+}
+
+test "a narrow screen has fewer columns, and cuts no figure" {
+  var desk = Desk.with_house()
+  desk.session.resize((56, 24))
+  expect desk.press("c").contains("Sale price 240,000.00 280,000.00 320,000.00\n")
+}
+
+test "a contradiction is named here too, and nothing is compared" {
+  var desk = Desk.with_house()
+  screen = desk.press("l\r{down}l\rc")
+  expect screen.contains("Agreements 1 and 2 go in a circle") and not screen.contains("Sale price")
+}
+
+test "it needs a price to start from" {
+  var desk = Desk()
+  expect desk.press("c").contains("enter the expected price first")
+}
