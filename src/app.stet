@@ -26,6 +26,8 @@ pub data App {
   prompt: Prompt? = none,
   // What came of the last key.
   notice: Notice? = none,
+  // Why the closing isn't on disk, if it isn't.
+  save_failure: Text? = none,
 }
 
 // Every change to the closing goes through here, so that it can be undone.

@@ -1,41 +1,107 @@
-// Takes over the terminal, and runs the view until the officer quits.
+// Opens a closing's folder, runs the view on the terminal, and saves each change as it's made.
 import cli
 import io
 import screen_io { ScreenIo }
 import terminal
 import extra/term_ui as ui
 import ./app { App }
+import ./closing { Closing }
+import ./closing_file
 import ./styles
 import ./view
 
-// Shows who gets paid first from the sale of a house.
-data Options is cli.Cli {}
+// Shows who gets paid first from the sale of a house. The claims and agreements are kept in FOLDER,
+// or else in the current folder.
+data Options { folder: cli.File? }
+
+Options is cli.Cli { folder as "FOLDER" }
 
 // How long the program has to finish after a signal such as SIGTERM.
 const time_to_stop = 5s
+const retry_interval = 2s
+
+type Failure { message: LogLine }
+
+// `saved` is the closing that the file holds.
+type State { app: App, saved: Closing }
+
+// Two copies on one folder would each overwrite the other's changes.
+fn lock(folder: Path) -> io.Lock {
+  {
+    io.make_folders(folder)
+    io.lock("{folder}/", 0s)
+  } catch e {
+    if e.reason is :busy {
+      fail Failure { message: "that closing is open in another window" }
+    }
+
+    fail Failure { message: "can't use the folder: {e}" }
+  }
+}
+
+fn load(folder: Path) -> Closing {
+  bytes = io.read("{folder}/closing.json") catch e {
+    if e.reason is :missing { return Closing() }
+    fail Failure { message: "can't read the closing: {e}" }
+  }
+
+  closing_file.decode(bytes) catch e {
+    fail Failure { message: "closing.json doesn't hold a valid closing: {e.reason}" }
+  }
+}
+
+fn save_changes(folder: Path, edit state: State) {
+  // After a failure, the file may hold either version.
+  if state.app.closing == state.saved and state.app.save_failure is none { return }
+
+  io.save("{folder}/closing.json", closing_file.encode(state.app.closing))
+  state.saved = state.app.closing
+  state.app.save_failure = none
+}
+
+// Work goes on after a failure. The screen says so until another try succeeds.
+fn autosave(folder: Path, edit state: State) {
+  is_changed = ui.has_changed("changes", "{state.app.earlier.size}")
+  is_retry = state.app.save_failure is not none and ui.every("retry", retry_interval)
+  if is_changed or is_retry {
+    save_changes(folder, edit state) catch e { state.app.save_failure = "{e}" }
+  }
+}
 
 // Takes over the terminal, runs the view until it ends, and then puts the terminal back.
-fn run_on_screen(edit app: App) -> ui.Ending {
+fn run_on_screen(folder: Path, edit state: State) -> ui.Ending {
+  options = ui.Options { theme: styles.theme, uses_alt: false }
   (ending, received) = terminal.full_screen(time_to_stop, screen => with ScreenIo = screen.io() {
-    ui.run(
-      edit app,
-      ui.Options { theme: styles.theme, uses_alt: false },
-      (edit draft, edit provider) => with ui.View = edit provider { view.show(edit draft) },
-    )
-  })
+    ui.run(edit state, options, (edit draft, edit provider) => with ui.View = edit provider {
+      view.show(edit draft.app)
+      autosave(folder, edit draft)
+    })
+  }) catch e {
+    fail Failure { message: "can't use the terminal: {e}" }
+  }
 
   // If a signal stopped the program, it exits by that signal once main has returned.
   if received is some(signal) { Signals.exit_with_signal(signal) }
   ending
 }
 
-fn main() -> u8 {
-  _ = cli.read<Options>("paid-first") catch e { return cli.report(e) }
-  var app = App {}
-  ending = run_on_screen(edit app) catch e {
-    return io.report(1, "paid-first: can't use the terminal: {e}")
+fn run(folder: Path) -> ui.Ending {
+  _lock = lock(folder)
+  saved = load(folder)
+  var state = State { app: App { closing: saved }, saved }
+  ending = run_on_screen(folder, edit state)
+  save_changes(folder, edit state) catch e {
+    Console.print(closing_file.encode(state.app.closing))
+    fail Failure { message: "can't save the closing, so it's printed above: {e}" }
   }
 
+  ending
+}
+
+fn main() -> u8 {
+  options = cli.read<Options>("paid-first") catch e { return cli.report(e) }
+  folder: Path = if options.folder is some(named) { named.path() } else { "." }
+  ending = run(folder) catch failure { return io.report(1, "paid-first: {failure.message}") }
   match ending {
     :quit => 0
     :interrupted => 130  // as a shell reports Ctrl-C

@@ -1,35 +1,58 @@
 // These tests run the real main on a fake terminal. Time is simulated, so waiting takes no time.
 import sockets { FakeSignals }
-import system { FakeEnv, FakeLog, FakeStdin, FakeStdout }
+import system { FakeDisk, FakeEnv, FakeLog, FakeStdin, FakeStdout }
 import unix { FakeTerminal }
 
-with Env = FakeEnv.new(),
+with Env = FakeEnv { vars: Map(), arguments: ["elm"] },
+  Fs, Disk, FileInfo, FileControl = FakeDisk.new(),
   Log = FakeLog.new(),
   Signals = FakeSignals.new(),
   Stdin = FakeStdin { input: [], stays_open: true },
   Stdout, Console = FakeStdout.new(),
   Terminal = FakeTerminal.new()
 
-test "q quits, and the terminal is put back" {
+const two_claims = "aBank\r100\r2015-03-02\raRoofer\r50\r2023-06-30\rp120\r"
+
+test "q quits, the terminal is put back, and the next run carries on" {
   // If the q were lost, the program would rightly keep running.
   run_as_written()
-  Stdin.after(1s, "p100\r")
-  Stdin.after(2s, "q")
+  Stdin.after(1s, "{two_claims}l\rq")
   expect main() == 0 and Terminal.mode is :normal
-  expect Stdout.out.contains("$100.00")
+  expect load("elm").expected_payouts()?.creditors == [70, 50]
+
+  Stdin.after(1s, "p60\rq")
+  expect main() == 0
+  expect load("elm").expected_payouts()?.creditors == [10, 50]
 }
 
-test "Ctrl-C isn't a success" {
+test "Ctrl-C isn't a success, but loses nothing" {
   run_as_written()
-  Stdin.after(1s, "\x03")
-  expect main() == 130
+  Stdin.after(1s, "p100\r\x03")
+  expect main() == 130 and load("elm").price == 100
 }
 
-test "the terminal is put back after SIGTERM" {
+test "the terminal is put back after SIGTERM, and nothing is lost" {
   run_as_written()  // If the signal were lost, the program would rightly keep running.
-  Signals.after(1s, :term)
+  Stdin.after(1s, "p100\rp200\ru")
+  Signals.after(2s, :term)
   _ = main()
-  expect Terminal.mode is :normal and Signals.exit_signal == :term
+  expect Terminal.mode is :normal and Signals.exit_signal == :term and load("elm").price == 100
+}
+
+test "a closing that can't be saved says so, and is printed at the end" {
+  run_as_written()
+  Fs.free_bytes = 0
+  Stdin.after(1s, two_claims)
+  Stdin.after(2s, "q")
+  expect main() == 1
+  expect Stdout.out.contains("Not saved") and Stdout.out.contains(`"creditor": "Roofer"`)
+}
+
+test "a file that isn't a closing is left alone" {
+  run_as_written()
+  io.make_folders("elm")
+  io.save("elm/closing.json", "shopping list")
+  expect main() == 1 and io.read_text("elm/closing.json") == "shopping list"
 }
 
 test "it says so if there's no terminal" {

@@ -19,6 +19,7 @@ pub fn show(edit app: App) {
   })
 
   title_bar(app)
+  if app.save_failure is some(why) { ui.text("Not saved: {why}", style: styles.bad) }
   agreements_view.show_contradictions(app.closing)
   if app.range is some(range) {
     comparison_screen(edit app, range)

@@ -1,0 +1,58 @@
+// A closing as it's kept on disk. The file may have been edited by hand, so its agreements go by
+// name, and all of it is entered again through Closing's own methods.
+import json { Json }
+import time
+import ./closing { Closing }
+import ./money { Amount, Debt }
+import ./waterfall { Agreement, Lien, Name }
+
+data SavedClaim { creditor: Name, amount: Debt, recorded: time.Date }
+data SavedAgreement { yielder: Name, lifted: Name, limit: Debt? = none }
+data Saved { price: Amount? = none, claims: List<SavedClaim>, agreements: List<SavedAgreement> }
+Saved is Json { is_saved = true }
+
+pub data Damaged { reason: LogLine }
+
+pub fn encode(closing: Closing) -> Text {
+  claims = closing.liens.map(lien => SavedClaim {
+    creditor: lien.creditor,
+    amount: lien.amount,
+    recorded: lien.recorded,
+  })
+
+  agreements = closing.agreements.map(each => SavedAgreement {
+    yielder: closing.liens[each.yielder].creditor,
+    lifted: closing.liens[each.lifted].creditor,
+    limit: each.limit,
+  })
+
+  json.pretty(json.encode(Saved { price: closing.price, claims, agreements })) + "\n"
+}
+
+pub fn decode(bytes: [u8]) -> Closing {
+  saved = json.decode_saved<Saved>(bytes) catch e { fail Damaged { reason: "{e}" } }
+  var closing = Closing()
+  closing.price = saved.price
+  for each in saved.claims {
+    lien = Lien { creditor: each.creditor, amount: each.amount, recorded: each.recorded }
+    _ = closing.add_lien(lien) catch _ {
+      fail Damaged { reason: "two claims are named {each.creditor}" }
+    }
+  }
+
+  for each in saved.agreements {
+    (yielder, lifted) = (position(closing, each.yielder), position(closing, each.lifted))
+    if yielder == lifted {
+      fail Damaged { reason: "{each.yielder} has an agreement with itself" }
+    }
+
+    closing.draft(Agreement { yielder, lifted, limit: each.limit })
+  }
+
+  closing
+}
+
+fn position(closing: Closing, name: Str) -> Size {
+  closing.find_creditor(name)
+    else fail Damaged { reason: "an agreement names {name}, who has no claim" }
+}

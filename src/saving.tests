@@ -1,0 +1,50 @@
+// These tests run the program on a simulated machine, where it can be killed or started twice.
+import extra/tui
+import server/scenarios { HostProcess, becomes_true, main_host, start_command }
+import ./main
+
+fn shows(program: HostProcess, expected: Str) -> Bool {
+  becomes_true(5s, () => {
+    var pane = tui.Pane.new(80, 24, 0)
+    _ = pane.push(program.terminal_output().bytes)
+    pane.frame(0).text().contains(expected)
+  })
+}
+
+fn start() -> HostProcess { start_command("elm", has_terminal: true) }
+
+test "a change that's on the screen survives a kill" with scenarios {
+  scenarios.run(main.main, autostart: false, () => {
+    first = start()
+    first.type_text("p100\r")
+    expect shows(first, "$100.00")
+    first.signal(:kill)
+    _ = first.wait_for_exit(1s)
+    expect shows(start(), "$100.00")
+  })
+}
+
+test "a second copy on the same folder is turned away" with scenarios {
+  scenarios.run(main.main, autostart: false, () => {
+    first = start()
+    expect shows(first, "not set")
+    second = start()
+    second.type_text("p5\r")
+    first.type_text("p100\rq")
+    expect first.wait_for_exit(1s) == 0
+    expect second.wait_for_exit(1s) == 1
+    expect shows(start(), "$100.00")
+  })
+}
+
+test "a failed save is tried again until it works" with scenarios {
+  scenarios.run(main.main, autostart: false, () => {
+    program = start()
+    expect shows(program, "not set")
+    main_host().edit_disk(disk => disk.free_bytes = 0)
+    program.type_text("p100\r")
+    expect shows(program, "Not saved")
+    main_host().edit_disk(disk => disk.free_bytes = 1 << 20)
+    expect becomes_true(5s, () => scenarios.read_file("elm/closing.json") is not none)
+  })
+}
