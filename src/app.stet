@@ -1,4 +1,5 @@
 // The state of the interface, and what the officer can do to it. There are no ports here.
+import ./agreement_list
 import ./closing { Closing, RestedOn }
 import ./forms { LienForm, LiftForm, RangeForm, Refusal }
 import ./money { Amount }
@@ -28,6 +29,8 @@ pub data App {
   notice: Notice? = none,
   // Why the closing isn't on disk, if it isn't.
   save_failure: Text? = none,
+  // A list of agreements that's waiting for main to save it.
+  list_to_save: Text? = none,
 }
 
 // Every change to the closing goes through here, so that it can be undone.
@@ -99,7 +102,11 @@ pub fn App.start_choosing_range(edit self, range: PriceRange) {
   @prompt = :range(RangeForm { low: money.figure(range.low), high: money.figure(range.high) })
 }
 
-fn App.refuse(edit self, why: Str) { @notice = :refused(why) }
+pub fn App.request_list(edit self) {
+  @list_to_save = agreement_list.write(@closing) catch refusal { return @refuse(refusal.message) }
+}
+
+pub fn App.refuse(edit self, why: Str) { @notice = :refused(why) }
 
 // Acts on the prompt's answer. If that's refused, the prompt stays open and says why.
 pub fn App.submit(edit self) {

@@ -58,7 +58,7 @@ fn heading(price: Amount, closing: Closing) -> Cell {
 }
 
 fn total(payouts: Payouts) -> Cell {
-  Cell { text: money.figure(payouts.creditors.sum() + payouts.seller), style: styles.bold }
+  Cell { text: money.figure(payouts.total()), style: styles.bold }
 }
 
 // What a creditor receives and, if it has an agreement, how that differs from recording order.

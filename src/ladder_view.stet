@@ -116,7 +116,7 @@ fn dry_line(short: Amount) {
 
 fn totals(payouts: Payouts, layout: Layout) {
   seller = Line { creditor: "Seller's remainder", paid: money.figure(payouts.seller) }
-  total = Line { creditor: "Total", paid: money.figure(payouts.creditors.sum() + payouts.seller) }
+  total = Line { creditor: "Total", paid: money.figure(payouts.total()) }
   fixed_row(seller, layout, styles.plain)
   fixed_row(total, layout, styles.bold)
 }

@@ -68,6 +68,13 @@ fn autosave(folder: Path, edit state: State) {
   }
 }
 
+fn save_requested_list(folder: Path, edit app: App) {
+  list = app.list_to_save.take() else return
+  path: Path = "{folder}/agreements.txt"
+  io.save(path, list) catch e { return app.refuse("The list wasn't saved: {e}") }
+  app.notice = :done("Saved the list of agreements in {path.display()}.")
+}
+
 // Takes over the terminal, runs the view until it ends, and then puts the terminal back.
 fn run_on_screen(folder: Path, edit state: State) -> ui.Ending {
   options = ui.Options { theme: styles.theme, uses_alt: false }
@@ -75,6 +82,7 @@ fn run_on_screen(folder: Path, edit state: State) -> ui.Ending {
     ui.run(edit state, options, (edit draft, edit provider) => with ui.View = edit provider {
       view.show(edit draft.app)
       autosave(folder, edit draft)
+      save_requested_list(folder, edit draft.app)
     })
   }) catch e {
     fail Failure { message: "can't use the terminal: {e}" }

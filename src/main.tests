@@ -59,3 +59,22 @@ test "it says so if there's no terminal" {
   Terminal.attached = false
   expect main() == 1 and Log.lines.any(line => line.contains("can't use the terminal"))
 }
+
+test "s saves the list of agreements, and a contradiction leaves the last one as it was" {
+  run_as_written()
+  Stdin.after(1s, "{two_claims}l\rs")
+  Stdin.after(2s, "\x1b[Bl\rs")
+  Stdin.after(3s, "q")
+  expect main() == 0
+  expect Stdout.out.contains("Saved the list") and Stdout.out.contains("Settle the contradiction")
+  list = io.read_text("elm/agreements.txt")
+  expect list.contains("1. To be signed by Bank") and not list.contains("signed by Roofer")
+}
+
+test "a list that can't be saved says so" {
+  run_as_written()
+  Fs.free_bytes = 0
+  Stdin.after(1s, "s")
+  Stdin.after(2s, "q")
+  expect main() == 0 and Stdout.out.contains("The list wasn't saved")
+}

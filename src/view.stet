@@ -28,6 +28,7 @@ pub fn show(edit app: App) {
   }
 
   if ui.is_pressed(:char('p'), help: "price") { app.prompt = :price("") }
+  if ui.is_pressed(:char('s'), help: "save list") { app.request_list() }
   if ui.is_pressed(:char('u'), help: "undo") { app.undo() }
   if ui.is_pressed(:char('q'), help: "quit") { ui.quit() }
   notice_line(app)

@@ -10,6 +10,8 @@ pub data Lien { creditor: Name, amount: Debt, recorded: time.Date }
 
 pub data Payouts { creditors: List<Amount>, seller: Amount }
 
+pub fn Payouts.total(self) -> Amount { @creditors.sum() + @seller }
+
 // The cents that a creditor receives by recording order: what the claims before it leave of the
 // price, up to what it's owed.
 pub spec fn due_by_record(liens: [Lien], price: Amount, who: Int) -> Int {

@@ -1,0 +1,76 @@
+// The list of agreements needed, as plain text to print or send.
+import unicode
+import ./closing { Closing }
+import ./forms { Refusal }
+import ./money { Amount }
+import ./waterfall { Agreement, Lien }
+import ./wording
+
+// Agreements keep the numbers that they have on the screen.
+pub fn write(closing: Closing) -> Text {
+  if not closing.contradictions().is_empty() {
+    fail Refusal { message: "Settle the contradiction before you save the list." }
+  }
+
+  var needed = List<Text>(), idle = List<Text>()
+  for at, is_needed in closing.ladder().is_needed {
+    agreement = closing.agreements[at]
+    if is_needed {
+      needed.push("{at + 1}. {entry(closing, agreement)}")
+    } else {
+      idle.push("{at + 1}. {wording.parties(closing, agreement)}, {wording.terms(agreement)}.\n")
+    }
+  }
+
+  opening = if needed.is_empty() {
+    "None. The claims are paid in recording order.\n"
+  } else {
+    "They take effect in this order.\n"
+  }
+
+  var sections: List<Text> = ["AGREEMENTS NEEDED\n", opening]
+  sections.append(needed)
+  if not idle.is_empty() { sections.append(["DRAFTED BUT NOT NEEDED\n", idle.join("")]) }
+  if closing.price is some(price) {
+    sections.append(["PAYOUTS AT {money.dollars(price)}\n", payout_table(closing, price)])
+  }
+
+  sections.join("\n")
+}
+
+fn entry(closing: Closing, agreement: Agreement) -> Text {
+  (yielder, lifted) = (closing.liens[agreement.yielder], closing.liens[agreement.lifted])
+  """
+    To be signed by {yielder.creditor}
+       {described(yielder)}
+       gives up its place, {wording.terms(agreement)}, to
+       {described(lifted)}.
+
+    """
+}
+
+fn described(lien: Lien) -> Text {
+  "{lien.creditor} ({money.dollars(lien.amount)}, recorded {lien.recorded})"
+}
+
+fn payout_table(closing: Closing, price: Amount) -> Text {
+  (some(agreed), some(by_record)) = (
+    closing.payouts(price),
+    closing.without_agreements().payouts(price),
+  ) else panic("nothing contradicts")
+
+  var rows: List<List<Text>> = [["Creditor", "Owed", "By record", "As agreed"]]
+  for who, lien in closing.liens {
+    rows.push(
+      row(lien.creditor, money.figure(lien.amount), by_record.creditors[who], agreed.creditors[who])
+    )
+  }
+
+  rows.push(row("Seller's remainder", "", by_record.seller, agreed.seller))
+  rows.push(row("Total", "", by_record.total(), agreed.total()))
+  unicode.format_table(rows, [:left, :right, :right, :right])
+}
+
+fn row(name: Str, owed: Str, by_record: Amount, agreed: Amount) -> List<Text> {
+  [name, owed, money.figure(by_record), money.figure(agreed)]
+}

@@ -1,0 +1,50 @@
+import ./samples { closing_of, liens_of }
+
+test "the list says who signs what, and what everyone is then paid" {
+  agreements = [
+    Agreement { yielder: 1, lifted: 2 },
+    Agreement { yielder: 1, lifted: 0 },
+    Agreement { yielder: 0, lifted: 2, limit: 100 },
+  ]
+  var closing = closing_of(liens_of([1000, 500, 300]), agreements)
+  closing.price = 1050
+  expect write(closing) == """
+    AGREEMENTS NEEDED
+
+    They take effect in this order.
+
+    1. To be signed by B
+       B ($500.00, recorded 2002-01-01)
+       gives up its place, wholly, to
+       C ($300.00, recorded 2003-01-01).
+
+    3. To be signed by A
+       A ($1,000.00, recorded 2001-01-01)
+       gives up its place, up to $100.00, to
+       C ($300.00, recorded 2003-01-01).
+
+    DRAFTED BUT NOT NEEDED
+
+    2. B gives up its place to A, wholly.
+
+    PAYOUTS AT $1,050.00
+
+    Creditor                Owed  By record  As agreed
+    A                   1,000.00   1,000.00     950.00
+    B                     500.00      50.00       0.00
+    C                     300.00       0.00     100.00
+    Seller's remainder                 0.00       0.00
+    Total                          1,050.00   1,050.00
+
+    """
+}
+
+test "with no agreements and no price, it says that none is needed" {
+  expect write(closing_of(liens_of([5]), []))
+    == "AGREEMENTS NEEDED\n\nNone. The claims are paid in recording order.\n"
+}
+
+test "there's no list under a contradiction" {
+  both_ways = [Agreement { yielder: 0, lifted: 1 }, Agreement { yielder: 1, lifted: 0 }]
+  expect write(closing_of(liens_of([5, 5]), both_ways)) fails Refusal { .. }
+}
