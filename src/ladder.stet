@@ -30,6 +30,14 @@ pub fn Rung.paid(self, payouts: Payouts) -> Amount {
   min(@amount, max(0, payouts.creditors[@who] - @above))
 }
 
+// The lowest price at which a creditor is paid in full, or none if that's above any price.
+pub fn Ladder.price_to_clear(self, who: Size) -> Amount? {
+  last = @rungs.find_last_where(rung => rung.who == who) else panic("each claim has a rung")
+  var price: Amount = 0
+  for rung in @rungs[..last + 1] { price = try price.checked_add(rung.amount) }
+  price
+}
+
 // The creditors that this rung could be lifted over, from the top down.
 pub fn Ladder.creditors_above(self, rung: Size) -> List<Size> {
   lifted = @rungs[rung].who

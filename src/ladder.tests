@@ -64,13 +64,16 @@ test "the ladder and the payouts match a queue of single cents" (
   liens = small_liens(first, rest)
   agreements = agreements_of(lifts, liens.size)
   queue = queue_of_cents(liens, agreements)
-  rungs = Ladder(liens, agreements).rungs
+  ladder = Ladder(liens, agreements)
+  rungs = ladder.rungs
   expect rungs.flat_map(rung => List.filled(rung.amount.units, rung.who)) == queue
 
   for cents in 0..=queue.size + 1 {
     payouts = waterfall.pay(liens, agreements, Usd.units(cents))
     for who, paid in payouts.creditors {
       expect paid.units == queue.first_items(cents).count(owner => owner == who)
+      clears_at = ladder.price_to_clear(who) else panic("these claims are small")
+      expect (paid == liens[who].amount) == (cents >= clears_at.units)
     }
 
     var left = cents

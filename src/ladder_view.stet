@@ -2,6 +2,7 @@
 import extra/term_ui as ui
 import extra/tui { Style }
 import ./app { App }
+import ./closing { Closing }
 import ./ladder { Rung }
 import ./money { Amount }
 import ./styles
@@ -31,7 +32,12 @@ pub fn show(edit app: App) {
     }
 
     ui.with_size((columns, _) => rungs(edit app, columns))
-    if app.closing.liens.is_empty() { return }
+    who = app.selected_creditor() else return
+    if app.closing.contradictions().is_empty() {
+      ui.separator()
+      ui.text(summary(app.closing, who))
+    }
+
     if ui.is_pressed(:char('l'), help: "lift") { app.start_lifting() }
     if ui.is_pressed(:char('e'), help: "edit") or ui.is_pressed(:enter) { app.start_correcting() }
     if ui.is_pressed(:char('d'), help: "delete") { app.remove_claim() }
@@ -78,6 +84,27 @@ fn rungs(edit app: App, columns: Size) {
   })
 
   if payouts is some(paid) { totals(paid, layout) }
+}
+
+// The selected claim as a whole, since it may be spread over several rungs.
+fn summary(closing: Closing, who: Size) -> Text {
+  lien = closing.liens[who]
+  var text = "{lien.creditor}: "
+  if closing.expected_payouts() is some(payouts) {
+    text += "{money.dollars(payouts.creditors[who])} of "
+  }
+
+  text += money.dollars(lien.amount)
+  if closing.ladder().price_to_clear(who) is some(price) {
+    text += ", in full from a price of {money.dollars(price)}"
+  }
+
+  text += "."
+  if closing.liens.count(other => other.recorded == lien.recorded) > 1 {
+    text += " It shares its date with another claim, and the one listed first ranks first."
+  }
+
+  text
 }
 
 fn rung_line(at: Size, rung: Rung, lien: Lien, paid: Amount?) -> Line {

@@ -156,3 +156,26 @@ test "u undoes each change in turn" {
   expect desk.app.closing == house
   expect desk.press("uuuuu").contains("nothing to undo") and desk.app.closing.liens == []
 }
+
+test "the selected claim is summed up, with the price that would clear it" {
+  var desk = Desk.with_house()
+  screen = desk.press("l{up}\r{down}").replace("\n", " ")
+  expect screen.contains(
+    "First Bank: $220,000.00 of $250,000.00, in full from a price of $340,000.00."
+  )
+}
+
+test "a tie in dates is pointed out" {
+  var desk = Desk.with_house()
+  expect not desk.press("").contains("shares its date")
+  expect desk.press("aPlumber\r900\r2023-06-30\r").replace("\n", " ").contains("shares its date")
+}
+
+test "the largest amounts can be entered, lifted, compared and listed" {
+  most = "92,233,720,368,547,758.07"
+  var desk = Desk()
+  desk.session.resize((140, 24))
+  screen = desk.press("aA\r{most}\r0000-01-01\raB\r{most}\r9999-12-31\rp{most}\rl0.01\r")
+  expect screen.contains("Total {most}") and screen.contains("B: $0.01 of ${most}.")
+  expect desk.press("c\x1b[Cs").contains(most) and desk.app.list_to_save is not none
+}
