@@ -17,25 +17,17 @@ pub fn show(edit app: App) {
     is_needed = app.closing.ladder().is_needed
     selected = app.agreement
     has_focus = ui.has_focus("agreements")
-    app.agreement = ui.list(
-      "agreements",
-      count,
-      selected,
-      height: :fixed(min(count, max_rows)),
-      at => {
-        ui.row(gap: 2, () => {
-          agreement = app.closing.agreements[at]
-          style = styles.highlight(has_focus and at == selected)
-          ui.label("{at + 1}", align: :right, width: :fixed("{count}".size))
-          ui.label(wording.parties(app.closing, agreement), style: style, width: :fill)
-          ui.label(wording.terms(agreement))
-          if is_named(found, at) { ui.label("contradicted", style: styles.bad) }
-          if found.is_empty() and not is_needed[at] {
-            ui.label("not needed", style: styles.warning)
-          }
-        })
-      },
-    )
+    app.agreement = ui.list("agreements", count, selected, height: :at_most(max_rows), at => {
+      ui.row(gap: 2, () => {
+        agreement = app.closing.agreements[at]
+        style = styles.highlight(has_focus and at == selected)
+        ui.label("{at + 1}", align: :right, width: :fixed("{count}".size))
+        ui.text(wording.parties(app.closing, agreement), style: style, width: :fill)
+        ui.label(wording.terms(agreement))
+        if is_named(found, at) { ui.label("contradicted", style: styles.bad) }
+        if found.is_empty() and not is_needed[at] { ui.label("not needed", style: styles.warning) }
+      })
+    })
 
     if ui.is_pressed(:char('e'), help: "limit") or ui.is_pressed(:enter) { app.start_limiting() }
     if ui.is_pressed(:char('d'), help: "withdraw") { app.withdraw() }

@@ -77,9 +77,11 @@ fn rungs(edit app: App, columns: Size) {
     paid = payouts.map(each => rung.paid(each))
     paid_style = paid.map(received => styles.paid(received, rung.amount)) else styles.plain
     name_style = styles.highlight(has_focus and at == selected)
+    is_first_short = first_short == some(at)
+    if is_first_short and paid == 0 { dry_line("The money runs out here") }
     row(rung_line(at, rung, liens[rung.who], paid), layout, name_style, paid_style)
-    if first_short == some(at) {
-      dry_line(rung.amount - (paid else panic("it was paid short")))
+    if is_first_short and paid is some(part) and part > 0 {
+      dry_line("The money runs out here, {money.dollars(rung.amount - part)} short of that rung")
     }
   })
 
@@ -134,10 +136,10 @@ fn bar(paid: Amount, owed: money.Debt) -> Text {
   "█".repeat(filled) + "░".repeat(bar_width - filled)
 }
 
-fn dry_line(short: Amount) {
-  text = "── The money runs out here, {money.dollars(short)} short of that rung "
+fn dry_line(text: Str) {
   ui.canvas(height: :fixed(1), (edit frame) => {
-    frame.put(0, 0, text + "─".repeat(frame.columns), styles.warning)
+    frame.put(0, 0, "─".repeat(frame.columns), styles.warning)
+    frame.put(0, 0, tui.truncate("── {text} ", frame.columns), styles.warning)
   })
 }
 

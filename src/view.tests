@@ -179,3 +179,16 @@ test "the largest amounts can be entered, lifted, compared and listed" {
   expect screen.contains("Total {most}") and screen.contains("B: $0.01 of ${most}.")
   expect desk.press("c\x1b[Cs").contains(most) and desk.app.list_to_save is not none
 }
+
+test "money that ends with a rung runs out above the next one" {
+  var desk = Desk.with_house()
+  rows = desk.press("p250000\r").lines().map(row => Text(row.replace("─", "").trim()))
+  expect rows[4] == "The money runs out here" and rows[5].starts_with("2 Credit Union")
+}
+
+test "an agreement between long names shows both of them" {
+  var desk = Desk()
+  _ = desk.press("aFirst National Bank of the Lower Valley\r10\r2001-01-01\r")
+  screen = desk.press("aTeachers and Nurses Federal Credit Union\r10\r2002-01-01\rl\r")
+  expect screen.contains("gives up its place to") and screen.contains("Federal Credit Union\n╰")
+}
