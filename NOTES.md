@@ -28,3 +28,18 @@
   two names, such as "First Bank" and "First Bank credit line".
 - A claim whose date is corrected goes after the others of its new day.
 - Removing a claim removes the agreements that its creditor is a party to.
+- A claim lifted over a smaller one gets only that one's place. The rest of it stays behind any
+  creditors in between, until they sign too.
+- A creditor can pass on a place that it was given. If A yields to B and then B to C, A can end up
+  ahead of B. That isn't a contradiction, since anything else would let B and C change A's payout.
+- Agreements contradict each other if who yields to whom goes in a circle, whatever their limits, or
+  if they put different limits on the same lift. The officer is warned, but may draft them. Until
+  that's settled, the claims stand in recording order, nothing can be lifted and no list is saved.
+- A lift that would change nothing at any price is refused. An agreement that a later edit leaves
+  with no effect is kept, and marked as not needed on the screen and in the list.
+- Amounts are in dollars and whole cents, and are never rounded. A claim or a limit is above zero.
+  Dates are written as 2019-03-28, and may be in the future.
+- Undo goes back as far as the start of the sitting.
+- A folder can be open in one copy of the program at a time, and a closing.json that can't be read
+  is left alone. A failed save is shown and tried again. If it still fails at the end, the closing
+  is printed, and the program exits with 1.

@@ -49,6 +49,7 @@ pub data Agreement { yielder: Size, lifted: Size, limit: Debt? = none }
   where yielder != lifted, "a creditor can't agree with itself"
 
 pub fn Agreement.involves(self, who: Int) -> Bool {
+  // The claims about third parties use this, so widening it would quietly weaken them.
   claim result == (who == @yielder or who == @lifted)
 
   who == @yielder or who == @lifted

@@ -1,21 +1,25 @@
-// Types into the built program, PROGRAM, on a terminal of its own, and checks what it draws.
-//
-// Keep this to starting, a key or two and quitting. Test whole screens with a ui.Session.
+// Types into the built program, PROGRAM, on a terminal of its own, and checks what it draws and
+// saves. Whole screens are tested with a ui.Session.
 import exec
+import io
 import net
 import settings
 import tasks
 import extra/tui
 
+// Keys to type, and what the screen should then show.
+data Step { keys: Str, shows: Str }
+
 // Plays the program's output on `screen`, which is a terminal emulator, until that shows `text`.
 fn wait_for(terminal: net.Conn, edit screen: tui.Pane, text: Str) {
   while not screen.frame(0).text().contains(text) {
-    output = tasks.limit_waits(10s, () => terminal.next()) catch _ { none }
+    output = tasks.limit_waits(30s, () => terminal.next()) catch _ { none }
     _ = screen.push(output else panic("it didn't show {text}, but {screen.frame(0).text()}"))
   }
 }
 
-fn main() {
+// Runs the program in the current folder, takes these steps and quits.
+fn sit(steps: [Step]) {
   program = settings.program("PROGRAM") else panic("PROGRAM isn't set")
   options = exec.Start {
     input: :terminal,
@@ -28,12 +32,54 @@ fn main() {
   :started(child) = exec.start(program, options) else panic("it didn't start")
   terminal = Exec.stream(child, :input) else panic("it has no terminal")
   var screen = tui.Pane.new(80, 24, 0)
-  wait_for(terminal, edit screen, "not set")
-  terminal.add("p100\r".bytes)
-  wait_for(terminal, edit screen, "$100.00")
+  wait_for(terminal, edit screen, "Who Gets Paid First")
+  for step in steps {
+    terminal.add(step.keys.bytes)
+    wait_for(terminal, edit screen, step.shows)
+  }
+
   terminal.add("q".bytes)
 
   // Read to the end, since it can't end while the terminal's buffer is full.
-  while tasks.limit_waits(10s, () => terminal.next()) is not none {}
+  while tasks.limit_waits(30s, () => terminal.next()) is not none {}
   if not exec.wait_for_end(child) is :exited(0) { panic("it didn't end cleanly") }
+}
+
+fn expect_in_list(text: Str) {
+  list = io.read_text("agreements.txt")
+  if not list.contains(text) { panic("the list doesn't have {text}") }
+}
+
+// The example in README.md, with the list saved in a second sitting.
+fn one_house() {
+  sit([
+    Step { keys: "aFirst Bank\r250000\r2015-03-02\r", shows: "250,000.00" },
+    Step { keys: "aCredit Union\r60000\r2018-09-14\r", shows: "60,000.00" },
+    Step { keys: "aRoofer\r30000\r2023-06-30\rp280000\r", shows: "The money runs out here" },
+    Step { keys: "l\x1b[A\r", shows: "First Bank gives up its place to Roofer" },
+  ])
+
+  sit([Step { keys: "c", shows: "+20,000.00" }, Step { keys: "s", shows: "Saved the list" }])
+  expect_in_list("1. To be signed by First Bank")
+  expect_in_list("Credit Union         60,000.00   30,000.00   30,000.00")
+}
+
+// Far more than any house has: a thousand claims, each giving up its place to the next.
+fn a_thousand_claims() {
+  claims = List.filled_by(1000, n => {
+    `{"creditor":"L` + "{n}" + `","amount":` + "{100 + n}" + `,"recorded":"2020-01-01"}`
+  })
+
+  agreements =
+    List.filled_by(999, n => { `{"yielder":"L` + "{n}" + `","lifted":"L` + "{n + 1}" + `"}` })
+
+  lists = `"claims":[` + claims.join(",") + `],"agreements":[` + agreements.join(",") + "]"
+  io.save("closing.json", `{"price":300000,` + lists + "}")
+  sit([Step { keys: "c", shows: "340,000.00" }, Step { keys: "s", shows: "Saved the list" }])
+  expect_in_list("999. To be signed by L998")
+}
+
+fn main() {
+  one_house()
+  a_thousand_claims()
 }
