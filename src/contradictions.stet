@@ -96,10 +96,6 @@ fn group(causes: [Cause?]) -> List<Contradiction> {
 
   var found = List<Contradiction>()
   for at, each in causes {
-    invariant every done in 0..at {
-      if causes[done] is not none { is_named(found, done) }
-    }
-
     cause = each else continue
     if found.find_where(known => known.cause == cause) is some(known) {
       found[known].agreements.push(at)

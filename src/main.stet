@@ -61,6 +61,7 @@ fn save_changes(folder: Path, edit state: State) {
 
 // Work goes on after a failure. The screen says so until another try succeeds.
 fn autosave(folder: Path, edit state: State) {
+  // Each change or undo makes the history longer or shorter.
   is_changed = ui.has_changed("changes", "{state.app.earlier.size}")
   is_retry = state.app.save_failure is not none and ui.every("retry", retry_interval)
   if is_changed or is_retry {

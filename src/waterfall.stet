@@ -34,7 +34,6 @@ pub fn pay_by_record(liens: [Lien], price: Amount) -> Payouts {
   for at, lien in liens {
     invariant creditors.size == at and creditors.sum() + left == price
     invariant left.units == max(0, price.units - owed(liens[..at]))
-    invariant every who in 0..at { creditors[who].units == due_by_record(liens, price, who) }
 
     paid: Amount = min(lien.amount, left)
     creditors.push(paid)
@@ -124,6 +123,7 @@ pub fn pay(liens: [Lien], agreements: [Agreement], price: Amount) -> Payouts {
   Payouts { creditors, seller } = pay_by_record(liens, price)
   var paid = take creditors
   for at, agreement in agreements {
+    // An agreement only moves money, so the total stays at the price.
     invariant paid.size == liens.size and paid.sum() + seller == price
     invariant every who in 0..liens.size {
       paid[who].units == due(liens, agreements[..at], price, who)
@@ -197,7 +197,6 @@ pub proof fn others_are_paid_as_without_it(
 
   end = agreements.size - 1
   if at < end {
-    prove agreements.without(at)[..end - 1] == agreements[..end].without(at)
     others_are_paid_as_without_it(liens, agreements[..end], at, price, who)
     others_are_paid_as_without_it(liens, agreements[..end], at, price, agreements[end].yielder)
     others_are_paid_as_without_it(liens, agreements[..end], at, price, agreements[end].lifted)
