@@ -11,8 +11,9 @@
 4. **What if two agreements share a creditor?** They can't be independent: once C is paid out of B's
    place, it needs less out of A's. So they take effect in the order that they were drafted, and each
    trades only what its two creditors hold by then. To keep rule 2, an agreement can't be withdrawn
-   or given another limit while a later one has either of its creditors, unless it's part of a
-   contradiction.
+   or given another limit while a later one is between either of its creditors and a third. That
+   holds under a contradiction too, so settling one in favor of the newer agreement can mean
+   withdrawing the later ones first, and drafting them again.
 
 ## Rules that must always hold
 1. The payouts and the seller's remainder add up to the price, to the cent.

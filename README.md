@@ -39,7 +39,7 @@ These are about the payout that's worked out for each creditor, for any claims a
 - Nobody is paid more than they're owed, and the seller gets nothing while a creditor is short.
 - Claims stay in order of date, and a creditor that's in no agreement is paid by that order alone.
 - Drafting an agreement changes no payout but its two creditors'. The same goes for withdrawing
-  one or changing its limit, unless a contradiction was already holding the payouts back.
+  one or changing its limit, even while a contradiction is holding the payouts back.
 - Drafting an agreement never costs the lifted claim anything, or the signer more than its limit.
 - Adding, editing or deleting a claim never moves an agreement to another creditor.
 - Agreements that go in a circle, or put two limits on one lift, are all found, and there's then no

@@ -3,7 +3,7 @@ import unicode
 import ./contradictions { Contradiction, has_rival, is_circle, is_named }
 import ./ladder { Ladder }
 import ./money { Amount, Debt }
-import ./waterfall { Agreement, Lien, Payouts, are_among, due, has_no_successor }
+import ./waterfall { Agreement, Lien, Payouts, are_among, due, nothing_rests_on, rests_on }
 
 pub type Closing {
   pub price: Amount? = none,
@@ -153,23 +153,28 @@ pub fn Closing.draft(edit self, agreement: Agreement) {
   require agreement.yielder < @liens.size, agreement.lifted < @liens.size
 
   claim @liens == old @liens and @agreements == old @agreements + [agreement]
+  claim spares_third_parties(old self, self, agreement)
 
   @agreements.push(agreement)
 }
 
-// Returns the last agreement that stands in the way of changing this one. A later agreement with
-// one of the same creditors trades the places that this one left, so a change here would reach its
-// other creditor. Under a contradiction there are no payouts to protect, and any agreement in it
-// may give way.
+// Returns the last agreement that stands in the way of changing this one. A later agreement between
+// one of its creditors and a third trades the places that this one left, so a change here would
+// reach the third. That's so under a contradiction too, since the payouts come back once it's
+// settled.
 pub fn Closing.obstacle(self, at: Size) -> Size? {
   require at < @agreements.size
 
-  claim (result is none) == (has_no_successor(@agreements, at) or is_named(@contradictions(), at))
+  claim (result is none) == nothing_rests_on(@agreements, at)
 
-  if is_named(@contradictions(), at) { return none }
+  // An obstacle is always a later agreement, so withdrawing from the end settles any contradiction.
+  claim if result is some(later) {
+    at < later < @agreements.size and rests_on(@agreements[later], @agreements[at])
+  }
+
   one = @agreements[at]
   last = try @agreements.find_last_where(each => {
-    each.involves(one.yielder) or each.involves(one.lifted)
+    one.involves(each.yielder) != one.involves(each.lifted)
   })
 
   if last > at { last } else { none }
@@ -181,10 +186,10 @@ pub fn Closing.withdraw(edit self, at: Size) {
   claim succeeds == ((old self).obstacle(at) is none)
   claim @liens == old @liens
   claim @agreements == if succeeds { (old @agreements).without(at) } else { old @agreements }
-  claim if (old self).contradictions().is_empty() { spares_third_parties(old self, self, at) }
+  claim spares_third_parties(old self, self, (old @agreements)[at])
 
   if @obstacle(at) is some(later) { fail RestedOn { later } }
-  proof if has_no_successor(@agreements, at) { can_be_taken_out(@liens, @agreements, at) }
+  proof if nothing_rests_on(@agreements, at) { can_be_taken_out(@liens, @agreements, at) }
   _ = @agreements.remove(at)
 }
 
@@ -197,17 +202,17 @@ pub fn Closing.set_limit(edit self, at: Size, limit: Debt?) {
     @agreements[at] == Agreement { ..(old @agreements)[at], limit }
   }
 
-  claim if (old self).contradictions().is_empty() { spares_third_parties(old self, self, at) }
+  claim spares_third_parties(old self, self, (old @agreements)[at])
 
   if @obstacle(at) is some(later) { fail RestedOn { later } }
-  proof if has_no_successor(@agreements, at) { can_be_taken_out(@liens, @agreements, at) }
+  proof if nothing_rests_on(@agreements, at) { can_be_taken_out(@liens, @agreements, at) }
   @agreements[at].limit = limit
-  proof if has_no_successor(@agreements, at) { can_be_taken_out(@liens, @agreements, at) }
+  proof if nothing_rests_on(@agreements, at) { can_be_taken_out(@liens, @agreements, at) }
 }
 
-// **Third parties.** At every price, all but this agreement's two creditors are paid as before.
-spec fn spares_third_parties(before: Closing, after: Closing, at: Int) -> Bool {
-  changed = before.agreements.get(at) else return false
+// **Third parties.** At every price, all but this agreement's two creditors are due what they were.
+// A contradiction only holds back what's due, so this carries a payout from before one to after it.
+spec fn spares_third_parties(before: Closing, after: Closing, changed: Agreement) -> Bool {
   every price: Amount {
     every who in 0..before.liens.size {
       changed.involves(who)
@@ -218,7 +223,7 @@ spec fn spares_third_parties(before: Closing, after: Closing, at: Int) -> Bool {
 }
 
 proof fn can_be_taken_out(liens: [Lien], agreements: [Agreement], at: Int) {
-  require has_no_successor(agreements, at)
+  require nothing_rests_on(agreements, at)
 
   claim every price: Amount {
     every who in 0..liens.size {

@@ -68,3 +68,39 @@ test "either side of a contradiction may give way" {
   closing.withdraw(each(1, 2))
   expect closing.contradictions() == []
 }
+
+test "a contradiction doesn't free an agreement that a third creditor's rests on" {
+  lifts = [Agreement { yielder: 0, lifted: 1 }, Agreement { yielder: 1, lifted: 2 }]
+  var closing = closing_of(liens_of([100_000, 50_000, 30_000]), lifts)
+  expect closing.payouts(100_000)?.creditors == [50_000, 20_000, 30_000]
+
+  closing.draft(
+    each(Agreement { yielder: 1, lifted: 0 }, Agreement { yielder: 0, lifted: 1, limit: 5 })
+  )
+  expect closing.contradictions()[0].agreements == [0, 2]
+  expect closing.withdraw(0) fails RestedOn { later: 1 }
+  expect closing.set_limit(0, 5) fails RestedOn { later: 1 }
+
+  closing.withdraw(2)
+  expect closing.payouts(100_000)?.creditors == [50_000, 20_000, 30_000]
+}
+
+test "a circle of three is settled from its last agreement" {
+  circle = [
+    Agreement { yielder: 0, lifted: 1 },
+    Agreement { yielder: 1, lifted: 2 },
+    Agreement { yielder: 2, lifted: 0 },
+  ]
+  var closing = closing_of(liens_of([100, 50, 30]), circle)
+  expect closing.withdraw(each(0, 1)) fails RestedOn { later: 2 }
+  closing.withdraw(2)
+  expect closing.contradictions() == []
+}
+
+test "either of two rival limits may be changed to match the other" {
+  rivals = [Agreement { yielder: 0, lifted: 1, limit: 5 }, Agreement { yielder: 0, lifted: 1 }]
+  var closing = closing_of(liens_of([100, 50]), rivals)
+  at = each(0, 1)
+  closing.set_limit(at, rivals[1 - at].limit)
+  expect closing.contradictions() == []
+}

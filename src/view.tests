@@ -145,6 +145,16 @@ test "an agreement that a later one rests on says which" {
   expect desk.press("{down}dd").contains("3 Roofer") and desk.app.closing.agreements == []
 }
 
+test "settling a contradiction between two creditors takes nothing from a third" {
+  var desk = Desk()
+  _ = desk.press("aA\r100000\r2001-01-01\raB\r50000\r2002-01-01\rl\r")
+  paid_in_full = "1 C 2003-01-01 30,000.00 30,000.00"
+  expect desk.press("aC\r30000\r2003-01-01\rl{up}\rp100000\r").contains(paid_in_full)
+  expect desk.press("{down}{down}l\r").contains("Agreements 1 and 3 go in a circle")
+  expect desk.press("\t{up}{up}d").contains("Withdraw agreement 2 first")
+  expect desk.press("{down}{down}d").contains(paid_in_full)
+}
+
 test "u undoes each change in turn" {
   var desk = Desk.with_house()
   house = copy desk.app.closing

@@ -176,14 +176,17 @@ pub proof fn a_bystander_is_paid_by_record(
   }
 }
 
-// Whether no agreement after the one at this position has either of its creditors.
-pub spec fn has_no_successor(agreements: [Agreement], at: Int) -> Bool {
-  0 <= at < agreements.size and every later in agreements[at + 1..] {
-    not later.involves(agreements[at].yielder) and not later.involves(agreements[at].lifted)
-  }
+// Whether `later` is between one of the creditors of `earlier` and a third.
+pub spec fn rests_on(later: Agreement, earlier: Agreement) -> Bool {
+  earlier.involves(later.yielder) != earlier.involves(later.lifted)
 }
 
-// Such an agreement can be taken out without changing what anyone else receives.
+pub spec fn nothing_rests_on(agreements: [Agreement], at: Int) -> Bool {
+  0 <= at < agreements.size
+    and every later in agreements[at + 1..] { not rests_on(later, agreements[at]) }
+}
+
+// An agreement that nothing rests on can be taken out without changing what anyone else receives.
 pub proof fn others_are_paid_as_without_it(
   liens: [Lien],
   agreements: [Agreement],
@@ -191,14 +194,16 @@ pub proof fn others_are_paid_as_without_it(
   price: Amount,
   who: Int,
 ) {
-  require has_no_successor(agreements, at), not agreements[at].involves(who)
+  require nothing_rests_on(agreements, at), not agreements[at].involves(who)
 
   claim due(liens, agreements, price, who) == due(liens, agreements.without(at), price, who)
 
   end = agreements.size - 1
   if at < end {
     others_are_paid_as_without_it(liens, agreements[..end], at, price, who)
-    others_are_paid_as_without_it(liens, agreements[..end], at, price, agreements[end].yielder)
-    others_are_paid_as_without_it(liens, agreements[..end], at, price, agreements[end].lifted)
+    if agreements[end].involves(who) {
+      others_are_paid_as_without_it(liens, agreements[..end], at, price, agreements[end].yielder)
+      others_are_paid_as_without_it(liens, agreements[..end], at, price, agreements[end].lifted)
+    }
   }
 }
