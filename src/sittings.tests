@@ -3,6 +3,7 @@ import ./closing { Closing }
 import ./desk { Desk, clear, down, escape, up }
 import ./money { Usd }
 import ./samples { Few }
+import ./waterfall { Agreement }
 
 type Steps = Int where 0 <= it <= 4
 
@@ -51,12 +52,13 @@ fn Desk.act(edit self, action: Action, turn: Int) -> Text {
   @press(escape)
 }
 
-// The creditors whose payout differs at some price, if both closings have payouts.
+// The creditors whose payout differs at some price. Every amount is a multiple of the step.
 fn affected(before: Closing, after: Closing) -> Set<Int> {
   var creditors = Set<Int>()
-  for step in 0..60 {
+  for step in 0..=max(60, before.liens.sum(lien => lien.amount.units) / 1_000_000 + 1) {
     price = Usd(step * 10_000)
-    (some(had), some(has)) = (before.payouts(price), after.payouts(price)) else break
+    (some(had), some(has)) =
+      (before.payouts(price), after.payouts(price)) else panic("both are settled")
     expect had.seller == has.seller
     for who, paid in has.creditors {
       if paid != had.creditors[who] { creditors.add(who) }
@@ -66,29 +68,79 @@ fn affected(before: Closing, after: Closing) -> Set<Int> {
   creditors
 }
 
-test "whatever is done, the screen adds up and agreements reach only their two creditors" (
-  actions: List<Action>,
-) {
+// The two creditors of the one agreement that was drafted, withdrawn or given another limit.
+fn parties_to_change(before: [Agreement], after: [Agreement]) -> Set<Int> {
+  if before == after { return Set() }
+  if before.size > after.size { return parties_to_change(after, before) }
+
+  var at = 0
+  while at < before.size and before[at] == after[at] { at += 1 }
+  changed = after[at]
+  if before.size == after.size {
+    expect changed == Agreement { ..before[at], limit: changed.limit }
+    expect after[at + 1..] == before[at + 1..]
+  } else {
+    expect after[at + 1..] == before[at..]
+  }
+
+  Set.of([Int(changed.yielder), changed.lifted])
+}
+
+// Returns the closing that these actions leave.
+fn check_sitting(actions: [Action]) -> Closing {
   var desk = Desk.with_house()
-  for turn, action in actions.first_items(12) {
+
+  // The last closing that had payouts, and the creditors whose agreements have changed since.
+  var settled = copy desk.app.closing, parties = Set<Int>()
+  for turn, action in actions {
     before = copy desk.app.closing
     screen = desk.act(action, turn)
     after = desk.app.closing
-
-    if after.contradictions().is_empty() {
-      if after.price is some(price) { expect screen.contains("Total {money.figure(price)}\n") }
+    if after.liens == before.liens {
+      parties.add_all(parties_to_change(before.agreements, after.agreements))
     } else {
+      // A change to a claim may reach anyone.
+      parties.extend(List.filled_by(after.liens.size, who => Int(who)))
+    }
+
+    if not after.contradictions().is_empty() {
       expect screen.contains("Agreements ") and screen.contains("No payouts until")
       expect not screen.contains("Total") and not screen.contains("█") and not screen.contains("░")
+      continue
     }
 
-    if after.liens == before.liens and after.agreements != before.agreements {
-      reached = affected(before, after)
-      either = before.agreements + after.agreements
-      expect reached.size == 0
-        or either.any(one => reached == Set.of([Int(one.yielder), one.lifted]))
+    if after.price is some(price) { expect screen.contains("Total {money.figure(price)}\n") }
+    if after.liens == settled.liens {
+      reached = affected(settled, after)
+      expect parties.has_all(reached) and reached.size != 1
     }
+
+    settled = after
+    parties.clear()
   }
+
+  desk.app.closing
+}
+
+test "whatever is done, the screen adds up and agreements reach only their two creditors" (
+  actions: List<Action>,
+) {
+  _ = check_sitting(actions.first_items(12))
+}
+
+// Random actions seldom get into a contradiction and out again, so these sittings begin with one.
+test "however a contradiction is settled, third parties are paid as they were before it" (
+  changes: List<(Steps, Bool, Few?)>,
+) {
+  // First Bank yields to Credit Union, which yields to Roofer, and then to First Bank.
+  var actions: List<Action> = [:lift_wholly(1, 0), :lift_wholly(0, 1), :lift_wholly(1, 0)]
+  expect check_sitting(actions).contradictions().map(each => each.agreements) == [[0, 2]]
+
+  for (at, is_withdrawn, limit) in changes.first_items(4) {
+    actions.push(if is_withdrawn { :withdraw(at) } else { :limit(at, limit) })
+  }
+
+  _ = check_sitting(actions)
 }
 
 test "no key, click or size of screen makes it panic" (choices: List<u8>, columns: u8, rows: u8) {
