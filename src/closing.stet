@@ -3,7 +3,7 @@ import unicode
 import ./contradictions { Contradiction, has_rival, is_circle, is_named }
 import ./ladder { Ladder }
 import ./money { Amount, Debt }
-import ./waterfall { Agreement, Lien, Payouts, are_among, due, nothing_rests_on, rests_on }
+import ./waterfall { Agreement, Lien, Payouts, are_among, due, loss, nothing_rests_on, rests_on }
 
 pub type Closing {
   pub price: Amount? = none,
@@ -202,11 +202,25 @@ pub fn Closing.set_limit(edit self, at: Size, limit: Debt?) {
     @agreements[at] == Agreement { ..(old @agreements)[at], limit }
   }
 
+  claim if fails { identical(self, old self) }
   claim spares_third_parties(old self, self, (old @agreements)[at])
+  claim if succeeds and limit is some(most) {
+    every price: Amount {
+      loss(@liens, @agreements, at, price, @agreements[at].yielder) <= most.units
+    }
+  }
 
   if @obstacle(at) is some(later) { fail RestedOn { later } }
   proof if nothing_rests_on(@agreements, at) { can_be_taken_out(@liens, @agreements, at) }
   @agreements[at].limit = limit
+  prove every price: Amount {
+    if limit is some(most) {
+      loss(@liens, @agreements, at, price, @agreements[at].yielder) <= most.units
+    }
+  } by {
+    waterfall.nobody_loses_more_than_the_limit(@liens, @agreements, at, price)
+  }
+
   proof if nothing_rests_on(@agreements, at) { can_be_taken_out(@liens, @agreements, at) }
 }
 

@@ -104,3 +104,11 @@ test "either of two rival limits may be changed to match the other" {
   closing.set_limit(at, rivals[1 - at].limit)
   expect closing.contradictions() == []
 }
+
+test "a new limit takes the place of the old one, and isn't added to it" {
+  var closing = closing_of(liens_of([100, 80]), [Agreement { yielder: 0, lifted: 1, limit: 30 }])
+  closing.set_limit(0, 50)
+  expect closing.payouts(100)?.creditors == [50, 50]
+  closing.set_limit(0, 0.01)
+  expect closing.payouts(100)?.creditors == [99.99, 0.01]
+}

@@ -3,6 +3,8 @@
 import time
 import ./money { Amount, Debt }
 
+part proofs/waterfall
+
 pub type Name = Text where not it.is_blank() and not it.chars.any(char => char.is_unsafe_to_print())
 
 // A claim against the house. It's called a lien in the code, where `claim` is a keyword.
@@ -69,6 +71,8 @@ pub fn Agreement.amount_ahead(self, liens: [Lien]) -> Debt {
 // The cents that a creditor receives under these agreements. Each of them, in turn, tops the lifted
 // claim up out of what the yielder holds.
 pub spec fn due(liens: [Lien], agreements: [Agreement], price: Amount, who: Int) -> Int {
+  claim result >= 0
+
   last = agreements.last() else return due_by_record(liens, price, who)
   earlier = agreements[..agreements.size - 1]
   held = due(liens, earlier, price, who)
@@ -206,4 +210,27 @@ pub proof fn others_are_paid_as_without_it(
       others_are_paid_as_without_it(liens, agreements[..end], at, price, agreements[end].lifted)
     }
   }
+}
+
+// The cents that the agreement at this position costs a creditor, once the later ones have acted.
+pub spec fn loss(liens: [Lien], agreements: [Agreement], at: Int, price: Amount, who: Int) -> Int {
+  if not (0 <= at < agreements.size) { return 0 }
+  max(0, due(liens, agreements.without(at), price, who) - due(liens, agreements, price, who))
+}
+
+// **Limits.** Wherever an agreement stands, and however it came by its limit, nobody would receive
+// more than that limit extra if it were struck out.
+pub proof fn nobody_loses_more_than_the_limit(
+  liens: [Lien],
+  agreements: [Agreement],
+  at: Int,
+  price: Amount,
+) {
+  require are_among(agreements, liens.size), 0 <= at < agreements.size
+
+  claim if agreements[at].limit is some(limit) {
+    every who in 0..liens.size { loss(liens, agreements, at, price, who) <= limit.units }
+  }
+
+  total_loss_is_within_the_limit(liens, agreements, at, price)
 }
