@@ -44,48 +44,40 @@ pub fn Ladder.creditors_above(self, rung: Size) -> List<Size> {
   Set.of(@rungs[..rung].map(higher => higher.who)).filter(who => who != lifted).keys()
 }
 
-// Deals the two creditors' rungs out again between them. Everyone else's stay where they are.
+// Deals the two creditors' rungs out again between them: what was promised comes first, and the
+// rest is in the order that it was. Everyone else's rungs stay where they are.
 fn lift(rungs: [Rung], agreement: Agreement, ahead: Debt) -> List<Rung> {
-  var waiting = agreed_order(rungs, agreement, ahead), dealt = List<Rung>()
+  // How much of the promise has yet to be placed, and how much the yielder has yet to get back.
+  var to_place: Amount = ahead, to_return: Amount = 0
+  var dealt = List<Rung>()
   for rung in rungs {
     if not agreement.involves(rung.who) {
       add(edit dealt, rung.who, rung.amount)
       continue
     }
 
-    var room: Amount = rung.amount
-    while room > 0 {
-      next = waiting.pop_front() else panic("the two creditors' rungs add up as they did before")
-      part: Debt = min(room, next.amount)
-      add(edit dealt, next.who, part)
-      room -= part
-      if part < next.amount {
-        waiting.push_front(Rung { who: next.who, amount: next.amount - part })
-      }
+    placed: Amount = min(rung.amount, to_place)
+    to_place -= placed
+    add(edit dealt, agreement.lifted, placed)
+
+    room: Amount = rung.amount - placed
+    if rung.who == agreement.yielder {
+      to_return += placed
+      add(edit dealt, agreement.yielder, room)
+    } else {
+      returned: Amount = min(room, to_return)
+      to_return -= returned
+      add(edit dealt, agreement.yielder, returned)
+      add(edit dealt, agreement.lifted, room - returned)
     }
   }
 
   dealt
 }
 
-// The order between the two creditors: what was promised comes first, and the rest is as it was.
-fn agreed_order(rungs: [Rung], agreement: Agreement, ahead: Debt) -> Deque<Rung> {
-  var order = Deque<Rung>(), to_move: Amount = ahead
-  order.push_back(Rung { who: agreement.lifted, amount: ahead })
-  for rung in rungs {
-    if not agreement.involves(rung.who) { continue }
-    moved: Amount = if rung.who == agreement.lifted { min(to_move, rung.amount) } else { 0 }
-    to_move -= moved
-    if moved < rung.amount {
-      order.push_back(Rung { who: rung.who, amount: rung.amount - moved })
-    }
-  }
-
-  order
-}
-
 // Adds a rung at the bottom, or widens the last one if it's the same creditor's.
-fn add(edit rungs: List<Rung>, who: Size, amount: Debt) {
+fn add(edit rungs: List<Rung>, who: Size, amount: Amount) {
+  if amount == 0 { return }
   if rungs.last()?.who == some(who) {
     rungs[rungs.size - 1].amount += amount
   } else {
