@@ -1,7 +1,7 @@
 // One sale: its price, the claims against the house and the agreements between their creditors.
 import unicode
 import ./contradictions { Contradiction, has_rival, is_circle, is_named }
-import ./ladder { Ladder }
+import ./ladder { Ladder, holds_the_claims, is_counted, pays_as_agreed }
 import ./money { Amount, Debt }
 import ./waterfall { Agreement, Lien, Payouts, are_among, due, loss, nothing_rests_on, rests_on }
 
@@ -62,6 +62,13 @@ pub fn Closing.without_agreements(self) -> Closing { Closing { ..self, agreement
 
 // Agreements that contradict each other settle no order, so the claims then stand as recorded.
 pub fn Closing.ladder(self) -> Ladder {
+  claim holds_the_claims(result.rungs, @liens) and is_counted(result.rungs)
+  claim if @contradictions().is_empty() {
+    pays_as_agreed(result.rungs, @liens, @agreements)
+  } else {
+    pays_as_agreed(result.rungs, @liens, [])
+  }
+
   if @contradictions().is_empty() { Ladder(@liens, @agreements) } else { Ladder(@liens, []) }
 }
 

@@ -1,7 +1,9 @@
 // The order in which the dollars of a sale are paid, whatever the price. An agreement can put part
 // of a claim in one place and leave the rest in another, so a claim may have several rungs.
 import ./money { Amount, Debt }
-import ./waterfall { Agreement, Lien, Payouts }
+import ./waterfall { Agreement, Lien, Payouts, are_among, due }
+
+part proofs/ladder
 
 // A stretch of one claim. `above` is how much of that claim stands on higher rungs.
 pub data Rung { who: Size, amount: Debt, above: Amount = 0 }
@@ -12,16 +14,68 @@ pub data Ladder {
   is_needed: List<Bool>,
 }
 
+// The cents on these rungs.
+pub spec fn height(rungs: [Rung]) -> Int { rungs.sum(rung => rung.amount.units) }
+
+// The cents on one creditor's rungs.
+pub spec fn held(rungs: [Rung], who: Int) -> Int {
+  rungs.sum(rung => if rung.who == who { rung.amount.units } else { 0 })
+}
+
+// The cents that land on one creditor's rungs, if `cents` fill the rungs from the top.
+pub spec fn poured(rungs: [Rung], cents: Int, who: Int) -> Int {
+  claim 0 <= result <= held(rungs, who)
+  claim if cents >= height(rungs) { result == held(rungs, who) }
+
+  last = rungs.last() else return 0
+  higher = rungs[..rungs.size - 1]
+  share = min(last.amount.units, max(0, cents - height(higher)))
+  poured(higher, cents, who) + if last.who == who { share } else { 0 }
+}
+
+// Whether pouring any price down these rungs gives each creditor what it's due.
+pub spec fn pays_as_agreed(rungs: [Rung], liens: [Lien], agreements: [Agreement]) -> Bool {
+  every price: Amount {
+    every who in 0..liens.size {
+      poured(rungs, price.units, who) == due(liens, agreements, price, who)
+    }
+  }
+}
+
+// Whether each claim is on these rungs, to the cent, and nothing else is.
+pub spec fn holds_the_claims(rungs: [Rung], liens: [Lien]) -> Bool {
+  every who: Size {
+    held(rungs, who) == if who < liens.size { liens[who].amount.units } else { 0 }
+  }
+}
+
+// Whether each rung's `above` is right.
+pub spec fn is_counted(rungs: [Rung]) -> Bool {
+  every at, rung in rungs { rung.above.units == held(rungs[..at], rung.who) }
+}
+
 pub fn Ladder.new(liens: [Lien], agreements: [Agreement]) -> Ladder {
+  proved require are_among(agreements, liens.size)
+
+  claim holds_the_claims(result.rungs, liens)
+  claim pays_as_agreed(result.rungs, liens, agreements)
+  claim is_counted(result.rungs)
+
   var rungs = List.filled_by(liens.size, who => Rung { who, amount: liens[who].amount })
+  proof starts_by_record(rungs, liens)
   var is_needed = List<Bool>()
-  for agreement in agreements {
+  for at, agreement in agreements {
+    invariant holds_the_claims(rungs, liens)
+    invariant pays_as_agreed(rungs, liens, agreements[..at])
+
     lifted = lift(rungs, agreement, agreement.amount_ahead(liens))
     is_needed.push(lifted != rungs)
     rungs = lifted
   }
 
+  spec uncounted = rungs
   count_above(edit rungs, liens.size)
+  proof above_moves_no_money(uncounted, rungs)
   Ladder { rungs, is_needed }
 }
 
@@ -47,10 +101,23 @@ pub fn Ladder.creditors_above(self, rung: Size) -> List<Size> {
 // Deals the two creditors' rungs out again between them: what was promised comes first, and the
 // rest is in the order that it was. Everyone else's rungs stay where they are.
 fn lift(rungs: [Rung], agreement: Agreement, ahead: Debt) -> List<Rung> {
+  claim is_dealt(rungs, result, agreement, ahead.units)
+
   // How much of the promise has yet to be placed, and how much the yielder has yet to get back.
   var to_place: Amount = ahead, to_return: Amount = 0
   var dealt = List<Rung>()
-  for rung in rungs {
+  for at, rung in rungs {
+    invariant to_place.units == max(
+      0,
+      ahead.units - held(rungs[..at], agreement.lifted) - held(rungs[..at], agreement.yielder),
+    )
+    invariant to_return.units == min(
+      max(0, ahead.units - held(rungs[..at], agreement.lifted)),
+      held(rungs[..at], agreement.yielder),
+    )
+    invariant height(dealt) == height(rungs[..at])
+    invariant is_dealt(rungs[..at], dealt, agreement, ahead.units)
+
     if not agreement.involves(rung.who) {
       add(edit dealt, rung.who, rung.amount)
       continue
@@ -77,6 +144,19 @@ fn lift(rungs: [Rung], agreement: Agreement, ahead: Debt) -> List<Rung> {
 
 // Adds a rung at the bottom, or widens the last one if it's the same creditor's.
 fn add(edit rungs: List<Rung>, who: Size, amount: Amount) {
+  claim height(rungs) == height(old rungs) + amount.units
+  claim every other: Size {
+    held(rungs, other) == held(old rungs, other) + if other == who { amount.units } else { 0 }
+  }
+
+  claim every cents: Int {
+    every other: Size {
+      poured(rungs, cents, other)
+        == poured(old rungs, cents, other)
+          + if other == who { min(amount.units, max(0, cents - height(old rungs))) } else { 0 }
+    }
+  }
+
   if amount == 0 { return }
   if rungs.last()?.who == some(who) {
     rungs[rungs.size - 1].amount += amount
@@ -86,8 +166,14 @@ fn add(edit rungs: List<Rung>, who: Size, amount: Amount) {
 }
 
 fn count_above(edit rungs: List<Rung>, creditor_count: Size) {
+  claim differ_only_in_above(old rungs, rungs)
+  claim is_counted(rungs)
+
   var seen = List<Amount>.filled(creditor_count, 0)
-  for edit rung in rungs {
+  for at, edit rung in rungs {
+    invariant every who in 0..seen.size { seen[who].units == held(rungs[..at], who) }
+    invariant is_counted(rungs[..at])
+
     rung.above = seen[rung.who]
     seen[rung.who] += rung.amount
   }
