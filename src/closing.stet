@@ -1,7 +1,7 @@
 // One sale: its price, the claims against the house and the agreements between their creditors.
 import unicode
 import ./contradictions { Contradiction, has_rival, is_circle, is_named }
-import ./ladder { Ladder, holds_the_claims, is_counted, pays_as_agreed }
+import ./ladder { Ladder, holds_the_claims, is_counted, pays_as_agreed, shares_add_up }
 import ./money { Amount, Debt }
 import ./waterfall { Agreement, Lien, Payouts, are_among, due, loss, nothing_rests_on, rests_on }
 
@@ -45,6 +45,11 @@ pub fn Closing.payouts(self, price: Amount) -> Payouts? {
     if has_rival(@agreements, each) { result is none }
   }
 
+  claim if result is some(paid) { paid.creditors.size == @liens.size }
+  claim if result is some(paid) {
+    paid.seller.units == max(0, price.units - waterfall.owed(@liens))
+  }
+
   claim if result is some(paid) { paid.creditors.sum() + paid.seller == price }
   claim if result is some(paid) {
     every who in 0..@liens.size {
@@ -70,6 +75,20 @@ pub fn Closing.ladder(self) -> Ladder {
   }
 
   if @contradictions().is_empty() { Ladder(@liens, @agreements) } else { Ladder(@liens, []) }
+}
+
+// The ladder and the payouts are worked out apart, and the screen puts them together.
+pub proof fn the_rungs_share_out_the_payouts(
+  closing: Closing,
+  price: Amount,
+  shown: Ladder,
+  paid: Payouts,
+) {
+  require closing.ladder() == shown, closing.payouts(price) == some(paid)
+
+  claim shares_add_up(shown.rungs, paid, price)
+
+  ladder.shares_are_poured(shown.rungs, shown.rungs.size, paid, price.units)
 }
 
 // Agreements name their creditors, so two names have to differ by more than their case.

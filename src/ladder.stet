@@ -44,7 +44,7 @@ pub spec fn pays_as_agreed(rungs: [Rung], liens: [Lien], agreements: [Agreement]
 
 // Whether each claim is on these rungs, to the cent, and nothing else is.
 pub spec fn holds_the_claims(rungs: [Rung], liens: [Lien]) -> Bool {
-  every who: Size {
+  height(rungs) == waterfall.owed(liens) and every who: Size {
     held(rungs, who) == if who < liens.size { liens[who].amount.units } else { 0 }
   }
 }
@@ -81,14 +81,53 @@ pub fn Ladder.new(liens: [Lien], agreements: [Agreement]) -> Ladder {
 
 // This rung's share of its creditor's payout, which fills that creditor's rungs from the top.
 pub fn Rung.paid(self, payouts: Payouts) -> Amount {
+  claim result.units == share(self, payouts)
+
   min(@amount, max(0, payouts.creditors[@who] - @above))
+}
+
+// What `Rung.paid` returns, in a form that claims can add up.
+pub spec fn share(rung: Rung, payouts: Payouts) -> Int {
+  payout = payouts.creditors.get(rung.who) else return 0
+  min(rung.amount.units, max(0, payout.units - rung.above.units))
+}
+
+// **To the cent, on the rungs.** No rung gets anything until those above it are full. A creditor's
+// shares add up to its payout, and all the shares and the seller's remainder to the price.
+pub spec fn shares_add_up(rungs: [Rung], payouts: Payouts, price: Amount) -> Bool {
+  fill_in_order = every at, rung in rungs {
+    share(rung, payouts) == min(rung.amount.units, max(0, price.units - height(rungs[..at])))
+  }
+
+  make_each_payout = every who, payout in payouts.creditors {
+    shares_of(rungs, payouts, who) == payout.units
+  }
+
+  fill_in_order
+    and make_each_payout
+    and rungs.sum(rung => share(rung, payouts)) + payouts.seller.units == price.units
+}
+
+spec fn shares_of(rungs: [Rung], payouts: Payouts, who: Int) -> Int {
+  rungs.sum(rung => if rung.who == who { share(rung, payouts) } else { 0 })
 }
 
 // The lowest price at which a creditor is paid in full, or none if that's above any price.
 pub fn Ladder.price_to_clear(self, who: Size) -> Amount? {
+  claim every price: Amount {
+    (poured(@rungs, price.units, who) == held(@rungs, who))
+      == (result is some(lowest) and price >= lowest)
+  }
+
   last = @rungs.find_last_where(rung => rung.who == who) else panic("each claim has a rung")
+  proof clears_with_its_last_rung(@rungs, last, who)
   var price: Amount = 0
-  for rung in @rungs[..last + 1] { price = try price.checked_add(rung.amount) }
+  for at, rung in @rungs[..last + 1] {
+    invariant price.units == height(@rungs[..at])
+
+    price = try price.checked_add(rung.amount)
+  }
+
   price
 }
 
@@ -101,6 +140,7 @@ pub fn Ladder.creditors_above(self, rung: Size) -> List<Size> {
 // Deals the two creditors' rungs out again between them: what was promised comes first, and the
 // rest is in the order that it was. Everyone else's rungs stay where they are.
 fn lift(rungs: [Rung], agreement: Agreement, ahead: Debt) -> List<Rung> {
+  claim height(result) == height(rungs)
   claim is_dealt(rungs, result, agreement, ahead.units)
 
   // How much of the promise has yet to be placed, and how much the yielder has yet to get back.

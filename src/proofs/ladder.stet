@@ -66,3 +66,51 @@ proof fn starts_by_record(rungs: [Rung], liens: [Lien]) {
 
   if rungs.size > 0 { starts_by_record(rungs[..rungs.size - 1], liens) }
 }
+
+// The highest rungs take their fill of a creditor's payout, whatever is below them.
+proof fn higher_rungs_fill_first(rungs: [Rung], count: Int, cents: Int, who: Int) {
+  require 0 <= count <= rungs.size
+
+  claim poured(rungs[..count], cents, who)
+    == min(poured(rungs, cents, who), held(rungs[..count], who))
+
+  if count < rungs.size {
+    higher_rungs_fill_first(rungs[..rungs.size - 1], count, cents, who)
+  }
+}
+
+// Of the first `count` rungs, each one's share is what the price leaves for it.
+pub proof fn shares_are_poured(rungs: [Rung], count: Int, payouts: Payouts, cents: Int) {
+  require 0 <= count <= rungs.size, cents >= 0, is_counted(rungs)
+  require every who, payout in payouts.creditors { payout.units == poured(rungs, cents, who) }
+  require every who: Size { who < payouts.creditors.size or held(rungs, who) == 0 }
+
+  claim every at in 0..count {
+    share(rungs[at], payouts) == min(rungs[at].amount.units, max(0, cents - height(rungs[..at])))
+  }
+
+  claim every who: Size {
+    shares_of(rungs[..count], payouts, who) == poured(rungs[..count], cents, who)
+  }
+
+  claim rungs[..count].sum(rung => share(rung, payouts)) == min(cents, height(rungs[..count]))
+
+  if count > 0 {
+    shares_are_poured(rungs, count - 1, payouts, cents)
+    higher_rungs_fill_first(rungs, count - 1, cents, rungs[count - 1].who)
+    higher_rungs_fill_first(rungs, count, cents, rungs[count - 1].who)
+  }
+}
+
+proof fn clears_with_its_last_rung(rungs: [Rung], last: Int, who: Int) {
+  require 0 <= last < rungs.size, rungs[last].who == who
+  require every at in last + 1..rungs.size { rungs[at].who != who }
+
+  claim every cents: Int {
+    (poured(rungs, cents, who) == held(rungs, who)) == (cents >= height(rungs[..last + 1]))
+  }
+
+  if last < rungs.size - 1 {
+    clears_with_its_last_rung(rungs[..rungs.size - 1], last, who)
+  }
+}
