@@ -1,4 +1,6 @@
-import ./samples { closing_of, liens_of }
+import ./money { Usd }
+import ./samples { Few, Lift, agreements_of, closing_of, liens_of, small_liens }
+import ./waterfall { Payouts }
 
 test "the list says who signs what, and what everyone is then paid" {
   agreements = [
@@ -47,4 +49,37 @@ test "with no agreements and no price, it says that none is needed" {
 test "there's no list under a contradiction" {
   both_ways = [Agreement { yielder: 0, lifted: 1 }, Agreement { yielder: 1, lifted: 0 }]
   expect write(closing_of(liens_of([5, 5]), both_ways)) fails Refusal { .. }
+}
+
+// The payouts at each price, from nothing to more than the claims come to.
+fn at_every_price(liens: [Lien], agreements: [Agreement]) -> List<Payouts> {
+  closing = closing_of(liens, agreements)
+  List.filled_by(liens.sum(lien => lien.amount.units) + 2, cents => {
+    closing.payouts(Usd.units(cents)) else panic("nothing contradicts")
+  })
+}
+
+test "each signature that's asked for changes a payout, and no other is needed" (
+  first: Few,
+  rest: List<Few>,
+  lifts: List<Lift>,
+) {
+  liens = small_liens(first, rest)
+  var drafted = List<Agreement>()
+  for one in agreements_of(lifts, liens.size) {
+    if closing_of(liens, drafted + [one]).contradictions().is_empty() { drafted.push(one) }
+  }
+
+  list = write(closing_of(liens, drafted))
+  var signed = List<Agreement>()
+  for at, one in drafted {
+    signer = liens[one.yielder].creditor
+    is_asked = list.contains("\n{at + 1}. To be signed by {signer}\n")
+    expect is_asked != list.contains("\n{at + 1}. {signer} gives up its place")
+    expect is_asked
+      == (at_every_price(liens, drafted[..at]) != at_every_price(liens, drafted[..at + 1]))
+    if is_asked { signed.push(one) }
+  }
+
+  expect at_every_price(liens, signed) == at_every_price(liens, drafted)
 }

@@ -1,7 +1,7 @@
 // One sale: its price, the claims against the house and the agreements between their creditors.
 import unicode
 import ./contradictions { Contradiction, has_rival, is_circle, is_named }
-import ./ladder { Ladder, holds_the_claims, is_counted, pays_as_agreed, shares_add_up }
+import ./ladder { Ladder, holds_the_claims, is_counted, needed, pays_as_agreed, shares_add_up }
 import ./money { Amount, Debt }
 import ./waterfall { Agreement, Lien, Payouts, are_among, due, loss, nothing_rests_on, rests_on }
 
@@ -69,7 +69,9 @@ pub fn Closing.without_agreements(self) -> Closing { Closing { ..self, agreement
 pub fn Closing.ladder(self) -> Ladder {
   claim holds_the_claims(result.rungs, @liens) and is_counted(result.rungs)
   claim if @contradictions().is_empty() {
-    pays_as_agreed(result.rungs, @liens, @agreements)
+    result.is_needed.size == @agreements.size
+      and pays_as_agreed(result.rungs, @liens, @agreements)
+      and pays_as_agreed(result.rungs, @liens, needed(@agreements, result.is_needed))
   } else {
     pays_as_agreed(result.rungs, @liens, [])
   }

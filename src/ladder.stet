@@ -54,6 +54,14 @@ pub spec fn is_counted(rungs: [Rung]) -> Bool {
   every at, rung in rungs { rung.above.units == held(rungs[..at], rung.who) }
 }
 
+// The agreements that are marked as needed, which are the ones that get signed.
+pub spec fn needed(agreements: [Agreement], is_needed: [Bool]) -> [Agreement] {
+  last = agreements.last() else return []
+  is_signed = is_needed.last() else return []
+  earlier = needed(agreements[..agreements.size - 1], is_needed[..is_needed.size - 1])
+  if is_signed { earlier + [last] } else { earlier }
+}
+
 pub fn Ladder.new(liens: [Lien], agreements: [Agreement]) -> Ladder {
   proved require are_among(agreements, liens.size)
 
@@ -61,12 +69,18 @@ pub fn Ladder.new(liens: [Lien], agreements: [Agreement]) -> Ladder {
   claim pays_as_agreed(result.rungs, liens, agreements)
   claim is_counted(result.rungs)
 
+  // **No signature is missed.** The needed agreements alone give the same payouts at every price.
+  claim result.is_needed.size == agreements.size
+  claim pays_as_agreed(result.rungs, liens, needed(agreements, result.is_needed))
+
   var rungs = List.filled_by(liens.size, who => Rung { who, amount: liens[who].amount })
   proof starts_by_record(rungs, liens)
   var is_needed = List<Bool>()
   for at, agreement in agreements {
     invariant holds_the_claims(rungs, liens)
     invariant pays_as_agreed(rungs, liens, agreements[..at])
+    invariant is_needed.size == at
+    invariant pays_as_agreed(rungs, liens, needed(agreements[..at], is_needed))
 
     lifted = lift(rungs, agreement, agreement.amount_ahead(liens))
     is_needed.push(lifted != rungs)
