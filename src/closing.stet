@@ -1,6 +1,6 @@
 // One sale: its price, the claims against the house and the agreements between their creditors.
 import unicode
-import ./contradictions { Contradiction, has_rival, is_circle, is_named }
+import ./contradictions { Contradiction, has_rival, is_circle, is_in_a_circle, is_named }
 import ./ladder { Ladder, holds_the_claims, is_counted, needed, pays_as_agreed, shares_add_up }
 import ./money { Amount, Debt }
 import ./waterfall { Agreement, Lien, Payouts, are_among, due, loss, nothing_rests_on, rests_on }
@@ -43,6 +43,13 @@ pub fn Closing.payouts(self, price: Amount) -> Payouts? {
 
   claim every each in @agreements {
     if has_rival(@agreements, each) { result is none }
+  }
+
+  // Nothing else holds the payouts back.
+  claim if result is none {
+    any at, each in @agreements {
+      is_in_a_circle(@agreements, at) or has_rival(@agreements, each)
+    }
   }
 
   claim if result is some(paid) { paid.creditors.size == @liens.size }

@@ -2,6 +2,8 @@
 import graph
 import ./waterfall { Agreement, are_among }
 
+part proofs/contradictions
+
 pub type Cause =
   // Following who yields to whom leads back to the start. The number tells circles apart.
   | circle(u32)
@@ -34,6 +36,20 @@ pub spec fn has_rival(agreements: [Agreement], one: Agreement) -> Bool {
   }
 }
 
+pub spec fn is_in_a_circle(agreements: [Agreement], at: Int) -> Bool {
+  any path: List<Size> { is_circle(agreements, path) and path[0] == at }
+}
+
+// Whether the agreement at this position is at fault in the way that `cause` says.
+pub spec fn is_at_fault(agreements: [Agreement], at: Int, cause: Cause) -> Bool {
+  one = agreements.get(at) else return false
+  match cause {
+    :circle(_) => is_in_a_circle(agreements, at)
+    :limits(yielder, lifted) =>
+      one.yielder == yielder and one.lifted == lifted and has_rival(agreements, one)
+  }
+}
+
 // Circles that share a creditor count as one contradiction. No agreement is named twice.
 pub fn find(agreements: [Agreement], creditor_count: Size) -> List<Contradiction> {
   proved require are_among(agreements, creditor_count)
@@ -47,8 +63,15 @@ pub fn find(agreements: [Agreement], creditor_count: Size) -> List<Contradiction
     if has_rival(agreements, each) { is_named(result, at) }
   }
 
-  tiers = tiers_of(agreements, creditor_count)
-  causes = agreements.map(each => cause_of(each, agreements, tiers))
+  // **No false alarm.** Each contradiction names something, and only what's at fault.
+  claim every each in result {
+    each.agreements.size > 0
+      and every at in each.agreements { is_at_fault(agreements, at, each.cause) }
+  }
+
+  yields_to = graph_of(agreements, creditor_count)
+  tiers = tiers_of(agreements, yields_to)
+  causes = List.filled_by(agreements.size, at => cause_of(at, agreements, yields_to, tiers))
   prove every path: List<Size> {
     if is_circle(agreements, path) { causes[path[0]] is not none }
   } by {
@@ -58,29 +81,72 @@ pub fn find(agreements: [Agreement], creditor_count: Size) -> List<Contradiction
   group(causes)
 }
 
-// Numbers the creditors so that those in a circle share a number, and each other creditor has a
-// higher one than those it yields to.
-fn tiers_of(agreements: [Agreement], creditor_count: Size) -> List<u32> {
+// A graph with an edge from each yielder to the claim that's lifted over it.
+fn graph_of(agreements: [Agreement], creditor_count: Size) -> graph.Graph {
   proved require are_among(agreements, creditor_count)
 
-  claim result.size == creditor_count
-  claim every each in agreements { result[each.lifted] <= result[each.yielder] }
+  claim is_graph_of(result, agreements)
 
   edges = agreements.map(each => (Int(each.yielder), Int(each.lifted)))
-  yields_to = graph.Graph.from_edges(creditor_count, edges) else panic("each creditor is listed")
+  graph.Graph.from_edges(creditor_count, edges) else panic("each creditor is listed")
+}
+
+// Numbers the creditors so that those in a circle share a number, and each other creditor has a
+// higher one than those it yields to.
+fn tiers_of(agreements: [Agreement], yields_to: graph.Graph) -> List<u32> {
+  proved require are_among(agreements, yields_to.node_count)
+
+  claim result.size == yields_to.node_count
+  claim every each in agreements { result[each.lifted] <= result[each.yielder] }
+
   tiers = yields_to.strongly_connected_components().labels
 
   // The library documents this order but doesn't prove it, and no circle may be missed.
-  if tiers.size != creditor_count
-      or not agreements.all(each => tiers[each.lifted] <= tiers[each.yielder]) {
+  if not agreements.all(each => tiers[each.lifted] <= tiers[each.yielder]) {
     panic("a component is numbered after those that it reaches")
   }
 
   tiers
 }
 
-fn cause_of(one: Agreement, agreements: [Agreement], tiers: [u32]) -> Cause? {
-  if tiers[one.yielder] == tiers[one.lifted] { return :circle(tiers[one.yielder]) }
+// Whether following who yields to whom leads from this agreement back to its yielder.
+fn leads_back(at: Size, agreements: [Agreement], yields_to: graph.Graph) -> Bool {
+  proved require at < agreements.size, is_graph_of(yields_to, agreements)
+
+  claim result == is_in_a_circle(agreements, at)
+
+  one = agreements[at]
+
+  // allow(slow-guard): the guard loops over the starts, and there's only one.
+  reached = yields_to.reachable([one.lifted])
+  found = reached.find(u32(one.yielder))
+  proof if found is some(step) {
+    path = path_to(step, reached, at, agreements, yields_to)
+    prove is_circle(agreements, path) and path[0] == at
+  }
+
+  prove every path: List<Size> {
+    if is_circle(agreements, path) and path[0] == at { found is not none }
+  } by {
+    if is_circle(agreements, path) and path[0] == at {
+      a_chain_is_followed(path, reached, agreements, yields_to)
+    }
+  }
+
+  found is not none
+}
+
+fn cause_of(at: Size, agreements: [Agreement], yields_to: graph.Graph, tiers: [u32]) -> Cause? {
+  proved require at < agreements.size, is_graph_of(yields_to, agreements)
+
+  claim if result is some(cause) { is_at_fault(agreements, at, cause) }
+
+  // The tiers are quick to rule a circle out. Only the search is proved not to invent one.
+  one = agreements[at]
+  if tiers[one.yielder] == tiers[one.lifted] and leads_back(at, agreements, yields_to) {
+    return :circle(tiers[one.yielder])
+  }
+
   is_disputed = agreements.any(other => {
     other.yielder == one.yielder and other.lifted == one.lifted and other.limit != one.limit
   })
@@ -94,6 +160,11 @@ fn group(causes: [Cause?]) -> List<Contradiction> {
     if cause is not none { is_named(result, at) }
   }
 
+  claim every each in result {
+    each.agreements.size > 0
+      and every at in each.agreements { at < causes.size and causes[at] == some(each.cause) }
+  }
+
   var found = List<Contradiction>()
   for at, each in causes {
     cause = each else continue
@@ -105,13 +176,4 @@ fn group(causes: [Cause?]) -> List<Contradiction> {
   }
 
   found
-}
-
-proof fn tiers_never_rise(agreements: [Agreement], tiers: [u32], path: [Size]) {
-  require are_among(agreements, tiers.size), is_chain(agreements, path)
-  require every each in agreements { tiers[each.lifted] <= tiers[each.yielder] }
-
-  claim tiers[agreements[path[path.size - 1]].lifted] <= tiers[agreements[path[0]].lifted]
-
-  if path.size > 1 { tiers_never_rise(agreements, tiers, path[..path.size - 1]) }
 }

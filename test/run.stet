@@ -64,22 +64,39 @@ fn one_house() {
   expect_in_list("Credit Union         60,000.00   30,000.00   30,000.00")
 }
 
-// Far more than any house has: a thousand claims, each giving up its place to the next.
-fn a_thousand_claims() {
+// Far more than any house has: a thousand claims, of which this many give up their place to the
+// next.
+fn save_a_thousand_claims(yielders: Size) {
   claims = List.filled_by(1000, n => {
     `{"creditor":"L` + "{n}" + `","amount":` + "{100 + n}" + `,"recorded":"2020-01-01"}`
   })
 
-  agreements =
-    List.filled_by(999, n => { `{"yielder":"L` + "{n}" + `","lifted":"L` + "{n + 1}" + `"}` })
+  agreements = List.filled_by(yielders, n => {
+    `{"yielder":"L` + "{n}" + `","lifted":"L` + "{(n + 1) % 1000}" + `"}`
+  })
 
   lists = `"claims":[` + claims.join(",") + `],"agreements":[` + agreements.join(",") + "]"
   io.save("closing.json", `{"price":300000,` + lists + "}")
+}
+
+fn a_thousand_claims() {
+  save_a_thousand_claims(999)
   sit([Step { keys: "c", shows: "340,000.00" }, Step { keys: "s", shows: "Saved the list" }])
   expect_in_list("999. To be signed by L998")
+}
+
+// Each agreement in a circle takes a search, so this is the slowest contradiction to name.
+fn a_circle_of_a_thousand() {
+  save_a_thousand_claims(1000)
+  sit([
+    Step { keys: "s", shows: "Settle the contradiction" },
+    Step { keys: "\t\x1b[Fd", shows: "Withdrew agreement 1000" },
+    Step { keys: "s", shows: "Saved the list" },
+  ])
 }
 
 fn main() {
   one_house()
   a_thousand_claims()
+  a_circle_of_a_thousand()
 }
