@@ -1,4 +1,5 @@
 // Whole sittings of random work at the screen, with the rules checked after each action.
+import ./audit
 import ./closing { Closing }
 import ./desk { Desk, clear, down, escape, up }
 import ./money { Usd }
@@ -96,6 +97,8 @@ fn check_sitting(actions: [Action]) -> Closing {
     before = copy desk.app.closing
     screen = desk.act(action, turn)
     after = desk.app.closing
+    if after != before { audit.check(after) }
+
     if after.liens == before.liens {
       parties.add_all(parties_to_change(before.agreements, after.agreements))
     } else {

@@ -1,0 +1,120 @@
+// Reads the figures off the screens and the list, and adds them up as an officer would.
+import ./closing { Closing }
+import ./desk { Desk }
+import ./money { Usd }
+import ./samples { Few, Lift, agreements_of, closing_of, liens_of, small_liens }
+import ./waterfall { Agreement, Payouts }
+
+data Row { creditor: Text, owed: Int, paid: Int }
+
+fn cents(figure: Str) -> Int {
+  figure.replace(",", "").replace(".", "").to_int() else panic("{figure} isn't a figure")
+}
+
+// The figures on a line, in cents. No name in these tests has a period.
+fn figures(line: Str) -> List<Int> {
+  line.words().list().filter(word => word.contains(".")).map(word => cents(word))
+}
+
+// The figures on the line that begins with this label.
+fn figures_of(text: Str, label: Str) -> List<Int> {
+  lines = text.lines()
+  figures(lines.first_where(line => line.starts_with("{label} ")) else panic("{label} isn't shown"))
+}
+
+// A rung's line is its rank, a name, a date, what's owed, what's paid and a bar.
+fn read_rung(line: Str) -> Row? {
+  if not line.ends_with("█") and not line.ends_with("░") { return none }
+  words = line.words().list()
+  name = words[1..words.size - 4].join(" ")
+  [owed, paid] = figures(line) else panic("a rung has two figures")
+  Row { creditor: name.trim_prefix("part of ").trim_prefix("rest of "), owed, paid }
+}
+
+fn payouts_at(closing: Closing, price: Int) -> Payouts {
+  closing.payouts(Usd.units(price)) else panic("nothing contradicts")
+}
+
+fn audit_ladder(screen: Str, closing: Closing, price: Int) {
+  rows = screen.lines().filter_map(line => read_rung(line))
+  var left = price
+  for row in rows {
+    expect row.paid == min(row.owed, left)
+    left -= row.paid
+  }
+
+  expect figures_of(screen, "Seller's remainder") == [left]
+  expect figures_of(screen, "Total") == [price]
+  expect screen.contains("The money runs out") == rows.any(row => row.paid < row.owed)
+
+  payouts = payouts_at(closing, price)
+  for who, lien in closing.liens {
+    own = rows.filter(row => row.creditor == lien.creditor)
+    expect own.sum(row => row.owed) == lien.amount.units
+    expect own.sum(row => row.paid) == payouts.creditors[who].units
+  }
+}
+
+// Checks one column of a table that has a line for each creditor, counting columns from the right.
+fn audit_column(text: Str, column: Int, seller_label: Str, closing: Closing, price: Int) {
+  var labels: List<Text> = closing.liens.map(lien => Text(lien.creditor))
+  labels.push(seller_label)
+  shown = labels.map(label => figures_of(text, label).reversed()[column])
+  expect shown.sum() == price and figures_of(text, "Total").reversed()[column] == price
+  expect shown[..shown.size - 1] == payouts_at(closing, price).creditors.map(paid => paid.units)
+}
+
+// Checks all that's shown of a closing, on a screen that's tall enough for nothing to scroll.
+pub fn check(closing: Closing) {
+  price = closing.price?.units else return
+  var desk = Desk()
+  desk.app.closing = closing
+  desk.session.resize((80, 20 + closing.ladder().rungs.size + closing.liens.size))
+  ladder = desk.press("")
+  comparison = desk.press("cs")
+  if not closing.contradictions().is_empty() {
+    expect ladder.contains("No payouts until") and comparison.contains("No payouts until")
+    expect not ladder.contains("Seller") and not comparison.contains("Seller")
+    for who, lien in closing.liens {
+      expect ladder.contains(
+        "\n{who + 1} {lien.creditor} {lien.recorded} {money.figure(lien.amount)}\n"
+      )
+    }
+
+    expect desk.app.list_to_save is none
+    return
+  }
+
+  audit_ladder(ladder, closing, price)
+  for column, compared in figures_of(comparison, "Sale price").reversed() {
+    audit_column(comparison, column, "Seller", closing, compared)
+  }
+
+  list = desk.app.list_to_save else panic("nothing contradicts")
+  audit_column(list, 0, "Seller's remainder", closing, price)
+  audit_column(list, 1, "Seller's remainder", closing.without_agreements(), price)
+}
+
+test "claims that are split over several rungs add up" {
+  lifts = [Agreement { yielder: 0, lifted: 2 }, Agreement { yielder: 0, lifted: 1, limit: 0.07 }]
+  var closing = closing_of(liens_of([1000.01, 500.02, 300.04]), lifts)
+  closing.price = Usd.units(each(0, 30_004, 160_000, 180_008))
+  check(closing)
+}
+
+test "the ladder, the comparison and the list add up to the cent" (
+  first: Few,
+  rest: List<Few>,
+  lifts: List<Lift>,
+  price: u8,
+) {
+  liens = small_liens(first, rest)
+  var closing = closing_of(liens, [])
+  closing.price = Usd.units(price % (liens.sum(lien => lien.amount.units) + 3))
+  check(closing)
+  for agreement in agreements_of(lifts, liens.size) {
+    closing.draft(agreement)
+    check(closing)
+    if not closing.contradictions().is_empty() { closing.withdraw(closing.agreements.size - 1) }
+  }
+}
