@@ -20,6 +20,10 @@ spec fn is_in_recording_order(liens: [Lien]) -> Bool {
   }
 }
 
+spec fn is_last_of_its_day(liens: [Lien], who: Int) -> Bool {
+  0 <= who < liens.size and every later in liens[who + 1..] { later.recorded > liens[who].recorded }
+}
+
 pub data NameTaken {}
 
 // The agreement at position `later` rests on the one that was to be changed.
@@ -30,6 +34,10 @@ pub fn Closing.new() -> Closing { Closing {} }
 pub fn Closing.name(self, who: Size) -> Str { @liens[who].creditor }
 
 pub fn Closing.contradictions(self) -> List<Contradiction> {
+  claim every at, each in @agreements {
+    is_named(result, at) == (is_in_a_circle(@agreements, at) or has_rival(@agreements, each))
+  }
+
   contradictions.find(@agreements, @liens.size)
 }
 
@@ -68,7 +76,11 @@ pub fn Closing.payouts(self, price: Amount) -> Payouts? {
   waterfall.pay(@liens, @agreements, price)
 }
 
-pub fn Closing.expected_payouts(self) -> Payouts? { @payouts(try @price) }
+pub fn Closing.expected_payouts(self) -> Payouts? {
+  claim result == if @price is some(price) { @payouts(price) } else { none }
+
+  @payouts(try @price)
+}
 
 pub fn Closing.without_agreements(self) -> Closing { Closing { ..self, agreements: [] } }
 
@@ -108,10 +120,13 @@ pub fn Closing.find_creditor(self, name: Str) -> Size? {
 
 // Lists a claim, and returns its position.
 pub fn Closing.add_lien(edit self, lien: Lien) -> Size {
+  claim succeeds == ((old self).find_creditor(lien.creditor) is none)
   claim if fails { identical(self, old self) }
   claim if succeeds {
     @liens[result] == lien and @liens.without(result) == old @liens
   }
+
+  claim if succeeds { is_last_of_its_day(@liens, result) }
 
   // **Same creditors.** Each agreement is still between the claims that it was between.
   claim @agreements.size == (old @agreements).size
@@ -132,9 +147,18 @@ pub fn Closing.add_lien(edit self, lien: Lien) -> Size {
 pub fn Closing.replace_lien(edit self, from: Size, lien: Lien) -> Size {
   require from < @liens.size
 
+  claim succeeds == (((old self).find_creditor(lien.creditor) else from) == from)
   claim if fails { identical(self, old self) }
   claim if succeeds {
     @liens[result] == lien and @liens.without(result) == (old @liens).without(from)
+  }
+
+  claim if succeeds {
+    if (old @liens)[from].recorded == lien.recorded {
+      result == from
+    } else {
+      is_last_of_its_day(@liens, result)
+    }
   }
 
   // **Same creditors.** The corrected claim keeps its agreements, and so do the others.

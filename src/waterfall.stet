@@ -23,8 +23,9 @@ pub spec fn due_by_record(liens: [Lien], price: Amount, who: Int) -> Int {
 
 pub spec fn owed(liens: [Lien]) -> Int { liens.sum(lien => lien.amount.units) }
 
-// Pours the price down the claims in recording order, as if there were no agreements.
-pub fn pay_by_record(liens: [Lien], price: Amount) -> Payouts {
+// Pours the price down the claims in recording order, as if there were no agreements. It's private
+// so that no screen can get a payout from it under a contradiction.
+fn pay_by_record(liens: [Lien], price: Amount) -> Payouts {
   claim result.creditors.size == liens.size
   claim result.creditors.sum() + result.seller == price
   claim result.seller.units == max(0, price.units - owed(liens))
