@@ -1,6 +1,7 @@
 // These tests run the program on a simulated machine, where it can be killed or started twice.
 import extra/tui
 import server/scenarios { HostProcess, becomes_true, main_host, start_command }
+import ./closing_file
 import ./main
 
 fn shows(program: HostProcess, expected: Str) -> Bool {
@@ -46,5 +47,37 @@ test "a failed save is tried again until it works" with scenarios {
     expect shows(program, "Not saved")
     main_host().edit_disk(disk => disk.free_bytes = 1 << 20)
     expect becomes_true(5s, () => scenarios.read_file("elm/closing.json") is not none)
+  })
+}
+
+// A change is noticed by the length of the history, which an undo and a change leave as it was.
+test "an undo and a change that arrive together survive a power cut" with scenarios {
+  scenarios.run(main.main, autostart: false, () => {
+    program = start()
+    program.type_text("p100\r")
+    expect shows(program, "$100.00")
+    program.type_text("up200\r")
+    expect shows(program, "$200.00")
+    scenarios.power_loss()
+    expect shows(start(), "$200.00")
+  })
+}
+
+test "whatever fails during a save, the file holds the old closing or the new" with scenarios {
+  scenarios.run(main.main, autostart: false, () => {
+    program = start()
+    program.type_text("p100\r")
+    expect shows(program, "$100.00")
+
+    var is_success = false
+    simulate(() => {
+      program.type_text("p200\rq")
+      is_success = program.wait_for_exit(1m) == 0
+    })
+
+    scenarios.power_loss()
+    saved = scenarios.read_file("elm/closing.json") else panic("the closing is gone")
+    price = closing_file.decode(saved).price
+    expect price == 200 or (price == 100 and not is_success)
   })
 }

@@ -146,6 +146,20 @@ test "however a contradiction is settled, third parties are paid as they were be
   _ = check_sitting(actions)
 }
 
+test "undo goes back through every change of a sitting" (actions: List<Action>) {
+  var desk = Desk.with_house(), earlier = List<Closing>()
+  for turn, action in actions.first_items(8).filter(each => each is not :undo) {
+    before = copy desk.app.closing
+    _ = desk.act(action, turn)
+    if desk.app.closing != before { earlier.push(before) }
+  }
+
+  for closing in reverse earlier {
+    _ = desk.press("u")
+    expect desk.app.closing == closing
+  }
+}
+
 test "no key, click or size of screen makes it panic" (choices: List<u8>, columns: u8, rows: u8) {
   var desk = Desk.with_house()
   _ = desk.press("l\r")
