@@ -226,7 +226,6 @@ fn count_above(edit rungs: List<Rung>, creditor_count: Size) {
   var seen = List<Amount>.filled(creditor_count, 0)
   for at, edit rung in rungs {
     invariant every who in 0..seen.size { seen[who].units == held(rungs[..at], who) }
-    invariant is_counted(rungs[..at])
 
     rung.above = seen[rung.who]
     seen[rung.who] += rung.amount

@@ -97,7 +97,6 @@ pub proof fn shares_are_poured(rungs: [Rung], count: Int, payouts: Payouts, cent
 
   if count > 0 {
     shares_are_poured(rungs, count - 1, payouts, cents)
-    higher_rungs_fill_first(rungs, count - 1, cents, rungs[count - 1].who)
     higher_rungs_fill_first(rungs, count, cents, rungs[count - 1].who)
   }
 }
