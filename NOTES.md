@@ -14,6 +14,10 @@
    or given another limit while a later one is between either of its creditors and a third. That
    holds under a contradiction too, so settling one in favor of the newer agreement can mean
    withdrawing the later ones first, and drafting them again.
+5. **Does "agreements needed" mean the fewest possible?** We take an agreement as needed if it
+   changes a payout when its turn comes, so the list can ask for a signature that could be spared.
+   With three equal claims, if A yields to B, A to C and then B to C, all three are listed, though
+   the last two alone would pay the same.
 
 ## Rules that must always hold
 1. The payouts and the seller's remainder add up to the price, to the cent.

@@ -34,28 +34,56 @@ Only First Bank has to sign. The two trade places between themselves, so Credit 
 $250,000 ahead of it, and gets what it got before. NOTES.md has the finer rules.
 
 ## What's proved
-These are about the payout that's worked out for each creditor, for any claims and any price.
+These hold for any claims, any agreements and any price. They're about the figures that are worked
+out, and stop before those are drawn or written. They don't rule out a panic.
+
+**Payouts**
 - The payouts and the seller's remainder add up to the price, to the cent.
 - Nobody is paid more than they're owed, and the seller gets nothing while a creditor is short.
-- Claims stay in order of date, and a creditor that's in no agreement is paid by that order alone.
-- Drafting an agreement changes no payout but its two creditors'. The same goes for withdrawing
-  one or changing its limit, even while a contradiction is holding the payouts back.
-- Drafting an agreement never costs the lifted claim anything, or the signer more than its limit.
+- Claims stay in order of date, and a new one goes last on its day. A creditor that's in no
+  agreement is paid by that order alone.
+
+**The ladder**
+- A creditor's rungs add up to its claim, and their shares to its payout. All the shares and the
+  seller's remainder add up to the price, and no rung gets anything until those above it are full.
+- A claim is paid in full from the price that's said to clear it, and at no lower one.
+
+**Agreements**
+- Drafting an agreement, withdrawing it or changing its limit changes no payout but its two
+  creditors'. That holds while a contradiction keeps the payouts back too, so a creditor whose
+  agreements weren't touched gets the same after it as before, unless a claim was edited meanwhile.
+- Drafting an agreement never costs the lifted claim anything.
+- The signer never gets less, by more than the limit, than it would with that agreement struck out.
+  That's so after the limit is changed, and whatever is agreed later.
+- The agreements that are marked as needed give, by themselves, the same payouts as all of them.
 - Adding, editing or deleting a claim never moves an agreement to another creditor.
-- Agreements that go in a circle, or put two limits on one lift, are all found, and there's then no
-  payout. For circles, that rests on a library's answer, which is checked on every call.
+
+**Contradictions**
+- An agreement is found to be contradictory if it's part of a circle, or puts a different limit on
+  the same lift as another, and never otherwise. There are payouts just when none is found.
+
+## What's checked as it runs
+That no circle is missed rests on a library's numbering of the creditors, which is checked on every
+call.
 
 ## What's only tested
-- That no innocent agreement is named as contradictory.
-- The ladder's rungs, each rung's share of a payout, and which agreements aren't needed. Rungs and
-  payouts are compared with a model that moves single cents.
-- The screens and keys, reading what's typed, undo and the saved list.
-- Saving and loading, including after a kill, on a full disk and with a second copy running.
+- That the screens and the saved list show those figures. Tests read the rows of the ladder, the
+  comparison and the list, and add them up, for random closings and after each change in random
+  sittings. The same tests check that none of them shows a payout under a contradiction.
+- That the list asks for a signature on just the needed agreements, and that each of those changes
+  some payout when its turn comes.
+- How contradictory agreements are grouped and worded.
+- That the rule for an agreement is the one that's meant. Rungs and payouts are compared with a
+  model that moves single cents.
+- The keys, reading what's typed, undo, and that no two claims have one name.
+- Saving and loading, including after a kill or a power cut, on a full or failing disk and with a
+  second copy running.
 
 ## The code
 | In src/ | What it has |
 |-|-|
 | waterfall, contradictions, ladder | The payouts, the agreements that can't all be meant, and the rungs |
+| proofs/ | The lemmas behind those three |
 | closing, closing_file | One sale with the changes that it allows, and its JSON |
 | app, forms, money, price_range | The state of the interface, and reading what's typed |
 | view, *_view, dialogs, styles | The screens and keys |
