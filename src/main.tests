@@ -78,3 +78,11 @@ test "a list that can't be saved says so" {
   Stdin.after(2s, "q")
   expect main() == 0 and Stdout.out.contains("The list wasn't saved")
 }
+
+test "Alt-D in a claim's name deletes a word, and not the claim" {
+  run_as_written()
+  Stdin.after(1s, "aOld Bank\r100\r2015-03-02\re\x01\x1bd")
+  Stdin.after(2s, "\r\r\r\x03")
+  expect main() == 130
+  expect load("elm").liens.map(lien => Text(lien.creditor)) == ["Bank"]
+}
