@@ -86,3 +86,15 @@ test "Alt-D in a claim's name deletes a word, and not the claim" {
   expect main() == 130
   expect load("elm").liens.map(lien => Text(lien.creditor)) == ["Bank"]
 }
+
+test "no key with Alt closes a dialog or reaches the screen behind it" {
+  run_as_written()
+  opening = each("a", "e", "p", "\x1b[Bl", "\te", "cr")
+  keys = "abcdefghijklmnopqrstuvwxyz.\x7f"
+  key = Char(keys[each(0..keys.size)])
+  Stdin.after(1s, "{two_claims}l\r{opening}\x1b{key}")
+
+  // While the dialog is open, this q is only typed into it, so the Ctrl-C ends the program.
+  Stdin.after(2s, "q\x03")
+  expect main() == 130 and load("elm").expected_payouts()?.creditors == [70, 50]
+}
