@@ -27,7 +27,7 @@ pub fn Desk.with_house() -> Desk {
 
 // Returns the screen after these keys are typed, with one space between the words of each row.
 pub fn Desk.press(edit self, keys: Str) -> Text {
-  @session.send_keys(keys, uses_alt: false)
+  @session.send_keys(keys)
   frame = @session.render((edit provider) => with ui.View = edit provider { view.show(edit @app) })
   frame.text().lines().map(line => line.replace("│", " ").words().list().join(" ")).join("\n")
 }
