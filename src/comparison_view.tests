@@ -39,3 +39,10 @@ test "it needs a price to start from" {
   var desk = Desk()
   expect desk.press("c").contains("enter the expected price first")
 }
+
+test "two claims of one bank can be told apart" {
+  var desk = Desk()
+  _ = desk.press("aFirst National Bank mortgage\r250000\r2015-03-02\r")
+  screen = desk.press("aFirst National Bank overdraft\r60000\r2018-09-14\rp280000\rc")
+  expect screen.contains("mortgage") and screen.contains("overdraft")
+}
