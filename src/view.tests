@@ -202,3 +202,27 @@ test "an agreement between long names shows both of them" {
   screen = desk.press("aTeachers and Nurses Federal Credit Union\r10\r2002-01-01\rl\r")
   expect screen.contains("gives up its place to") and screen.contains("Federal Credit Union\n╰")
 }
+
+type WordCount = Int where 1 <= it <= 16
+type Columns = Int where 60 <= it <= 140
+
+test "a name is shown whole wherever it's paid or chosen" (
+  count: WordCount,
+  columns: Columns,
+  price: u32,
+) {
+  words = List.filled_by(count, at => "Word{at.zero_pad(2)}")
+  var desk = Desk()
+  desk.session.resize((columns, 70))
+
+  // The other claim is selected, so the summary below the ladder doesn't give the name away.
+  ladder = desk.press("a{words.join(" ")}\r900\r2001-01-01\raB\r5\r2002-01-01\rp{price}\r")
+  expect words.all(word => ladder.count(word) == 1)
+
+  comparison = desk.press("c")
+  expect words.all(word => comparison.count(word) == 1)
+
+  // It's on its rung, among the choices, named as the signer and beside its payout.
+  lift = desk.press("cl")
+  expect words.all(word => lift.count(word) == 4)
+}
