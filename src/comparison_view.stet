@@ -88,7 +88,7 @@ fn fixed_row(name: Str, cell_width: Size, cells: [Cell]) {
 
 fn row(name: Str, name_style: Style, cell_width: Size, cells: [Cell]) {
   ui.row(gap: gap, () => {
-    ui.label(name, style: name_style, width: :fill)
+    ui.text(name, style: name_style, width: :fill)
     for cell in cells {
       ui.label(cell.text, style: cell.style, align: :right, width: :fixed(cell_width))
     }

@@ -58,9 +58,9 @@ fn lift_fields(edit form: LiftForm, closing: Closing) -> Bool {
   ui.row(() => {
     ui.label("Above ↑↓", width: :fixed(label_width))
     (count, chosen) = (form.above.size, form.choice)
-    height: ui.Length = :fixed(min(count, max_choices))
+    height: ui.Length = :at_most(max_choices)
     form.choice = ui.list("above", count, chosen, takes_focus: false, height: height, at => {
-      ui.label(closing.name(form.above[at]), style: styles.highlight(at == chosen), width: :fit)
+      ui.text(closing.name(form.above[at]), style: styles.highlight(at == chosen), width: :fit)
     })
   })
 
@@ -95,7 +95,7 @@ fn show_effect(before: Closing, after: Closing, at: Size) {
   (some(had), some(has)) = (before.expected_payouts(), after.expected_payouts()) else return
   for who in [agreement.lifted, agreement.yielder] {
     ui.row(gap: 2, () => {
-      ui.label(after.name(who), width: :fill)
+      ui.text(after.name(who), width: :fill)
       ui.label("{money.dollars(had.creditors[who])} → {money.dollars(has.creditors[who])}")
     })
   }

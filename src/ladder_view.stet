@@ -152,7 +152,7 @@ fn totals(payouts: Payouts, layout: Layout) {
 
 // A row outside the list, which leaves room for the list's scrollbar so that the columns line up.
 fn fixed_row(line: Line, layout: Layout, style: Style) {
-  ui.row(style: style, () => {
+  ui.row(height: :fixed(1), style: style, () => {
     row(line, layout, style, style)
     ui.label(" ")
   })
@@ -161,7 +161,7 @@ fn fixed_row(line: Line, layout: Layout, style: Style) {
 fn row(line: Line, layout: Layout, name_style: Style, paid_style: Style) {
   ui.row(gap: 2, () => {
     ui.label(line.rank, style: styles.dim, align: :right, width: :fixed(layout.rank))
-    ui.label(line.creditor, style: name_style, width: :fill)
+    ui.text(line.creditor, style: name_style, width: :fill)
     if layout.is_wide {
       ui.label(line.recorded, style: styles.dim, width: :fixed(10))
     }
