@@ -226,3 +226,9 @@ test "a name is shown whole wherever it's paid or chosen" (
   lift = desk.press("cl")
   expect words.all(word => lift.count(word) == 4)
 }
+
+test "an agreement that isn't needed asks for no signature in its dialog" {
+  var desk = Desk.with_house()
+  screen = desk.press("l\re\r\r{clear}2016-01-01\r\te")
+  expect screen.contains("wholly not needed") and not screen.contains("has to sign")
+}
