@@ -1,5 +1,5 @@
 import ./money { Usd }
-import ./samples { Few, Lift, agreements_of, closing_of, liens_of, small_liens }
+import ./samples { Few, Lift, closing_of, consistent_agreements_of, liens_of, small_liens }
 import ./waterfall { Payouts }
 
 test "the list says who signs what, and what everyone is then paid" {
@@ -65,11 +65,7 @@ test "each signature that's asked for changes a payout, and no other is needed" 
   lifts: List<Lift>,
 ) {
   liens = small_liens(first, rest)
-  var drafted = List<Agreement>()
-  for one in agreements_of(lifts, liens.size) {
-    if closing_of(liens, drafted + [one]).contradictions().is_empty() { drafted.push(one) }
-  }
-
+  drafted = consistent_agreements_of(lifts, liens)
   list = write(closing_of(liens, drafted))
   var signed = List<Agreement>()
   for at, one in drafted {

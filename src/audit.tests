@@ -1,8 +1,10 @@
 // Reads the figures off the screens and the list, and adds them up as an officer would.
 import ./closing { Closing }
-import ./desk { Desk }
+import ./desk { Desk, down }
 import ./money { Usd }
-import ./samples { Few, Lift, agreements_of, closing_of, liens_of, small_liens }
+import ./samples {
+  Few, Lift, agreements_of, closing_of, consistent_agreements_of, liens_of, small_liens,
+}
 import ./waterfall { Agreement, Payouts }
 
 data Row { creditor: Text, owed: Int, paid: Int }
@@ -116,5 +118,27 @@ test "the ladder, the comparison and the list add up to the cent" (
     closing.draft(agreement)
     check(closing)
     if not closing.contradictions().is_empty() { closing.withdraw(closing.agreements.size - 1) }
+  }
+}
+
+test "an agreement's dialog asks for a signature just when the list does" (
+  first: Few,
+  rest: List<Few>,
+  lifts: List<Lift>,
+) {
+  liens = small_liens(first, rest)
+  var closing = closing_of(liens, [])
+  for at, agreement in consistent_agreements_of(lifts, liens) {
+    // Each is opened while it's the last, since one that another rests on has no dialog.
+    closing.draft(agreement)
+    var desk = Desk()
+    desk.app.closing = closing
+    dialog = desk.press("s\t{down.repeat(at)}e")
+    list = desk.app.list_to_save else panic("nothing contradicts")
+
+    signer = liens[agreement.yielder].creditor
+    expect desk.app.prompt is some(:limit(_, _))
+    expect dialog.contains("{signer} has to sign")
+      == list.contains("\n{at + 1}. To be signed by {signer}\n")
   }
 }

@@ -38,6 +38,16 @@ pub fn agreements_of(lifts: [Lift], count: Size) -> List<Agreement> {
   agreements
 }
 
+// The same, without each one that would contradict those before it.
+pub fn consistent_agreements_of(lifts: [Lift], liens: [Lien]) -> List<Agreement> {
+  var drafted = List<Agreement>()
+  for one in agreements_of(lifts, liens.size) {
+    if closing_of(liens, drafted + [one]).contradictions().is_empty() { drafted.push(one) }
+  }
+
+  drafted
+}
+
 pub fn closing_of(liens: [Lien], agreements: [Agreement]) -> Closing {
   var closing = Closing()
   for lien in liens {
