@@ -91,7 +91,12 @@ fn show_effect(before: Closing, after: Closing, at: Size) {
   }
 
   agreement = after.agreements[at]
-  ui.text("{after.name(agreement.yielder)} has to sign. No third party's payout changes.")
+  if after.contradictions().is_empty() and not after.ladder().is_needed[at] {
+    ui.text("That much is ahead already, so this agreement isn't needed.")
+  } else {
+    ui.text("{after.name(agreement.yielder)} has to sign. No third party's payout changes.")
+  }
+
   (some(had), some(has)) = (before.expected_payouts(), after.expected_payouts()) else return
   for who in [agreement.lifted, agreement.yielder] {
     ui.row(gap: 2, () => {

@@ -1,4 +1,6 @@
 import ./desk { Desk, clear, down, escape, up }
+import ./samples { closing_of, liens_of }
+import ./waterfall { Agreement }
 
 test "p sets the price" {
   var desk = Desk()
@@ -231,4 +233,12 @@ test "an agreement that isn't needed asks for no signature in its dialog" {
   var desk = Desk.with_house()
   screen = desk.press("l\re\r\r{clear}2016-01-01\r\te")
   expect screen.contains("wholly not needed") and not screen.contains("has to sign")
+}
+
+test "a limit's dialog shows no payout while two other creditors contradict each other" {
+  lifts = [(0, 1), (2, 3), (3, 2)].map(((yielder, lifted)) => Agreement { yielder, lifted })
+  var desk = Desk()
+  desk.app.closing = closing_of(liens_of([10, 10, 10, 10]), lifts)
+  screen = desk.press("p15\r\te")
+  expect screen.contains("A has to sign") and not screen.contains("→")
 }
