@@ -242,3 +242,9 @@ test "a limit's dialog shows no payout while two other creditors contradict each
   screen = desk.press("p15\r\te")
   expect screen.contains("A has to sign") and not screen.contains("→")
 }
+
+test "a claim isn't listed twice for the sake of a space that was pasted with its name" {
+  var desk = Desk.with_house()
+  screen = desk.press("aFirst\u{a0}Bank\r250000\r2015-03-02\r")
+  expect screen.contains("Another claim has that name") and desk.app.closing.liens.size == 3
+}
