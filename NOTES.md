@@ -30,7 +30,8 @@
 
 ## Other rules
 - Each claim has its own name, and case doesn't tell names apart. A creditor with two claims needs
-  two names, such as "First Bank" and "First Bank credit line".
+  two names, such as "First Bank" and "First Bank credit line". A name that's typed or pasted gets
+  one plain space between its words, and loses any soft hyphens and zero-width spaces.
 - A claim whose date is corrected goes after the others of its new day.
 - Removing a claim removes the agreements that its creditor is a party to.
 - A claim lifted over a smaller one gets only that one's place. The rest of it stays behind any

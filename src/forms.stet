@@ -26,13 +26,25 @@ pub fn LienForm.correcting(who: Size, lien: Lien) -> LienForm {
 }
 
 pub fn LienForm.read(self) -> Lien {
-  creditor = Name.of(Text(unicode.trim(@creditor)))
+  creditor = Name.of(as_it_reads(@creditor))
     else fail Refusal { message: "Give the creditor a name, in printable characters." }
   amount = read_debt(@amount, "amount")
   recorded = time.Date.parse(@recorded.trim())
     else fail Refusal { message: "Write a real date as year-month-day, like 2019-03-28." }
 
   Lien { creditor, amount, recorded }
+}
+
+// A pasted name can bring odd spaces, soft hyphens and zero-width spaces, which would let it pass
+// for another name than the one it looks like. Joiners stay, since some scripts are spelled with
+// them.
+fn as_it_reads(typed: Str) -> Text {
+  var seen = ""
+  for char in typed.chars {
+    if char is not '\u{ad}' | '\u{200b}' | '\u{2060}' | '\u{feff}' { seen.push_char(char) }
+  }
+
+  unicode.words(seen).join(" ")
 }
 
 pub data LiftForm {
