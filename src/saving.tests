@@ -81,3 +81,14 @@ test "whatever fails during a save, the file holds the old closing or the new" w
     expect price == 200 or (price == 100 and not is_success)
   })
 }
+
+const one_lift = "aBank\r100\r2015-03-02\raRoofer\r50\r2023-06-30\rp120\rl\r"
+const out_of_date = "agreements.txt is out of date"
+
+test "a saved list whose agreement was withdrawn is said to be out of date" with scenarios {
+  scenarios.run(main.main, autostart: false, () => {
+    program = start()
+    program.type_text("{one_lift}s\td")
+    expect shows(program, "Withdrew agreement 1") and shows(program, out_of_date)
+  })
+}
