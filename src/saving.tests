@@ -1,15 +1,19 @@
 // These tests run the program on a simulated machine, where it can be killed or started twice.
+import tasks
 import extra/tui
 import server/scenarios { HostProcess, becomes_true, main_host, start_command }
+import ./agreement_list
 import ./closing_file
 import ./main
 
+fn screen(program: HostProcess) -> Text {
+  var pane = tui.Pane.new(80, 24, 0)
+  _ = pane.push(program.terminal_output().bytes)
+  pane.frame(0).text()
+}
+
 fn shows(program: HostProcess, expected: Str) -> Bool {
-  becomes_true(5s, () => {
-    var pane = tui.Pane.new(80, 24, 0)
-    _ = pane.push(program.terminal_output().bytes)
-    pane.frame(0).text().contains(expected)
-  })
+  becomes_true(5s, () => screen(program).contains(expected))
 }
 
 fn start() -> HostProcess { start_command("elm", has_terminal: true) }
@@ -90,5 +94,42 @@ test "a saved list whose agreement was withdrawn is said to be out of date" with
     program = start()
     program.type_text("{one_lift}s\td")
     expect shows(program, "Withdrew agreement 1") and shows(program, out_of_date)
+  })
+}
+
+table Step | keys: Str {
+  save     | "s"
+  price    | "p75\r"
+  add      | "aPlumber\r20\r2024-01-01\r"
+  rename   | "e Inc\r\r\r"
+  delete   | "d"
+  lift     | "\x1b[Fl\r"
+  limit    | "\te5\r\t"
+  undo     | "u"
+  reopen   | "q"
+}
+
+fn files_disagree() -> Bool {
+  list = scenarios.read_file("elm/agreements.txt") else return false
+  closing = closing_file.decode(scenarios.read_file("elm/closing.json") else panic("it's saved"))
+  list != (agreement_list.write(closing) catch _ { return true })
+}
+
+test "the screen warns just while the saved list isn't the closing's" (steps: List<Step>)
+    with scenarios {
+  scenarios.run(main.main, autostart: false, () => {
+    var program = start()
+    program.type_text(one_lift)
+    for step in steps.first_items(8) {
+      program.type_text("{step.keys}\x1b")
+      _ = tasks.sleep(1s)
+      if step is :reopen {
+        expect program.wait_for_exit(1s) == 0
+        program = start()
+        expect shows(program, "Who Gets Paid First")
+      }
+
+      expect screen(program).contains(out_of_date) == files_disagree()
+    }
   })
 }
