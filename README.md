@@ -6,7 +6,8 @@ a house, shows where the money runs out, and says who would have to sign for eac
     tmp/main 12-elm-street
 
 Each closing has a folder, which is the current one if you name none. Every change is saved there
-at once, in closing.json. The screen is best at 80 by 24 or larger.
+at once, in closing.json. The list of agreements is saved when you ask, and the screen says when that
+copy is out of date. The screen is best at 80 by 24 or larger.
 
 | Key | What it does |
 |-|-|

@@ -31,6 +31,8 @@ pub data App {
   save_failure: Text? = none,
   // A list of agreements that's waiting for main to save it.
   list_to_save: Text? = none,
+  // Why the list on disk can't be relied on, if it can't.
+  list_warning: Text? = none,
 }
 
 // Every change to the closing goes through here, so that it can be undone.

@@ -4,6 +4,7 @@ import io
 import screen_io { ScreenIo }
 import terminal
 import extra/term_ui as ui
+import ./agreement_list
 import ./app { App }
 import ./closing { Closing }
 import ./closing_file
@@ -60,9 +61,7 @@ fn save_changes(folder: Path, edit state: State) {
 }
 
 // Work goes on after a failure. The screen says so until another try succeeds.
-fn autosave(folder: Path, edit state: State) {
-  // Each change or undo makes the history longer or shorter.
-  is_changed = ui.has_changed("changes", "{state.app.earlier.size}")
+fn autosave(folder: Path, edit state: State, is_changed: Bool) {
   is_retry = state.app.save_failure is not none and ui.every("retry", retry_interval)
   if is_changed or is_retry {
     save_changes(folder, edit state) catch e { state.app.save_failure = "{e}" }
@@ -74,6 +73,30 @@ fn save_requested_list(folder: Path, edit app: App) {
   path: Path = "{folder}/agreements.txt"
   io.save(path, list) catch e { return app.refuse("The list wasn't saved: {e}") }
   app.notice = :done("Saved the list of agreements in {path.display()}.")
+  app.list_warning = none
+}
+
+// The list is saved only when it's asked for, so a change can leave it behind.
+fn list_warning(folder: Path, closing: Closing) -> Text? {
+  saved = io.read("{folder}/agreements.txt") catch e {
+    if e.reason is :missing { return none }
+    return "Can't tell whether the saved list is up to date: {e}"
+  }
+
+  current = agreement_list.write(closing) catch _ { return "agreements.txt is out of date." }
+  if saved == current.bytes { return none }
+  "agreements.txt is out of date. Press s to replace it."
+}
+
+fn keep_files(folder: Path, edit state: State) {
+  // Each change or undo makes the history longer or shorter.
+  is_changed = ui.has_changed("changes", "{state.app.earlier.size}")
+  autosave(folder, edit state, is_changed)
+  if is_changed {
+    state.app.list_warning = list_warning(folder, state.app.closing)
+  }
+
+  save_requested_list(folder, edit state.app)
 }
 
 // Takes over the terminal, runs the view until it ends, and then puts the terminal back.
@@ -82,8 +105,7 @@ fn run_on_screen(folder: Path, edit state: State) -> ui.Ending {
   (ending, received) = terminal.full_screen(time_to_stop, screen => with ScreenIo = screen.io() {
     ui.run(edit state, options, (edit draft, edit provider) => with ui.View = edit provider {
       view.show(edit draft.app)
-      autosave(folder, edit draft)
-      save_requested_list(folder, edit draft.app)
+      keep_files(folder, edit draft)
     })
   }) catch e {
     fail Failure { message: "can't use the terminal: {e}" }
@@ -97,7 +119,11 @@ fn run_on_screen(folder: Path, edit state: State) -> ui.Ending {
 fn run(folder: Path) -> ui.Ending {
   _lock = lock(folder)
   saved = load(folder)
-  var state = State { app: App { closing: saved }, saved }
+  var state = State {
+    app: App { closing: saved, list_warning: list_warning(folder, saved) },
+    saved,
+  }
+
   ending = run_on_screen(folder, edit state)
   save_changes(folder, edit state) catch e {
     Console.print(closing_file.encode(state.app.closing))

@@ -98,3 +98,10 @@ test "no key with Alt closes a dialog or reaches the screen behind it" {
   Stdin.after(2s, "q\x03")
   expect main() == 130 and load("elm").expected_payouts()?.creditors == [70, 50]
 }
+
+test "a list that can't be read isn't taken to be up to date" {
+  run_as_written()
+  io.make_folders("elm/agreements.txt")
+  Stdin.after(1s, "q")
+  expect main() == 0 and Stdout.out.contains("Can't tell whether the saved list is up to date")
+}

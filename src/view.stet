@@ -20,6 +20,7 @@ pub fn show(edit app: App) {
 
   title_bar(app)
   if app.save_failure is some(why) { ui.text("Not saved: {why}", style: styles.bad) }
+  if app.list_warning is some(warning) { ui.text(warning, style: styles.warning) }
   agreements_view.show_contradictions(app.closing)
   if app.range is some(range) {
     comparison_screen(edit app, range)
