@@ -82,7 +82,11 @@ pub fn Closing.expected_payouts(self) -> Payouts? {
   @payouts(try @price)
 }
 
-pub fn Closing.without_agreements(self) -> Closing { Closing { ..self, agreements: [] } }
+pub fn Closing.without_agreements(self) -> Closing {
+  claim result.liens == @liens and result.agreements.size == 0
+
+  Closing { ..self, agreements: [] }
+}
 
 // Agreements that contradict each other settle no order, so the claims then stand as recorded.
 pub fn Closing.ladder(self) -> Ladder {
@@ -120,6 +124,7 @@ pub fn Closing.find_creditor(self, name: Str) -> Size? {
 
 // Lists a claim, and returns its position.
 pub fn Closing.add_lien(edit self, lien: Lien) -> Size {
+  claim @price == old @price
   claim succeeds == ((old self).find_creditor(lien.creditor) is none)
   claim if fails { identical(self, old self) }
   claim if succeeds {
@@ -147,6 +152,7 @@ pub fn Closing.add_lien(edit self, lien: Lien) -> Size {
 pub fn Closing.replace_lien(edit self, from: Size, lien: Lien) -> Size {
   require from < @liens.size
 
+  claim @price == old @price
   claim succeeds == (((old self).find_creditor(lien.creditor) else from) == from)
   claim if fails { identical(self, old self) }
   claim if succeeds {
@@ -190,6 +196,7 @@ pub fn Closing.replace_lien(edit self, from: Size, lien: Lien) -> Size {
 pub fn Closing.remove_lien(edit self, who: Size) {
   require who < @liens.size
 
+  claim @price == old @price
   claim @liens == (old @liens).without(who)
 
   // **Same creditors.** The other agreements are still between the claims that they were between.
@@ -283,10 +290,11 @@ pub fn Closing.set_limit(edit self, at: Size, limit: Debt?) {
   proof if nothing_rests_on(@agreements, at) { can_be_taken_out(@liens, @agreements, at) }
 }
 
-// **Third parties.** At every price, all but this agreement's two creditors are due what they were.
-// A contradiction only holds back what's due, so this carries a payout from before one to after it.
+// **Third parties.** The expected price stays, and at every price, all but this agreement's two
+// creditors are due what they were. A contradiction only holds back what's due, so this carries a
+// payout from before one to after it.
 spec fn spares_third_parties(before: Closing, after: Closing, changed: Agreement) -> Bool {
-  every price: Amount {
+  after.price == before.price and every price: Amount {
     every who in 0..before.liens.size {
       changed.involves(who)
         or due(after.liens, after.agreements, price, who)
