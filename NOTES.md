@@ -13,11 +13,24 @@
    trades only what its two creditors hold by then. To keep rule 2, an agreement can't be withdrawn
    or given another limit while a later one is between either of its creditors and a third. That
    holds under a contradiction too, so settling one in favor of the newer agreement can mean
-   withdrawing the later ones first, and drafting them again.
+   withdrawing the later ones first, and drafting them again. It holds even if the later one is
+   marked as not needed.
 5. **Does "agreements needed" mean the fewest possible?** We take an agreement as needed if it
    changes a payout when its turn comes, so the list can ask for a signature that could be spared.
    With three equal claims, if A yields to B, A to C and then B to C, all three are listed, though
-   the last two alone would pay the same.
+   the second alone would pay the same. The other way is to drop each one that the rest make
+   redundant, but the program would then be choosing who signs.
+6. **May a creditor end up ahead of one that it gave up its place to?** It may. With three claims of
+   $100 and a price of $100, if B yields to C and then A to B, B is paid in full and C gets nothing.
+   Likewise if A yields to B and then B to C, A ends up ahead of B. Anything else would let the
+   second agreement change a third creditor's payout. The other way is to name this as a
+   contradiction, or to warn of it.
+7. **Is a limit for one agreement, or for all between the same two creditors?** For one. If A yields
+   to B up to $30, B passes that place to C, and A yields to B up to $30 again, A signs twice and
+   can lose $60. The other way is to refuse the repeat.
+8. **What if closing.json is changed by hand, or by a sync service, while it's open?** The next
+   change on the screen overwrites it, with no warning. The other way is to stop saving and ask,
+   which leaves the officer's own work unsaved meanwhile.
 
 ## Rules that must always hold
 1. The payouts and the seller's remainder add up to the price, to the cent.
@@ -26,7 +39,7 @@
 4. Nobody is paid more than they're owed, and the seller gets nothing while a creditor is short.
 5. A creditor who gives up its place up to a limit never loses more than that limit by it.
 6. An agreement stays between the two creditors it was drafted for, however the claims are edited.
-7. What the officer has entered is never lost without a word.
+7. What the officer has entered on the screen is never lost without a word.
 
 ## Other rules
 - Each claim has its own name, and case doesn't tell names apart. A creditor with two claims needs
@@ -36,8 +49,6 @@
 - Removing a claim removes the agreements that its creditor is a party to.
 - A claim lifted over a smaller one gets only that one's place. The rest of it stays behind any
   creditors in between, until they sign too.
-- A creditor can pass on a place that it was given. If A yields to B and then B to C, A can end up
-  ahead of B. That isn't a contradiction, since anything else would let B and C change A's payout.
 - Agreements contradict each other if who yields to whom goes in a circle, whatever their limits, or
   if they put different limits on the same lift. The officer is warned, but may draft them. Until
   that's settled, the claims stand in recording order, nothing can be lifted and no list is saved.

@@ -6,8 +6,8 @@ a house, shows where the money runs out, and says who would have to sign for eac
     tmp/main 12-elm-street
 
 Each closing has a folder, which is the current one if you name none. Every change is saved there
-at once, in closing.json. The list of agreements is saved when you ask, and the screen says when that
-copy is out of date. The screen is best at 80 by 24 or larger.
+at once, in closing.json. The list of agreements is saved when you ask, and the screen says when
+that copy is out of date. The screen is best at 80 by 24 or larger.
 
 | Key | What it does |
 |-|-|
@@ -55,9 +55,11 @@ out, and stop before those are drawn or written. They don't rule out a panic.
   agreements weren't touched gets the same after it as before, unless a claim was edited meanwhile.
 - Drafting an agreement never costs the lifted claim anything.
 - The signer never gets less, by more than the limit, than it would with that agreement struck out.
-  That's so after the limit is changed, and whatever is agreed later.
+  That's so after the limit is changed, and whatever is agreed later. It's for each agreement by
+  itself, so a creditor that signs two can lose both limits.
 - The agreements that are marked as needed give, by themselves, the same payouts as all of them.
 - Adding, editing or deleting a claim never moves an agreement to another creditor.
+- No change to a claim or an agreement alters the expected price.
 
 **Contradictions**
 - An agreement is found to be contradictory if it's part of a circle, or puts a different limit on
@@ -76,6 +78,7 @@ call.
 - How contradictory agreements are grouped and worded.
 - That the rule for an agreement is the one that's meant. Rungs and payouts are compared with a
   model that moves single cents.
+- That the screen says when the saved list is out of date.
 - The keys, reading what's typed, undo, and that no two claims have one name.
 - Saving and loading, including after a kill or a power cut, on a full or failing disk and with a
   second copy running.
