@@ -1,25 +1,6 @@
 # Notes
 
 ## Open questions about the spec
-1. **Is rank by recording date alone?** The spec gives a claim only an amount and a date, so it is.
-   Property tax and other claims that come first by law have to be given an earlier date, and the
-   price has to be entered net of closing costs.
-2. **Who is first when two claims were recorded on the same day?** The one that was listed first.
-3. **What does a limit limit?** We take "up to $30,000" to mean that the first $30,000 of the lifted
-   claim goes ahead of the creditor who signs. It isn't a further $30,000 on top of what the lifted
-   claim receives anyway.
-4. **What if two agreements share a creditor?** They can't be independent: once C is paid out of B's
-   place, it needs less out of A's. So they take effect in the order that they were drafted, and each
-   trades only what its two creditors hold by then. To keep rule 2, an agreement can't be withdrawn
-   or given another limit while a later one is between either of its creditors and a third. That
-   holds under a contradiction too, so settling one in favor of the newer agreement can mean
-   withdrawing the later ones first, and drafting them again. It holds even if the later one is
-   marked as not needed.
-5. **Does "agreements needed" mean the fewest possible?** We take an agreement as needed if it
-   changes a payout when its turn comes, so the list can ask for a signature that could be spared.
-   With three equal claims, if A yields to B, A to C and then B to C, all three are listed, though
-   the second alone would pay the same. The other way is to drop each one that the rest make
-   redundant, but the program would then be choosing who signs.
 6. **May a creditor end up ahead of one that it gave up its place to?** It may. With three claims of
    $100 and a price of $100, if B yields to C and then A to B, B is paid in full and C gets nothing.
    Likewise if A yields to B and then B to C, A ends up ahead of B. Anything else would let the
@@ -42,6 +23,17 @@
 7. What the officer has entered on the screen is never lost without a word.
 
 ## Other rules
+- Rank is by recording date alone, and within a day by which claim was listed first. Property tax
+  and other claims that come first by law have to be given an earlier date, and the price has to be
+  entered net of closing costs.
+- "Up to $30,000" means that the first $30,000 of the lifted claim goes ahead of the creditor who
+  signs. It isn't a further $30,000 on top of what the lifted claim receives anyway.
+- Agreements take effect in the order that they were drafted, and each trades only what its two
+  creditors hold by then. To keep rule 2, an agreement can't be withdrawn or given another limit
+  while a later one is between either of its creditors and a third. That holds under a contradiction
+  too, and even if the later one is marked as not needed.
+- An agreement is needed if it changes a payout when its turn comes, so the list can ask for a
+  signature that later agreements could spare. The program doesn't choose who signs.
 - Each claim has its own name, and case doesn't tell names apart. A creditor with two claims needs
   two names, such as "First Bank" and "First Bank credit line". A name that's typed or pasted gets
   one plain space between its words, and loses any soft hyphens and zero-width spaces.
