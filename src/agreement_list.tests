@@ -1,6 +1,4 @@
-import ./money { Usd }
-import ./samples { Few, Lift, closing_of, consistent_agreements_of, liens_of, small_liens }
-import ./waterfall { Payouts }
+import ./samples { Few, Lift, at_every_price, closing_of, consistent_agreements_of, liens_of, small_liens }
 
 test "the list says who signs what, and what everyone is then paid" {
   agreements = [
@@ -49,14 +47,6 @@ test "with no agreements and no price, it says that none is needed" {
 test "there's no list under a contradiction" {
   both_ways = [Agreement { yielder: 0, lifted: 1 }, Agreement { yielder: 1, lifted: 0 }]
   expect write(closing_of(liens_of([5, 5]), both_ways)) fails Refusal { .. }
-}
-
-// The payouts at each price, from nothing to more than the claims come to.
-fn at_every_price(liens: [Lien], agreements: [Agreement]) -> List<Payouts> {
-  closing = closing_of(liens, agreements)
-  List.filled_by(liens.sum(lien => lien.amount.units) + 2, cents => {
-    closing.payouts(Usd.units(cents)) else panic("nothing contradicts")
-  })
 }
 
 test "each signature that's asked for changes a payout, and no other is needed" (

@@ -2,7 +2,7 @@
 import time
 import ./closing { Closing }
 import ./money { Debt, Usd }
-import ./waterfall { Agreement, Lien }
+import ./waterfall { Agreement, Lien, Payouts }
 
 pub fn date(text: Str) -> time.Date { time.Date.parse(text) else panic("{text} isn't a date") }
 
@@ -56,4 +56,12 @@ pub fn closing_of(liens: [Lien], agreements: [Agreement]) -> Closing {
 
   for agreement in agreements { closing.draft(agreement) }
   closing
+}
+
+// The payouts at each price, from nothing to more than the claims come to.
+pub fn at_every_price(liens: [Lien], agreements: [Agreement]) -> List<Payouts> {
+  closing = closing_of(liens, agreements)
+  List.filled_by(liens.sum(lien => lien.amount.units) + 2, cents => {
+    closing.payouts(Usd.units(cents)) else panic("nothing contradicts")
+  })
 }

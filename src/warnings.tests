@@ -1,6 +1,8 @@
 // What the officer is told of agreements that don't do what they seem to say.
-import ./desk { Desk, up }
-import ./money
+import ./closing { Closing }
+import ./desk { Desk, clear, escape, up }
+import ./money { Usd }
+import ./samples { Few, Lift, agreements_of, at_every_price, closing_of, small_liens }
 
 const end = "\x1b[F"
 
@@ -50,4 +52,116 @@ test "an agreement that's overtaken is made good by signing it again" {
   expect not desk.press("{end}l").contains("add up")
   expect not desk.press("\r").contains("overtaken") and desk.paid() == [0, 100_000, 100_000]
   expect not desk.list().contains("Overtaken") and not desk.list().contains("add up")
+}
+
+// A slow model, in the ticket's words, which tries every price.
+fn is_needed(closing: Closing, at: Size) -> Bool {
+  (liens, drafted) = (closing.liens, closing.agreements)
+  at_every_price(liens, drafted[..at]) != at_every_price(liens, drafted[..at + 1])
+}
+
+fn overtaken(closing: Closing) -> List<Int> {
+  var numbers = List<Int>()
+  if not closing.contradictions().is_empty() { return numbers }
+
+  for at, one in closing.agreements {
+    whole = closing.liens[one.lifted].amount
+    covered = if one.limit is some(limit) and limit < whole { limit } else { whole }
+    is_short = at_every_price(closing.liens, closing.agreements).any(paid => {
+      paid.creditors[one.yielder] > 0 and paid.creditors[one.lifted] < covered
+    })
+
+    if is_short and is_needed(closing, at) { numbers.push(at + 1) }
+  }
+
+  numbers
+}
+
+// The screen is tall enough for no dialog to scroll.
+fn Desk.showing(closing: Closing) -> Desk {
+  var desk = Desk()
+  desk.app.closing = closing
+  desk.session.resize((80, 50))
+  desk
+}
+
+// The marks on both ends of the panel, which has room for five agreements.
+fn marked_in_all(closing: Closing) -> List<Int> {
+  var desk = Desk.showing(closing)
+  var numbers = marked(desk.press(""))
+  desk.app.agreement = max(closing.agreements.size - 1, 0)
+  for number in marked(desk.press("")) { numbers.push_unique(number) }
+  numbers
+}
+
+test "an agreement is marked on the screen and in the list just when it's overtaken" (
+  amounts: [Few; 4],
+  lifts: [Lift; 8],
+) {
+  liens = small_liens(amounts[0], amounts[1..])
+  var closing = closing_of(liens, [])
+  for agreement in agreements_of(lifts, liens.size) {
+    closing.draft(agreement)
+    expected = overtaken(closing)
+    expect marked_in_all(closing) == expected
+    if not closing.contradictions().is_empty() {
+      closing.withdraw(closing.agreements.size - 1)
+      continue
+    }
+
+    var desk = Desk.showing(closing)
+    list = desk.list()
+    expect list.count("Overtaken") == expected.size
+    for number in expected {
+      one = closing.agreements[number - 1]
+      (signer, lifted) = (closing.name(one.yielder), closing.name(one.lifted))
+      expect list.split_text("\n\n").any(entry => {
+        entry.starts_with("{number}. To be signed")
+          and entry.contains("\n   Overtaken: {signer} can be paid while {lifted} is still short.")
+      })
+    }
+  }
+}
+
+// The numbers in the sentence about agreements that ends with these words, if there is one.
+fn numbers_before(dialog: Str, ending: Str) -> List<Int> {
+  (before, some(_)) = dialog.cut_text(ending) else return []
+  sentence = before.split_text("Agreement").list().last() else panic("there's always a part")
+  sentence.replace(",", "").words().filter_map(word => word.to_int())
+}
+
+// What's done at the screen: a rung is lifted, or the last agreement is given a limit.
+type Steps = Int where 0 <= it <= 4
+type Change = lift(rung: Steps, over: Steps, limit: Few?) | limit(Few?)
+
+// Opens the dialog for this change and fills it in. Returns the screen before Enter.
+fn Desk.propose(edit self, change: Change) -> Text? {
+  (opening, limit) = match change {
+    :lift(rung, over, limit) => ("{end}{up.repeat(rung)}l{up.repeat(over)}", limit)
+    :limit(limit) => ("", limit)
+  }
+
+  _ = @press(opening)
+  if change is :limit(_) and not @app.closing.agreements.is_empty() {
+    @app.agreement = @app.closing.agreements.size - 1
+    @app.start_limiting()
+  }
+
+  if @app.prompt is none { return none }
+  @press(clear + (limit.map(cents => money.figure(Usd.units(cents))) else ""))
+}
+
+test "a dialog names just the agreements that Enter would newly leave overtaken" (
+  amounts: [Few; 4],
+  changes: [Change; 8],
+) {
+  var desk = Desk.showing(closing_of(small_liens(amounts[0], amounts[1..]), []))
+  for change in changes {
+    before = overtaken(desk.app.closing)
+    dialog = desk.propose(change) else continue
+    _ = desk.press("\r")
+    _ = desk.press(escape)
+    newly = overtaken(desk.app.closing).filter(number => not before.has(number))
+    expect numbers_before(dialog, "would be overtaken") == newly
+  }
 }
