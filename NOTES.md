@@ -1,11 +1,6 @@
 # Notes
 
 ## Open questions about the spec
-6. **May a creditor end up ahead of one that it gave up its place to?** It may. With three claims of
-   $100 and a price of $100, if B yields to C and then A to B, B is paid in full and C gets nothing.
-   Likewise if A yields to B and then B to C, A ends up ahead of B. Anything else would let the
-   second agreement change a third creditor's payout. The other way is to name this as a
-   contradiction, or to warn of it.
 7. **Is a limit for one agreement, or for all between the same two creditors?** For one. If A yields
    to B up to $30, B passes that place to C, and A yields to B up to $30 again, A signs twice and
    can lose $60. The other way is to refuse the repeat.
@@ -21,6 +16,7 @@
 5. A creditor who gives up its place up to a limit never loses more than that limit by it.
 6. An agreement stays between the two creditors it was drafted for, however the claims are edited.
 7. What the officer has entered on the screen is never lost without a word.
+8. An agreement is marked as overtaken exactly when it is, on the screen and in the saved list alike.
 
 ## Other rules
 - Rank is by recording date alone, and within a day by which claim was listed first. Property tax
@@ -34,6 +30,10 @@
   too, and even if the later one is marked as not needed.
 - An agreement is needed if it changes a payout when its turn comes, so the list can ask for a
   signature that later agreements could spare. The program doesn't choose who signs.
+- A needed agreement is overtaken if, at any price that can be entered, its signer receives
+  something while the lifted claim receives less than the agreement covers: the whole claim, or the
+  limit if that's smaller. That's no contradiction, and under one nothing is marked overtaken. The
+  lift and limit dialogs name each agreement that would be marked after Enter and isn't yet.
 - Each claim has its own name, and case doesn't tell names apart. A creditor with two claims needs
   two names, such as "First Bank" and "First Bank credit line". A name that's typed or pasted gets
   one plain space between its words, and loses any soft hyphens and zero-width spaces.

@@ -34,6 +34,10 @@ Bank:
 Only First Bank has to sign. The two trade places between themselves, so Credit Union still has
 $250,000 ahead of it, and gets what it got before. NOTES.md has the finer rules.
 
+A later agreement can undo an earlier one. If Birch gives up its place to Cedar and is then lifted
+above Alder, Birch can be paid while Cedar is still short. The first agreement is then marked
+"overtaken" on the screen and in the list, and the dialog says so before Enter.
+
 ## What's proved
 These hold for any claims, any agreements and any price. They're about the figures that are worked
 out, and stop before those are drawn or written. They don't rule out a panic.
@@ -58,6 +62,8 @@ out, and stop before those are drawn or written. They don't rule out a panic.
   That's so after the limit is changed, and whatever is agreed later. It's for each agreement by
   itself, so a creditor that signs two can lose both limits.
 - The agreements that are marked as needed give, by themselves, the same payouts as all of them.
+- A needed agreement is found to be overtaken exactly when some price pays its signer while the
+  lifted claim gets less than the agreement covers. None is under a contradiction.
 - Adding, editing or deleting a claim never moves an agreement to another creditor.
 - No change to a claim or an agreement alters the expected price.
 
@@ -75,6 +81,8 @@ call.
   sittings. The same tests check that none of them shows a payout under a contradiction.
 - That the list asks for a signature on just the needed agreements, and that each of those changes
   some payout when its turn comes.
+- That the screen, the list and the dialogs name just the overtaken agreements. They're compared
+  with a model that tries every price.
 - How contradictory agreements are grouped and worded.
 - That the rule for an agreement is the one that's meant. Rungs and payouts are compared with a
   model that moves single cents.

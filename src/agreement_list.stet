@@ -8,17 +8,20 @@ import ./wording
 
 // Agreements keep the numbers that they have on the screen.
 pub fn write(closing: Closing) -> Text {
-  if not closing.contradictions().is_empty() {
-    fail Refusal { message: "Settle the contradiction before you save the list." }
-  }
+  standings = closing.standings()
+    else fail Refusal { message: "Settle the contradiction before you save the list." }
 
   var needed = List<Text>(), idle = List<Text>()
-  for at, is_needed in closing.ladder().is_needed {
+  for at, standing in standings {
     agreement = closing.agreements[at]
-    if is_needed {
-      needed.push("{at + 1}. {entry(closing, agreement)}")
-    } else {
-      idle.push("{at + 1}. {wording.parties(closing, agreement)}, {wording.terms(agreement)}.\n")
+    match standing {
+      :sound => needed.push("{at + 1}. {entry(closing, agreement)}")
+      :overtaken => {
+        warning = "   Overtaken: {wording.out_of_turn(closing, agreement)}\n"
+        needed.push("{at + 1}. {entry(closing, agreement)}{warning}")
+      }
+      :not_needed =>
+        idle.push("{at + 1}. {wording.parties(closing, agreement)}, {wording.terms(agreement)}.\n")
     }
   }
 

@@ -1,4 +1,6 @@
-import ./samples { Few, Lift, at_every_price, closing_of, consistent_agreements_of, liens_of, small_liens }
+import ./samples {
+  Few, Lift, at_every_price, closing_of, consistent_agreements_of, liens_of, small_liens,
+}
 
 test "the list says who signs what, and what everyone is then paid" {
   agreements = [

@@ -1,7 +1,7 @@
 // The list of agreements, and the contradictions among them.
 import extra/term_ui as ui
 import ./app { App }
-import ./closing { Closing }
+import ./closing { Closing, Standing }
 import ./contradictions { is_named }
 import ./styles
 import ./wording
@@ -14,7 +14,7 @@ pub fn show(edit app: App) {
 
   ui.panel("Agreements, in the order they take effect (Tab)", padding: (1, 0), () => {
     found = app.closing.contradictions()
-    is_needed = app.closing.ladder().is_needed
+    standings = app.closing.standings()
     selected = app.agreement
     has_focus = ui.has_focus("agreements")
     app.agreement = ui.list("agreements", count, selected, height: :at_most(max_rows), at => {
@@ -25,13 +25,21 @@ pub fn show(edit app: App) {
         ui.text(wording.parties(app.closing, agreement), style: style, width: :fill)
         ui.label(wording.terms(agreement))
         if is_named(found, at) { ui.label("contradicted", style: styles.bad) }
-        if found.is_empty() and not is_needed[at] { ui.label("not needed", style: styles.warning) }
+        if standings is some(all) { mark(all[at]) }
       })
     })
 
     if ui.is_pressed(:char('e'), help: "limit") or ui.is_pressed(:enter) { app.start_limiting() }
     if ui.is_pressed(:char('d'), help: "withdraw") { app.withdraw() }
   })
+}
+
+fn mark(standing: Standing) {
+  match standing {
+    :not_needed => ui.label("not needed", style: styles.warning)
+    :overtaken => ui.label("overtaken", style: styles.warning)
+    :sound => {}
+  }
 }
 
 pub fn show_contradictions(closing: Closing) {

@@ -29,6 +29,9 @@ pub data NameTaken {}
 // The agreement at position `later` rests on the one that was to be changed.
 pub data RestedOn { later: Size }
 
+// An agreement that's needed is either sound or overtaken.
+pub type Standing = not_needed | sound | overtaken
+
 pub fn Closing.new() -> Closing { Closing {} }
 
 pub fn Closing.name(self, who: Size) -> Str { @liens[who].creditor }
@@ -100,6 +103,42 @@ pub fn Closing.ladder(self) -> Ladder {
   }
 
   if @contradictions().is_empty() { Ladder(@liens, @agreements) } else { Ladder(@liens, []) }
+}
+
+// Whether, at any price, the signer receives something while the lifted claim receives less than
+// the agreement covers.
+spec fn is_ever_out_of_turn(liens: [Lien], agreements: [Agreement], one: Agreement) -> Bool {
+  lien = liens.get(one.lifted) else return false
+  covered = min(lien.amount.units, (one.limit else lien.amount).units)
+  any price: Amount {
+    due(liens, agreements, price, one.yielder) > 0
+      and due(liens, agreements, price, one.lifted) < covered
+  }
+}
+
+// How each agreement stands once all of them have taken effect, or none under a contradiction.
+pub fn Closing.standings(self) -> List<Standing>? {
+  claim (result is none) == (@contradictions().size > 0)
+  claim if result is some(all) { all.size == @agreements.size }
+  claim if result is some(all) {
+    every at, each in all { (each is not :not_needed) == @ladder().is_needed[at] }
+  }
+
+  // **Overtaken.** A needed agreement is marked so exactly when it is.
+  claim if result is some(all) {
+    every at, each in all {
+      each is :not_needed
+        or (each is :overtaken) == is_ever_out_of_turn(@liens, @agreements, @agreements[at])
+    }
+  }
+
+  if not @contradictions().is_empty() { return none }
+  final = @ladder()
+  List<Standing>.filled_by(@agreements.size, at => {
+    if not final.is_needed[at] { return :not_needed }
+    one = @agreements[at]
+    if final.pays_out_of_turn(one, one.amount_ahead(@liens)) { :overtaken } else { :sound }
+  })
 }
 
 // The ladder and the payouts are worked out apart, and the screen puts them together.

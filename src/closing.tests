@@ -113,7 +113,6 @@ test "a new limit takes the place of the old one, and isn't added to it" {
   expect closing.payouts(100)?.creditors == [99.99, 0.01]
 }
 
-// NOTES.md, question 6.
 test "a creditor that gave up its place can come back ahead by way of a third's" {
   lifts = [Agreement { yielder: 1, lifted: 2 }, Agreement { yielder: 0, lifted: 1 }]
   expect closing_of(liens_of([100, 100, 100]), lifts).payouts(100)?.creditors == [0, 100, 0]
@@ -124,4 +123,11 @@ test "a limit that's signed for twice can be lost twice" {
   up_to_30 = Agreement { yielder: 0, lifted: 1, limit: 30 }
   lifts = [up_to_30, Agreement { yielder: 1, lifted: 2 }, up_to_30]
   expect closing_of(liens_of([100, 100, 100]), lifts).payouts(100)?.creditors == [40, 30, 30]
+}
+
+test "an agreement is overtaken only at a price that can be entered" {
+  most: Debt = money.Usd.units(Int.max_value())
+  lifts = [Agreement { yielder: 2, lifted: 3 }, Agreement { yielder: 1, lifted: 2 }]
+  expect closing_of(liens_of([most - 0.01, 5, 5, 5]), lifts).standings() == [:overtaken, :sound]
+  expect closing_of(liens_of([most, 5, 5, 5]), lifts).standings() == [:sound, :sound]
 }

@@ -1,14 +1,16 @@
 // The dialogs that ask for something to be typed.
 import extra/term_ui as ui
 import ./app { App, Prompt, lifted, limited }
-import ./closing { Closing }
+import ./closing { Closing, Standing }
 import ./forms { LienForm, LiftForm, RangeForm }
 import ./money
 import ./styles
+import ./waterfall { Agreement }
 import ./wording
 
 const label_width = 10
 const max_choices = 6
+const max_explained = 4
 
 pub fn show(edit app: App) {
   heading = title(app.prompt else return, app.closing)
@@ -91,12 +93,18 @@ fn show_effect(before: Closing, after: Closing, at: Size) {
   }
 
   agreement = after.agreements[at]
-  if after.contradictions().is_empty() and not after.ladder().is_needed[at] {
+  standings = after.standings()
+  if standings is some(all) and all[at] is :not_needed {
     ui.text("That much is ahead already, so this agreement isn't needed.")
   } else {
     ui.text("{after.name(agreement.yielder)} has to sign. No third party's payout changes.")
   }
 
+  show_payouts(before, after, agreement)
+  if standings is some(all) { show_newly_overtaken(before, after, all) }
+}
+
+fn show_payouts(before: Closing, after: Closing, agreement: Agreement) {
   (some(had), some(has)) = (before.expected_payouts(), after.expected_payouts()) else return
   for who in [agreement.lifted, agreement.yielder] {
     ui.row(gap: 2, () => {
@@ -104,6 +112,21 @@ fn show_effect(before: Closing, after: Closing, at: Size) {
       ui.label("{money.dollars(had.creditors[who])} → {money.dollars(has.creditors[who])}")
     })
   }
+}
+
+fn show_newly_overtaken(before: Closing, after: Closing, standings: [Standing]) {
+  earlier = before.standings() else []
+  var newly = List<Size>()
+  for at, standing in standings {
+    if standing is :overtaken and earlier.get(at) != some(:overtaken) { newly.push(at) }
+  }
+
+  if newly.is_empty() { return }
+  ui.text("{wording.numbered(newly)} would be overtaken.", style: styles.warning)
+
+  // A line for each of many would squeeze the choices out of the dialog.
+  if newly.size > max_explained { return }
+  for at in newly { ui.text(wording.out_of_turn(after, after.agreements[at])) }
 }
 
 fn lien_fields(edit form: LienForm) -> Bool {

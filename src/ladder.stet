@@ -145,6 +145,35 @@ pub fn Ladder.price_to_clear(self, who: Size) -> Amount? {
   price
 }
 
+// Whether any price pays the yielder something while the lifted claim has less than `ahead`. No
+// payout falls as the price rises, so the one to try is the price that brings the yielder a cent.
+pub fn Ladder.pays_out_of_turn(self, agreement: Agreement, ahead: Debt) -> Bool {
+  claim result == any price: Amount {
+    poured(@rungs, price.units, agreement.yielder) > 0
+      and poured(@rungs, price.units, agreement.lifted) < ahead.units
+  }
+
+  var price: Amount = 0.01, lifted_has: Amount = 0
+  for at, rung in @rungs {
+    invariant price.units == height(@rungs[..at]) + 1
+    invariant lifted_has.units == held(@rungs[..at], agreement.lifted)
+    invariant held(@rungs[..at], agreement.yielder) == 0
+
+    proof splits_at(@rungs, at + 1)
+    if rung.who == agreement.yielder {
+      prove poured(@rungs, price.units, agreement.yielder) > 0
+      prove poured(@rungs, price.units, agreement.lifted) == lifted_has.units
+      return lifted_has < ahead
+    }
+
+    // No price reaches the rungs below this one.
+    price = price.checked_add(rung.amount) else return false
+    if rung.who == agreement.lifted { lifted_has += rung.amount }
+  }
+
+  false
+}
+
 // The creditors that this rung could be lifted over, from the top down.
 pub fn Ladder.creditors_above(self, rung: Size) -> List<Size> {
   lifted = @rungs[rung].who

@@ -1,8 +1,9 @@
 // What the officer is told of agreements that don't do what they seem to say.
 import ./closing { Closing }
 import ./desk { Desk, clear, escape, up }
-import ./money { Usd }
-import ./samples { Few, Lift, agreements_of, at_every_price, closing_of, small_liens }
+import ./money { Debt, Usd }
+import ./samples { Few, Lift, agreements_of, at_every_price, closing_of, liens_of, small_liens }
+import ./waterfall { Agreement }
 
 const end = "\x1b[F"
 
@@ -52,6 +53,27 @@ test "an agreement that's overtaken is made good by signing it again" {
   expect not desk.press("{end}l").contains("add up")
   expect not desk.press("\r").contains("overtaken") and desk.paid() == [0, 100_000, 100_000]
   expect not desk.list().contains("Overtaken") and not desk.list().contains("add up")
+}
+
+test "a contradiction clears the marks, and a limit that would settle it names them again" {
+  lifts = [
+    Agreement { yielder: 1, lifted: 2 },
+    Agreement { yielder: 0, lifted: 1, limit: 5 },
+    Agreement { yielder: 0, lifted: 1 },
+  ]
+  var desk = Desk.showing(closing_of(liens_of([100, 100, 100]), lifts))
+  expect not desk.press("").contains("overtaken")
+  expect desk.press("\t{end}e5").contains("Agreement 1 would be overtaken.")
+  expect marked(desk.press("\r")) == [1]
+}
+
+test "at 80 by 24, a dialog names each of many agreements that it would leave overtaken" {
+  lifts = List.filled_by(12, at => Agreement { yielder: 1, lifted: at + 2 })
+  var desk = Desk()
+  desk.app.closing = closing_of(liens_of([1, 100] + List<Debt>.filled(12, 1)), lifts)
+  screen = desk.press("p5\r{end}l{up.repeat(12)}")
+  expect screen.contains("Agreements 1, 2, 3, 4, 5, 6, 7, 8, 9, 10, 11 and 12 would be")
+  expect screen.contains("overtaken.") and screen.contains("Enter accepts")
 }
 
 // A slow model, in the ticket's words, which tries every price.

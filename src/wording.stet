@@ -12,22 +12,34 @@ pub fn terms(agreement: Agreement) -> Text {
   if agreement.limit is some(limit) { "up to {money.dollars(limit)}" } else { "wholly" }
 }
 
+// What it means for this agreement to be overtaken.
+pub fn out_of_turn(closing: Closing, agreement: Agreement) -> Text {
+  (signer, lifted) = (closing.name(agreement.yielder), closing.name(agreement.lifted))
+  "{signer} can be paid while {lifted} is still short."
+}
+
 pub fn contradiction(closing: Closing, found: Contradiction) -> Text {
-  numbers = series(found.agreements.map(at => "{at + 1}"))
+  subject = numbered(found.agreements)
   match found.cause {
     :circle(_) => {
       steps = found.agreements.map(at => "{at + 1} puts {order(closing, closing.agreements[at])}")
-      "Agreements {numbers} go in a circle: {series(steps)}."
+      "{subject} go in a circle: {series(steps)}."
     }
     :limits(yielder, lifted) => {
       order_text = order(closing, Agreement { yielder, lifted })
-      "Agreements {numbers} put {order_text} with different limits."
+      "{subject} put {order_text} with different limits."
     }
   }
 }
 
 fn order(closing: Closing, agreement: Agreement) -> Text {
   "{closing.name(agreement.lifted)} ahead of {closing.name(agreement.yielder)}"
+}
+
+// As in "Agreement 1" or "Agreements 1 and 3".
+pub fn numbered(positions: [Size]) -> Text {
+  noun = if positions.size == 1 { "Agreement" } else { "Agreements" }
+  "{noun} {series(positions.map(at => "{at + 1}"))}"
 }
 
 // As in "a, b and c".

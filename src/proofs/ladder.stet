@@ -113,3 +113,18 @@ proof fn clears_with_its_last_rung(rungs: [Rung], last: Int, who: Int) {
     clears_with_its_last_rung(rungs[..rungs.size - 1], last, who)
   }
 }
+
+// Lower rungs take nothing from the first `count`, and get nothing until those are full.
+proof fn splits_at(rungs: [Rung], count: Int) {
+  require 0 <= count <= rungs.size
+
+  claim every cents: Int {
+    every who: Size {
+      poured(rungs, cents, who) >= poured(rungs[..count], cents, who)
+        and (cents > height(rungs[..count])
+          or poured(rungs, cents, who) == poured(rungs[..count], cents, who))
+    }
+  }
+
+  if count < rungs.size { splits_at(rungs[..rungs.size - 1], count) }
+}
