@@ -187,3 +187,24 @@ test "a dialog names just the agreements that Enter would newly leave overtaken"
     expect numbers_before(dialog, "would be overtaken") == newly
   }
 }
+
+const sixty_thousand = "Agreements 1 and 3 are separate, and their limits add up to $60,000.00."
+
+test "a limit that's signed for twice is said to add up, before Enter and in the list" {
+  var desk = Desk.with_trees("100000")
+  expect marked(desk.press("{up}l30000\r{end}l{up}{up}\r")) == [1]
+
+  dialog = desk.press("{end}l30000")
+  expect dialog.contains("Alder has to sign") and dialog.contains("Agreement 2 would be overtaken.")
+  expect dialog.contains(sixty_thousand)
+  expect marked(desk.press("\r")) == [2] and desk.paid() == [40_000, 30_000, 30_000]
+  expect desk.list().contains("\n{sixty_thousand}\n")
+  expect desk.press("\te").contains(sixty_thousand)
+}
+
+test "limits for two different claims aren't said to add up" {
+  var desk = Desk.with_trees("100000")
+  expect not desk.press("{up}l30000\r{end}l20000").contains("add up")
+  expect not desk.press("\r").contains("overtaken") and desk.paid() == [50_000, 30_000, 20_000]
+  expect not desk.list().contains("add up") and not desk.list().contains("Overtaken")
+}
