@@ -2,8 +2,12 @@
 import ./closing { Closing }
 import ./desk { Desk, clear, escape, up }
 import ./money { Debt, Usd }
-import ./samples { Few, Lift, agreements_of, at_every_price, closing_of, liens_of, small_liens }
+import ./samples {
+  Few, Lift, agreements_of, at_every_price, closing_of, consistent_agreements_of, liens_of,
+  small_liens,
+}
 import ./waterfall { Agreement }
+import ./wording
 
 const end = "\x1b[F"
 
@@ -207,4 +211,47 @@ test "limits for two different claims aren't said to add up" {
   expect not desk.press("{up}l30000\r{end}l20000").contains("add up")
   expect not desk.press("\r").contains("overtaken") and desk.paid() == [50_000, 30_000, 20_000]
   expect not desk.list().contains("add up") and not desk.list().contains("Overtaken")
+}
+
+// What has to be said of this agreement's limit, in the ticket's words, if anything does.
+fn sum_of_limits(closing: Closing, at: Size) -> Text? {
+  one = closing.agreements[at]
+  var numbers = List<Text>(), total: money.Amount = 0
+  for other_at, other in closing.agreements {
+    limit = other.limit else continue
+    if (other.yielder, other.lifted) == (one.yielder, one.lifted) and is_needed(closing, other_at) {
+      numbers.push("{other_at + 1}")
+      total += limit
+    }
+  }
+
+  if numbers.size < 2 or not numbers.has("{at + 1}") { return none }
+  subject = "Agreements {wording.series(numbers)}"
+  "{subject} are separate, and their limits add up to {money.dollars(total)}."
+}
+
+// Repeats are rare among random agreements, so these are drafted in rounds of the same few.
+test "the list and the dialogs add up just the needed limits on each lift" (
+  amounts: [Few; 4],
+  round: [Lift; 4],
+) {
+  liens = small_liens(amounts[0], amounts[1..])
+  lifts = consistent_agreements_of(round, liens)
+  var closing = closing_of(liens, []), expected = List<Text>()
+  for at, agreement in lifts + lifts + lifts {
+    closing.draft(agreement)
+    sentence = sum_of_limits(closing, at)
+    var desk = Desk.showing(closing)
+    dialog = desk.propose(:limit(agreement.limit.map(limit => Few(limit.units))))
+      else panic("nothing rests on the last agreement")
+    expect dialog.contains("add up") == (sentence is not none) and dialog.contains(sentence else "")
+  }
+
+  for at in 0..closing.agreements.size {
+    if sum_of_limits(closing, at) is some(sentence) { expected.push_unique(sentence) }
+  }
+
+  var desk = Desk.showing(closing)
+  list = desk.list()
+  expect list.count("add up") == expected.size and expected.all(sentence => list.contains(sentence))
 }
