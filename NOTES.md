@@ -1,9 +1,6 @@
 # Notes
 
 ## Open questions about the spec
-7. **Is a limit for one agreement, or for all between the same two creditors?** For one. If A yields
-   to B up to $30, B passes that place to C, and A yields to B up to $30 again, A signs twice and
-   can lose $60. The other way is to refuse the repeat.
 8. **What if closing.json is changed by hand, or by a sync service, while it's open?** The next
    change on the screen overwrites it, with no warning. The other way is to stop saving and ask,
    which leaves the officer's own work unsaved meanwhile.
@@ -34,6 +31,9 @@
   something while the lifted claim receives less than the agreement covers: the whole claim, or the
   limit if that's smaller. That's no contradiction, and under one nothing is marked overtaken. The
   lift and limit dialogs name each agreement that would be marked after Enter and isn't yet.
+- A limit is for one agreement, and may be signed for again. Where two or more needed agreements put
+  a limit on the same lift, the saved list and the dialog of each give the sum of the limits as
+  they're written, even if the claim is smaller. Nothing is said of that under a contradiction.
 - Each claim has its own name, and case doesn't tell names apart. A creditor with two claims needs
   two names, such as "First Bank" and "First Bank credit line". A name that's typed or pasted gets
   one plain space between its words, and loses any soft hyphens and zero-width spaces.

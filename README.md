@@ -36,7 +36,8 @@ $250,000 ahead of it, and gets what it got before. NOTES.md has the finer rules.
 
 A later agreement can undo an earlier one. If Birch gives up its place to Cedar and is then lifted
 above Alder, Birch can be paid while Cedar is still short. The first agreement is then marked
-"overtaken" on the screen and in the list, and the dialog says so before Enter.
+"overtaken" on the screen and in the list, and the dialog says so before Enter. If a creditor is
+asked to sign for the same limit twice, the dialog and the list say what those add up to.
 
 ## What's proved
 These hold for any claims, any agreements and any price. They're about the figures that are worked
@@ -83,6 +84,7 @@ call.
   some payout when its turn comes.
 - That the screen, the list and the dialogs name just the overtaken agreements. They're compared
   with a model that tries every price.
+- That the list and the dialogs add up the limits of just the needed agreements on one lift.
 - How contradictory agreements are grouped and worded.
 - That the rule for an agreement is the one that's meant. Rungs and payouts are compared with a
   model that moves single cents.

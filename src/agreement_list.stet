@@ -33,6 +33,12 @@ pub fn write(closing: Closing) -> Text {
 
   var sections: List<Text> = ["AGREEMENTS NEEDED\n", opening]
   sections.append(needed)
+  for at in 0..standings.size {
+    if closing.repeated_limits(standings, at) is some(same) and same[0] == at {
+      sections.push("{wording.limits_add_up(closing, same)}\n")
+    }
+  }
+
   if not idle.is_empty() { sections.append(["DRAFTED BUT NOT NEEDED\n", idle.join("")]) }
   if closing.price is some(price) {
     sections.append(["PAYOUTS AT {money.dollars(price)}\n", payout_table(closing, price)])

@@ -141,6 +141,22 @@ pub fn Closing.standings(self) -> List<Standing>? {
   })
 }
 
+// The needed agreements that put a limit on the same lift as this one, if it's one of two or more.
+pub fn Closing.repeated_limits(self, standings: [Standing], at: Size) -> List<Size>? {
+  require at < @agreements.size, standings.size == @agreements.size
+
+  one = @agreements[at]
+  if one.limit is none or standings[at] is :not_needed { return none }
+
+  // There are standings only if nothing contradicts, so limits on the same lift are equal.
+  var same = List<Size>()
+  for other_at, other in @agreements {
+    if other == one and standings[other_at] is not :not_needed { same.push(other_at) }
+  }
+
+  if same.size > 1 { same } else { none }
+}
+
 // The ladder and the payouts are worked out apart, and the screen puts them together.
 pub proof fn the_rungs_share_out_the_payouts(
   closing: Closing,

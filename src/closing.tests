@@ -118,7 +118,6 @@ test "a creditor that gave up its place can come back ahead by way of a third's"
   expect closing_of(liens_of([100, 100, 100]), lifts).payouts(100)?.creditors == [0, 100, 0]
 }
 
-// NOTES.md, question 7.
 test "a limit that's signed for twice can be lost twice" {
   up_to_30 = Agreement { yielder: 0, lifted: 1, limit: 30 }
   lifts = [up_to_30, Agreement { yielder: 1, lifted: 2 }, up_to_30]

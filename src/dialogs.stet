@@ -14,7 +14,7 @@ const max_explained = 4
 
 pub fn show(edit app: App) {
   heading = title(app.prompt else return, app.closing)
-  ui.dialog("prompt", heading, width: :fixed(72), () => ui.column(padding: (1, 0), () => {
+  ui.dialog("prompt", heading, width: :fixed(78), () => ui.column(padding: (1, 0), () => {
     edit prompt = app.prompt else return
     if fields(edit prompt, app.closing) { app.submit() }
     if ui.is_pressed(:escape) { app.prompt = none }
@@ -101,7 +101,12 @@ fn show_effect(before: Closing, after: Closing, at: Size) {
   }
 
   show_payouts(before, after, agreement)
-  if standings is some(all) { show_newly_overtaken(before, after, all) }
+  settled = standings else return
+  if after.repeated_limits(settled, at) is some(same) {
+    ui.text(wording.limits_add_up(after, same), style: styles.warning)
+  }
+
+  show_newly_overtaken(before, after, settled)
 }
 
 fn show_payouts(before: Closing, after: Closing, agreement: Agreement) {

@@ -26,3 +26,9 @@ pub fn figure(amount: Usd) -> Text { amount.text().with_commas() }
 
 // For a sentence, as in $1,250.50.
 pub fn dollars(amount: Amount) -> Text { "${figure(amount)}" }
+
+// As `dollars` would write their sum, which may be too large for an Amount.
+pub fn sum_in_dollars(amounts: [Debt]) -> Text {
+  cents = amounts.sum(amount => i128(amount.units))
+  "${(cents / 100).text().with_commas()}.{Int(cents % 100).zero_pad(2)}"
+}

@@ -18,3 +18,8 @@ test "an amount that's too large to hold is refused" {
 test "what's shown can be typed back" (amount: Amount) {
   expect parse(figure(amount)) == some(amount) and parse(dollars(amount)) == some(amount)
 }
+
+test "a sum is written like any amount" (one: Debt, other: Debt) {
+  total = one.checked_add(other) else return
+  expect sum_in_dollars([one, other]) == dollars(total)
+}

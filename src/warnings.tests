@@ -213,6 +213,13 @@ test "limits for two different claims aren't said to add up" {
   expect not desk.list().contains("add up") and not desk.list().contains("Overtaken")
 }
 
+test "limits are added up even if no price could be as large" {
+  up_to_most = Agreement { yielder: 0, lifted: 1, limit: Usd.units(Int.max_value()) }
+  lifts = [up_to_most, Agreement { yielder: 1, lifted: 2 }, up_to_most]
+  var desk = Desk.showing(closing_of(liens_of([100, 100, 100]), lifts))
+  expect desk.list().contains("their limits add up to $184,467,440,737,095,516.14.\n")
+}
+
 // What has to be said of this agreement's limit, in the ticket's words, if anything does.
 fn sum_of_limits(closing: Closing, at: Size) -> Text? {
   one = closing.agreements[at]

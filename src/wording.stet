@@ -18,6 +18,11 @@ pub fn out_of_turn(closing: Closing, agreement: Agreement) -> Text {
   "{signer} can be paid while {lifted} is still short."
 }
 
+pub fn limits_add_up(closing: Closing, positions: [Size]) -> Text {
+  total = money.sum_in_dollars(positions.filter_map(at => closing.agreements[at].limit))
+  "{numbered(positions)} are separate, and their limits add up to {total}."
+}
+
 pub fn contradiction(closing: Closing, found: Contradiction) -> Text {
   subject = numbered(found.agreements)
   match found.cause {
