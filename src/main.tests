@@ -1,4 +1,5 @@
 // These tests run the real main on a fake terminal. Time is simulated, so waiting takes no time.
+import file_details
 import sockets { FakeSignals }
 import system { FakeDisk, FakeEnv, FakeLog, FakeStdin, FakeStdout }
 import unix { FakeTerminal }
@@ -53,6 +54,15 @@ test "a file that isn't a closing is left alone" {
   io.make_folders("elm")
   io.save("elm/closing.json", "shopping list")
   expect main() == 1 and io.read_text("elm/closing.json") == "shopping list"
+}
+
+test "a link to a missing closing isn't opened as an empty one" {
+  run_as_written()
+  io.make_folders("elm")
+  file_details.make_symlink("gone.json", "elm/closing.json")
+  Stdin.after(1s, "p100\rq")
+  expect main() == 1 and Log.lines.any(line => line.contains("can't read the closing"))
+  expect io.list_names("elm") == ["closing.json"] and io.stat("elm/closing.json") is none
 }
 
 test "it says so if there's no terminal" {

@@ -1,6 +1,7 @@
 // Types into the built program, PROGRAM, on a terminal of its own, and checks what it draws and
 // saves. Whole screens are tested with a ui.Session.
 import exec
+import file_details
 import io
 import net
 import settings
@@ -18,8 +19,8 @@ fn wait_for(terminal: net.Conn, edit screen: tui.Pane, text: Str) {
   }
 }
 
-// Runs the program in the current folder, takes these steps and quits.
-fn sit(steps: [Step]) {
+// Starts the program in the current folder.
+fn start() -> exec.Child {
   program = settings.program("PROGRAM") else panic("PROGRAM isn't set")
   options = exec.Start {
     input: :terminal,
@@ -30,6 +31,12 @@ fn sit(steps: [Step]) {
   }
 
   :started(child) = exec.start(program, options) else panic("it didn't start")
+  child
+}
+
+// Runs the program, takes these steps and quits.
+fn sit(steps: [Step]) {
+  child = start()
   terminal = Exec.stream(child, :input) else panic("it has no terminal")
   var screen = tui.Pane.new(80, 24, 0)
   wait_for(terminal, edit screen, "Who Gets Paid First")
@@ -95,7 +102,20 @@ fn a_circle_of_a_thousand() {
   ])
 }
 
+// Nothing ever writes to this pipe, so a read of it would never end.
+fn a_named_pipe() {
+  file_details.make_pipe("closing.json", 0o600)
+  child = start()
+  terminal = Exec.stream(child, :input) else panic("it has no terminal")
+  var screen = tui.Pane.new(80, 24, 0)
+  wait_for(terminal, edit screen, "can't read the closing")
+  if not exec.wait_for_end(child) is :exited(1) { panic("it didn't exit with 1") }
+  if io.stat("closing.json")?.kind != some(:pipe) { panic("the pipe is gone") }
+  io.remove("closing.json")
+}
+
 fn main() {
+  a_named_pipe()
   one_house()
   a_thousand_claims()
   a_circle_of_a_thousand()
