@@ -109,9 +109,46 @@ test "no key with Alt closes a dialog or reaches the screen behind it" {
   expect main() == 130 and load("elm").expected_payouts()?.creditors == [70, 50]
 }
 
+// What may have a file's name, and have no contents to read.
+type Oddity = folder | pipe | dangling_link | looping_link | link_to_folder | link_to_pipe
+
+fn plant(oddity: Oddity, name: Str) {
+  path: Path = "elm/{name}"
+  io.make_folders("elm/folder")
+  file_details.make_pipe("elm/pipe", 0o600)
+  match oddity {
+    :folder => io.make_folders(path)
+    :pipe => file_details.make_pipe(path, 0o600)
+    :dangling_link => file_details.make_symlink("gone", path)
+    :looping_link => file_details.make_symlink("./{name}", path)
+    :link_to_folder => file_details.make_symlink("folder", path)
+    :link_to_pipe => file_details.make_symlink("pipe", path)
+  }
+}
+
+test "a closing that isn't a file is refused, and left alone" {
+  run_as_written()
+  plant(each(Oddity.all), "closing.json")
+  before = io.stat_no_follow("elm/closing.json")
+  Stdin.after(1s, "p100\rq")
+  expect main() == 1 and Log.lines.any(line => line.contains("can't read the closing"))
+  expect io.stat_no_follow("elm/closing.json") == before and not io.exists("elm/gone")
+}
+
 test "a list that can't be read isn't taken to be up to date" {
   run_as_written()
-  io.make_folders("elm/agreements.txt")
+  plant(each(Oddity.all), "agreements.txt")
   Stdin.after(1s, "q")
   expect main() == 0 and Stdout.out.contains("Can't tell whether the saved list is up to date")
+}
+
+test "a link to a closing is opened and saved through" {
+  run_as_written()
+  io.make_folders("elm")
+  io.save("elm/real.json", `{"price":5,"claims":[],"agreements":[]}`)
+  file_details.make_symlink("real.json", "elm/closing.json")
+  Stdin.after(1s, "p7\rq")
+  expect main() == 0 and Stdout.out.contains("$5.00")
+  expect io.read_text("elm/real.json").contains("7.00")
+  expect io.list_names("elm") == ["closing.json", "real.json"]
 }
