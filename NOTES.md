@@ -49,6 +49,8 @@
 - Amounts are in dollars and whole cents, and are never rounded. A claim or a limit is above zero.
   Dates are written as 2019-03-28, and may be in the future.
 - Undo goes back as far as the start of the sitting.
-- A folder can be open in one copy of the program at a time, and a closing.json that can't be read
-  is left alone. A failed save is shown and tried again. If it still fails at the end, the closing
-  is printed, and the program exits with 1.
+- A folder can be open in one copy of the program at a time.
+- A closing.json that can't be read, which includes a named pipe or a link to a missing file, is
+  left alone, and the program exits with 1 at the start. A link to a good file works.
+- A failed save is shown and tried again. If it still fails at the end, the closing is printed, and
+  the program exits with 1.

@@ -1,5 +1,6 @@
 // Opens a closing's folder, runs the view on the terminal, and saves each change as it's made.
 import cli
+import file_details
 import io
 import screen_io { ScreenIo }
 import terminal
@@ -40,12 +41,24 @@ fn lock(folder: Path) -> io.Lock {
   }
 }
 
+// Returns none only if nothing has that name. `io.read` would take a link to a missing file for no
+// file, and would wait on a named pipe.
+fn read_if_there(path: Path) -> List<u8>? {
+  if not io.exists(path) { return none }
+  file = file_details.open_regular_file(path) catch e {
+    if e.reason is not :missing { fail e }
+    fail io.Error { ..e, path: "{e.path} (what it links to)" }
+  }
+
+  file.read_all()
+}
+
 fn load(folder: Path) -> Closing {
-  bytes = io.read("{folder}/closing.json") catch e {
-    if e.reason is :missing { return Closing() }
+  found = read_if_there("{folder}/closing.json") catch e {
     fail Failure { message: "can't read the closing: {e}" }
   }
 
+  bytes = found else return Closing()
   closing_file.decode(bytes) catch e {
     fail Failure { message: "closing.json doesn't hold a valid closing: {e.reason}" }
   }
@@ -78,11 +91,11 @@ fn save_requested_list(folder: Path, edit app: App) {
 
 // The list is saved only when it's asked for, so a change can leave it behind.
 fn list_warning(folder: Path, closing: Closing) -> Text? {
-  saved = io.read("{folder}/agreements.txt") catch e {
-    if e.reason is :missing { return none }
+  found = read_if_there("{folder}/agreements.txt") catch e {
     return "Can't tell whether the saved list is up to date: {e}"
   }
 
+  saved = try found
   current = agreement_list.write(closing) catch _ { return "agreements.txt is out of date." }
   if saved == current.bytes { return none }
   "agreements.txt is out of date. Press s to replace it."

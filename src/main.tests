@@ -116,11 +116,12 @@ fn plant(oddity: Oddity, name: Str) {
   path: Path = "elm/{name}"
   io.make_folders("elm/folder")
   file_details.make_pipe("elm/pipe", 0o600)
+  file_details.make_symlink("loop", "elm/loop")
   match oddity {
     :folder => io.make_folders(path)
     :pipe => file_details.make_pipe(path, 0o600)
     :dangling_link => file_details.make_symlink("gone", path)
-    :looping_link => file_details.make_symlink("./{name}", path)
+    :looping_link => file_details.make_symlink("loop", path)
     :link_to_folder => file_details.make_symlink("folder", path)
     :link_to_pipe => file_details.make_symlink("pipe", path)
   }
