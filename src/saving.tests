@@ -133,3 +133,34 @@ test "the screen warns just while the saved list isn't the closing's" (steps: Li
     }
   })
 }
+
+const trees = "aAlder\r100000\r2015-01-01\raBirch\r100000\r2016-01-01\raCedar\r100000\r2017-01-01\r"
+
+fn contents(name: Str) -> Text {
+  scenarios.read_file("elm/{name}") else panic("{name} is missing")
+}
+
+test "an outside edit is kept and named before a change replaces it" with scenarios {
+  scenarios.run(main.main, autostart: false, () => {
+    program = start()
+    program.type_text(trees)
+    expect shows(program, "Cedar: $100,000.00")
+
+    dogwood = `"claims": [{"creditor": "Dogwood", "amount": 5, "recorded": "2018-01-01"},`
+    outside = contents("closing.json").replace(`"claims": [`, dogwood)
+    expect closing_file.decode(outside).liens.size == 4
+    scenarios.write_file("elm/closing.json", outside)
+    program.type_text("p150000\r")
+    expect shows(program, "closing.other-1.json") and contents("closing.other-1.json") == outside
+    saved = closing_file.decode(contents("closing.json"))
+    expect saved.liens.size == 3 and saved.price == 150_000
+
+    program.type_text("p160000\r")
+    expect shows(program, "$160,000.00") and scenarios.read_file("elm/closing.other-2.json") is none
+
+    scenarios.write_file("elm/closing.json", "oops")
+    program.type_text("p170000\r")
+    expect shows(program, "closing.other-2.json") and contents("closing.other-2.json") == "oops"
+    expect contents("closing.other-1.json") == outside
+  })
+}
