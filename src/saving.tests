@@ -5,6 +5,7 @@ import server/scenarios { HostProcess, becomes_true, main_host, start_command }
 import ./agreement_list
 import ./closing_file
 import ./main
+import ./money
 
 fn screen(program: HostProcess) -> Text {
   var pane = tui.Pane.new(80, 24, 0)
@@ -162,5 +163,90 @@ test "an outside edit is kept and named before a change replaces it" with scenar
     program.type_text("p170000\r")
     expect shows(program, "closing.other-2.json") and contents("closing.other-2.json") == "oops"
     expect contents("closing.other-1.json") == outside
+  })
+}
+
+type Number = Int where 1 <= it <= 3
+
+type Event =
+  | change
+  | write(List<u8>)
+  | write_back_previous
+  | touch
+  | delete
+  | take_name(Number)
+  | free_name(Number)
+
+fn other(number: Int) -> Text { "elm/closing.other-{number}.json" }
+
+test "just the outside versions that a save replaces are kept, under the first free number" (
+  events: [Event; 10],
+) with scenarios {
+  scenarios.run(main.main, autostart: false, () => {
+    program = start()
+    program.type_text("p1\r")
+    expect shows(program, "$1.00")
+
+    var written = contents("closing.json"), previous = "", kept = Map<Int, List<u8>>()
+    for turn, event in events {
+      found = scenarios.read_file_bytes("elm/closing.json")
+      match event {
+        :write(bytes) => scenarios.write_file("elm/closing.json", bytes)
+        :write_back_previous => scenarios.write_file("elm/closing.json", previous)
+        :touch => scenarios.write_file("elm/closing.json", written)
+        :delete => if found is not none { scenarios.remove_file("elm/closing.json") }
+        :take_name(number) => {
+          kept[number] = copy "taken".bytes
+          scenarios.write_file(other(number), "taken")
+        }
+        :free_name(number) => if kept.swap_remove(number) is not none {
+          scenarios.remove_file(other(number))
+        }
+        :change => {
+          program.type_text("p{turn + 2}\r")
+          expect shows(program, "${turn + 2}.00")
+          if found is some(outside) and outside != written.bytes {
+            var number = 1
+            while kept.has(number) { number += 1 }
+            kept[number] = outside
+            expect screen(program).contains("closing.other-{number}.json")
+          }
+
+          previous = replace(edit written, contents("closing.json"))
+          expect closing_file.decode(written).price == money.Usd(turn + 2)
+        }
+      }
+
+      for number in 1..=events.size {
+        expect scenarios.read_file_bytes(other(number)) == kept.get(number)
+      }
+    }
+  })
+}
+
+test "whatever fails during a save, an outside edit survives, and is named if it's moved"
+    with scenarios {
+  scenarios.run(main.main, autostart: false, () => {
+    program = start()
+    program.type_text("p100\r")
+    expect shows(program, "$100.00")
+    scenarios.write_file("elm/closing.json", "oops")
+
+    var exit_code: Int? = none
+    simulate(() => {
+      program.type_text("p200\rq")
+      exit_code = program.wait_for_exit(1m)
+    })
+
+    said = program.terminal_output() + program.stderr()
+    scenarios.power_loss()
+    if contents("closing.json") == "oops" {
+      expect exit_code != 0
+      return
+    }
+
+    expect closing_file.decode(contents("closing.json")).price == 200
+    expect contents("closing.other-1.json") == "oops"
+    if exit_code is some(0 | 1) { expect said.contains("closing.other-") }
   })
 }
