@@ -1,9 +1,7 @@
 # Notes
 
 ## Open questions about the spec
-8. **What if closing.json is changed by hand, or by a sync service, while it's open?** The next
-   change on the screen overwrites it, with no warning. The other way is to stop saving and ask,
-   which leaves the officer's own work unsaved meanwhile.
+None.
 
 ## Rules that must always hold
 1. The payouts and the seller's remainder add up to the price, to the cent.
@@ -12,7 +10,7 @@
 4. Nobody is paid more than they're owed, and the seller gets nothing while a creditor is short.
 5. A creditor who gives up its place up to a limit never loses more than that limit by it.
 6. An agreement stays between the two creditors it was drafted for, however the claims are edited.
-7. What the officer has entered on the screen is never lost without a word.
+7. What the officer has entered is never lost without a word.
 8. An agreement is marked as overtaken exactly when it is, on the screen and in the saved list alike.
 
 ## Other rules
@@ -52,5 +50,12 @@
 - A folder can be open in one copy of the program at a time.
 - A closing.json that can't be read, which includes a named pipe or a link to a missing file, is
   left alone, and the program exits with 1 at the start. A link to a good file works.
+- Before a save replaces a closing.json that isn't what this sitting opened or last wrote, that's
+  kept byte for byte as closing.other-1.json, or under the first free number. An edit back to an
+  earlier version counts too. Nothing is merged. The latest such file is named on the screen for the
+  rest of the sitting, and all of them on leaving. If the contents can't be read or kept, the save
+  fails. A closing.json that was deleted is just saved again.
+- An outside edit or deletion that no save comes after is left as it is. If anything was entered on
+  the screen, the program warns of that on leaving.
 - A failed save is shown and tried again. If it still fails at the end, the closing is printed, and
   the program exits with 1.

@@ -9,6 +9,10 @@ Each closing has a folder, which is the current one if you name none. Every chan
 at once, in closing.json. The list of agreements is saved when you ask, and the screen says when
 that copy is out of date. The screen is best at 80 by 24 or larger.
 
+If closing.json is changed from outside while the closing is open, the next save first keeps that
+version as closing.other-1.json, or under the first free number, and says so. Nothing is merged. An
+edit made in the very instant of a save can be missed.
+
 | Key | What it does |
 |-|-|
 | `a`, `e`, `d` | Add a claim, or edit or delete the selected one. Ctrl-U empties a field |
@@ -91,7 +95,8 @@ call.
 - That the screen says when the saved list is out of date.
 - The keys, reading what's typed, undo, and that no two claims have one name.
 - Saving and loading, including after a kill or a power cut, on a full or failing disk and with a
-  second copy running.
+  second copy running. That an outside edit is kept, and that a closing.json that can't be read is
+  left alone.
 
 ## The code
 | In src/ | What it has |

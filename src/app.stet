@@ -29,6 +29,8 @@ pub data App {
   notice: Notice? = none,
   // Why the closing isn't on disk, if it isn't.
   save_failure: Text? = none,
+  // The files in which this sitting has kept outside edits to closing.json.
+  kept_copies: List<Text> = [],
   // A list of agreements that's waiting for main to save it.
   list_to_save: Text? = none,
   // Why the list on disk can't be relied on, if it can't.

@@ -24,8 +24,13 @@ const retry_interval = 2s
 
 type Failure { message: LogLine }
 
-// `saved` is the closing that the file holds.
-type State { app: App, saved: Closing }
+type State {
+  app: App,
+  // The closing that was opened or last saved.
+  saved: Closing,
+  // What closing.json may hold that a save can replace with no loss.
+  replaceable: List<List<u8>>,
+}
 
 // Two copies on one folder would each overwrite the other's changes.
 fn lock(folder: Path) -> io.Lock {
@@ -53,14 +58,30 @@ fn read_if_there(path: Path) -> List<u8>? {
   file.read_all()
 }
 
-fn load(folder: Path) -> Closing {
+fn load(folder: Path) -> State {
   found = read_if_there("{folder}/closing.json") catch e {
     fail Failure { message: "can't read the closing: {e}" }
   }
 
-  bytes = found else return Closing()
-  closing_file.decode(bytes) catch e {
+  bytes = found else return State { app: App {}, saved: Closing(), replaceable: [] }
+  saved = closing_file.decode(bytes) catch e {
     fail Failure { message: "closing.json doesn't hold a valid closing: {e.reason}" }
+  }
+
+  State { app: App { closing: saved }, saved, replaceable: [bytes] }
+}
+
+// Copies closing.json to the first free number, and returns the copy's name.
+fn keep_a_copy(folder: Path) -> Text {
+  var number = 1
+  loop {
+    name = "closing.other-{number}.json"
+    if not io.exists("{folder}/{name}") {
+      file_details.copy_new("{folder}/closing.json", "{folder}/{name}")
+      return name
+    }
+
+    number += 1
   }
 }
 
@@ -68,7 +89,17 @@ fn save_changes(folder: Path, edit state: State) {
   // After a failure, the file may hold either version.
   if state.app.closing == state.saved and state.app.save_failure is none { return }
 
-  io.save("{folder}/closing.json", closing_file.encode(state.app.closing))
+  path: Path = "{folder}/closing.json"
+  ours = closing_file.encode(state.app.closing).into_bytes()
+  if read_if_there(path) is some(found) {
+    if not state.replaceable.has(found) { state.app.kept_copies.push(keep_a_copy(folder)) }
+    state.replaceable = [found, ours]
+  } else {
+    state.replaceable = [ours]
+  }
+
+  io.save(path, ours)
+  state.replaceable = [ours]
   state.saved = state.app.closing
   state.app.save_failure = none
 }
@@ -129,20 +160,49 @@ fn run_on_screen(folder: Path, edit state: State) -> ui.Ending {
   ending
 }
 
-fn run(folder: Path) -> ui.Ending {
-  _lock = lock(folder)
-  saved = load(folder)
-  var state = State {
-    app: App { closing: saved, list_warning: list_warning(folder, saved) },
-    saved,
+// An outside edit that no save came after is left as it is, though it may have undone the
+// officer's.
+fn warn_of_a_late_edit(folder: Path, state: State) {
+  if state.app.earlier.is_empty() { return }
+
+  found = read_if_there("{folder}/closing.json") catch e {
+    return Log.line("paid-first: can't tell whether the closing is still saved: {e}")
   }
 
+  if found is some(contents) and state.replaceable.has(contents) { return }
+  Log.line(
+    "paid-first: closing.json was changed or deleted from outside after the last save, so what was entered on the screen may not be in it"
+  )
+}
+
+fn sit(folder: Path, edit state: State) -> ui.Ending {
+  state.app.list_warning = list_warning(folder, state.saved)
   ending = run_on_screen(folder, edit state)
   save_changes(folder, edit state) catch e {
     Console.print(closing_file.encode(state.app.closing))
     fail Failure { message: "can't save the closing, so it's printed above: {e}" }
   }
 
+  warn_of_a_late_edit(folder, state)
+  ending
+}
+
+// The screen names only the latest, and may have closed before it could.
+fn name_kept_copies(app: App) {
+  for name in app.kept_copies {
+    Log.line("paid-first: an outside edit to closing.json is kept in {name}")
+  }
+}
+
+fn run(folder: Path) -> ui.Ending {
+  _lock = lock(folder)
+  var state = load(folder)
+  ending = sit(folder, edit state) catch failure {
+    name_kept_copies(state.app)
+    fail failure
+  }
+
+  name_kept_copies(state.app)
   ending
 }
 

@@ -2,6 +2,7 @@
 import file_details
 import sockets { FakeSignals }
 import system { FakeDisk, FakeEnv, FakeLog, FakeStdin, FakeStdout }
+import tasks
 import unix { FakeTerminal }
 
 with Env = FakeEnv { vars: Map(), arguments: ["elm"] },
@@ -19,17 +20,17 @@ test "q quits, the terminal is put back, and the next run carries on" {
   run_as_written()
   Stdin.after(1s, "{two_claims}l\rq")
   expect main() == 0 and Terminal.mode is :normal
-  expect load("elm").expected_payouts()?.creditors == [70, 50]
+  expect load("elm").saved.expected_payouts()?.creditors == [70, 50]
 
   Stdin.after(1s, "p60\rq")
   expect main() == 0
-  expect load("elm").expected_payouts()?.creditors == [10, 50]
+  expect load("elm").saved.expected_payouts()?.creditors == [10, 50]
 }
 
 test "Ctrl-C isn't a success, but loses nothing" {
   run_as_written()
   Stdin.after(1s, "p100\r\x03")
-  expect main() == 130 and load("elm").price == 100
+  expect main() == 130 and load("elm").saved.price == 100
 }
 
 test "the terminal is put back after SIGTERM, and nothing is lost" {
@@ -37,7 +38,9 @@ test "the terminal is put back after SIGTERM, and nothing is lost" {
   Stdin.after(1s, "p100\rp200\ru")
   Signals.after(2s, :term)
   _ = main()
-  expect Terminal.mode is :normal and Signals.exit_signal == :term and load("elm").price == 100
+  expect Terminal.mode is :normal
+    and Signals.exit_signal == :term
+    and load("elm").saved.price == 100
 }
 
 test "a closing that can't be saved says so, and is printed at the end" {
@@ -94,7 +97,7 @@ test "Alt-D in a claim's name deletes a word, and not the claim" {
   Stdin.after(1s, "aOld Bank\r100\r2015-03-02\re\x01\x1bd")
   Stdin.after(2s, "\r\r\r\x03")
   expect main() == 130
-  expect load("elm").liens.map(lien => Text(lien.creditor)) == ["Bank"]
+  expect load("elm").saved.liens.map(lien => Text(lien.creditor)) == ["Bank"]
 }
 
 test "no key with Alt closes a dialog or reaches the screen behind it" {
@@ -106,7 +109,7 @@ test "no key with Alt closes a dialog or reaches the screen behind it" {
 
   // While the dialog is open, this q is only typed into it, so the Ctrl-C ends the program.
   Stdin.after(2s, "q\x03")
-  expect main() == 130 and load("elm").expected_payouts()?.creditors == [70, 50]
+  expect main() == 130 and load("elm").saved.expected_payouts()?.creditors == [70, 50]
 }
 
 // What may have a file's name, and have no contents to read.
@@ -152,4 +155,25 @@ test "a link to a closing is opened and saved through" {
   expect main() == 0 and Stdout.out.contains("$5.00")
   expect io.read_text("elm/real.json").contains("7.00")
   expect io.list_names("elm") == ["closing.json", "real.json"]
+}
+
+test "a closing.json that stops being a file is left alone, as after any failed save" {
+  run_as_written()
+  Stdin.after(1s, "p100\r")
+  Stdin.after(3s, "p200\r")
+  Stdin.after(4s, "q")
+  oddity = each(Oddity.all)
+  (code, before) = tasks.all(
+    () => main(),
+    () => {
+      _ = tasks.sleep(2s)
+      io.remove("elm/closing.json")
+      plant(oddity, "closing.json")
+      io.stat_no_follow("elm/closing.json")
+    },
+  )
+
+  expect code == 1 and Stdout.out.contains("Not saved") and Stdout.out.contains(`"price": 200.00`)
+  expect io.stat_no_follow("elm/closing.json") == before
+  expect not io.exists("elm/gone") and not io.exists("elm/closing.other-1.json")
 }

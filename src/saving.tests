@@ -166,6 +166,72 @@ test "an outside edit is kept and named before a change replaces it" with scenar
   })
 }
 
+// Starts a sitting that has saved a price, after which closing.json is overwritten with "oops".
+fn start_and_overwrite() -> HostProcess {
+  program = start()
+  program.type_text("p100\r")
+  expect shows(program, "$100.00")
+  scenarios.write_file("elm/closing.json", "oops")
+  program
+}
+
+fn said(program: HostProcess) -> Text { program.terminal_output() + program.stderr() }
+
+test "an outside edit that can't be read or kept stays where it is, until it can" with scenarios {
+  scenarios.run(main.main, autostart: false, () => {
+    program = start_and_overwrite()
+    denied = each("elm/closing.json", "elm/closing.other-1.json")
+    main_host().edit_disk(disk => disk.denied = [denied])
+    program.type_text("p200\r")
+    expect shows(program, "Not saved")
+    expect main_host().edit_disk(disk => disk.files["elm/closing.json"] == "oops".bytes)
+
+    // The next try is the one on leaving.
+    main_host().edit_disk(disk => disk.denied = [])
+    program.type_text("q")
+    expect program.wait_for_exit(1s) == 0
+    expect said(program).contains("paid-first: an outside edit to closing.json is kept in")
+    expect said(program).contains("closing.other-1.json")
+    expect contents("closing.other-1.json") == "oops" and contents("closing.json").contains("200")
+  })
+}
+
+test "an outside edit is kept once, however often the save after it fails" with scenarios {
+  scenarios.run(main.main, autostart: false, () => {
+    program = start_and_overwrite()
+    main_host().edit_disk(disk => disk.free_bytes = 20)
+    program.type_text("p200\r")
+    expect shows(program, "Not saved") and shows(program, "closing.other-1.json")
+    _ = tasks.sleep(10s)
+    program.type_text("q")
+    expect program.wait_for_exit(1s) == 1 and said(program).contains("paid-first: an outside edit")
+    expect contents("closing.other-1.json") == "oops" and contents("closing.json") == "oops"
+    expect scenarios.read_file("elm/closing.other-2.json") is none
+  })
+}
+
+test "an outside edit after the last save is left in place, with a word on leaving" with scenarios {
+  scenarios.run(main.main, autostart: false, () => {
+    program = start_and_overwrite()
+    if each(true, false) { scenarios.remove_file("elm/closing.json") }
+    left = scenarios.read_file("elm/closing.json")
+    program.type_text("q")
+    expect program.wait_for_exit(1s) == 0 and said(program).contains("after the last save")
+    expect scenarios.read_file("elm/closing.json") == left
+    expect scenarios.read_file("elm/closing.other-1.json") is none
+  })
+}
+
+test "a closing that was written by hand before the start isn't an outside edit" with scenarios {
+  scenarios.run(main.main, autostart: false, () => {
+    scenarios.write_file("elm/closing.json", `{ "claims": [], "agreements": [] }`)
+    program = start()
+    program.type_text("p100\rq")
+    expect program.wait_for_exit(1s) == 0 and not said(program).contains("outside")
+    expect scenarios.read_file("elm/closing.other-1.json") is none
+  })
+}
+
 type Number = Int where 1 <= it <= 3
 
 type Event =
@@ -227,18 +293,13 @@ test "just the outside versions that a save replaces are kept, under the first f
 test "whatever fails during a save, an outside edit survives, and is named if it's moved"
     with scenarios {
   scenarios.run(main.main, autostart: false, () => {
-    program = start()
-    program.type_text("p100\r")
-    expect shows(program, "$100.00")
-    scenarios.write_file("elm/closing.json", "oops")
-
+    program = start_and_overwrite()
     var exit_code: Int? = none
     simulate(() => {
       program.type_text("p200\rq")
       exit_code = program.wait_for_exit(1m)
     })
 
-    said = program.terminal_output() + program.stderr()
     scenarios.power_loss()
     if contents("closing.json") == "oops" {
       expect exit_code != 0
@@ -247,6 +308,6 @@ test "whatever fails during a save, an outside edit survives, and is named if it
 
     expect closing_file.decode(contents("closing.json")).price == 200
     expect contents("closing.other-1.json") == "oops"
-    if exit_code is some(0 | 1) { expect said.contains("closing.other-") }
+    if exit_code is some(0 | 1) { expect said(program).contains("closing.other-") }
   })
 }

@@ -20,6 +20,10 @@ pub fn show(edit app: App) {
 
   title_bar(app)
   if app.save_failure is some(why) { ui.text("Not saved: {why}", style: styles.bad) }
+  if app.kept_copies.last() is some(name) {
+    ui.text("An outside edit to closing.json is kept in {name}.", style: styles.warning)
+  }
+
   if app.list_warning is some(warning) { ui.text(warning, style: styles.warning) }
   agreements_view.show_contradictions(app.closing)
   if app.range is some(range) {
