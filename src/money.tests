@@ -23,3 +23,8 @@ test "a sum is written like any amount" (one: Debt, other: Debt) {
   total = one.checked_add(other) else return
   expect sum_in_dollars([one, other]) == dollars(total)
 }
+
+test "a comma after a leading zero may be a decimal comma, and is refused" {
+  expect parse(each("0,500", "$0,500.00", "01,000")) is none
+  expect parse("0.50") == some(0.50) and parse("0500") == some(500) and parse("1,000") == some(1000)
+}

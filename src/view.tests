@@ -248,3 +248,12 @@ test "a claim isn't listed twice for the sake of a space that was pasted with it
   screen = desk.press("aFirst\u{a0}Bank\r250000\r2015-03-02\r")
   expect screen.contains("Another claim has that name") and desk.app.closing.liens.size == 3
 }
+
+test "0,500 is refused as a price, a claim's amount and a limit" {
+  typed = each("0,500", "$0,500.00", "01,000")
+  (keys, what) =
+    each(("p{typed}\r", "price"), ("aX\r{typed}\r2020-01-01\r", "amount"), ("l{typed}\r", "limit"))
+  var desk = Desk.with_house()
+  house = copy desk.app.closing
+  expect desk.press(keys).contains("Write the {what} in dollars") and desk.app.closing == house
+}
