@@ -28,3 +28,15 @@ test "a comma after a leading zero may be a decimal comma, and is refused" {
   expect parse(each("0,500", "$0,500.00", "01,000")) is none
   expect parse("0.50") == some(0.50) and parse("0500") == some(500) and parse("1,000") == some(1000)
 }
+
+test "dollars with a comma are read just when they're written as they'd be shown" {
+  var typed: List<Text> = [""]
+  for _ in 0..8 {
+    typed = typed.flat_map(start => ["{start}0", "{start}7", "{start},"])
+    for written in typed.filter(one => one.contains(",")) {
+      meant = parse(written.replace(",", ""))
+      is_as_shown = meant is some(amount) and figure(amount) == "{written}.00"
+      expect (written, parse(written)) == (written, if is_as_shown { meant } else { none })
+    }
+  }
+}
