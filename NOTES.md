@@ -45,7 +45,8 @@ None.
 - A lift that would change nothing at any price is refused. An agreement that a later edit leaves
   with no effect is kept, and marked as not needed on the screen and in the list.
 - Amounts are in dollars and whole cents, and are never rounded. A claim or a limit is above zero.
-  Dates are written as 2019-03-28, and may be in the future.
+  An amount with a comma can't begin with 0. Dates are written as 2019-03-28, and may be in the
+  future.
 - Undo goes back as far as the start of the sitting.
 - A folder can be open in one copy of the program at a time.
 - A closing.json that can't be read, which includes a named pipe or a link to a missing file, is

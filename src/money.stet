@@ -7,13 +7,16 @@ pub type Amount = Usd where it >= 0
 pub type Debt = Usd where it > 0
 
 // Reads an amount such as 1250, 1,250.5 or $1,250.50. Commas have to be in their places, so that
-// 12,50 isn't taken for 1,250.
+// 12,50 isn't taken for 1,250, nor 0,500 for 500.
 pub fn parse(typed: Str) -> Amount? {
   number = typed.trim().trim_prefix("$")
   (dollars, cents) = number.cut('.')
   digits = dollars.replace(",", "")
   if not digits.bytes.all(byte => byte.is_digit()) { return none }
-  if dollars != digits and dollars != digits.with_commas() { return none }
+  if dollars != digits and (dollars != digits.with_commas() or digits.starts_with("0")) {
+    return none
+  }
+
   if cents is some(places) and (places.size > 2 or not places.bytes.all(byte => byte.is_digit())) {
     return none
   }
