@@ -46,3 +46,8 @@ test "two claims of one bank can be told apart" {
   screen = desk.press("aFirst National Bank overdraft\r60000\r2018-09-14\rp280000\rc")
   expect screen.contains("mortgage") and screen.contains("overdraft")
 }
+
+test "at 80 by 24, q is on the same line as quit" {
+  var desk = Desk.with_house()
+  expect desk.press("c").contains("q quit")
+}
