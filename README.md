@@ -105,6 +105,6 @@ call.
 | proofs/ | The lemmas behind those three |
 | closing, closing_file | One sale with the changes that it allows, and its JSON |
 | app, forms, money, price_range | The state of the interface, and reading what's typed |
-| view, *_view, dialogs, styles | The screens and keys |
+| view, *_view, dialogs, key_help, styles | The screens and keys |
 | wording, agreement_list | Sentences about agreements, and the saved list |
 | main | The terminal and the files |

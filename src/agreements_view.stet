@@ -29,8 +29,8 @@ pub fn show(edit app: App) {
       })
     })
 
-    if ui.is_pressed(:char('e'), help: "limit") or ui.is_pressed(:enter) { app.start_limiting() }
-    if ui.is_pressed(:char('d'), help: "withdraw") { app.withdraw() }
+    if ui.is_pressed(:char('e')) or ui.is_pressed(:enter) { app.start_limiting() }
+    if ui.is_pressed(:char('d')) { app.withdraw() }
   })
 }
 

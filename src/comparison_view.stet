@@ -17,9 +17,9 @@ data Cell { text: Text, style: Style = styles.plain }
 pub fn show(edit app: App, range: PriceRange) {
   ui.panel("Payouts across prices", height: :fill, padding: (1, 0), () => {
     ui.with_size((width, _) => grid(app.closing, range, width))
-    if ui.is_pressed(:left, help: "lower") { app.range = range.slid(:lower) }
-    if ui.is_pressed(:right, help: "higher") { app.range = range.slid(:higher) }
-    if ui.is_pressed(:char('r'), help: "range") { app.start_choosing_range(range) }
+    if ui.is_pressed(:left) { app.range = range.slid(:lower) }
+    if ui.is_pressed(:right) { app.range = range.slid(:higher) }
+    if ui.is_pressed(:char('r')) { app.start_choosing_range(range) }
   })
 }
 

@@ -38,9 +38,9 @@ pub fn show(edit app: App) {
       ui.text(summary(app.closing, who))
     }
 
-    if ui.is_pressed(:char('l'), help: "lift") { app.start_lifting() }
-    if ui.is_pressed(:char('e'), help: "edit") or ui.is_pressed(:enter) { app.start_correcting() }
-    if ui.is_pressed(:char('d'), help: "delete") { app.remove_claim() }
+    if ui.is_pressed(:char('l')) { app.start_lifting() }
+    if ui.is_pressed(:char('e')) or ui.is_pressed(:enter) { app.start_correcting() }
+    if ui.is_pressed(:char('d')) { app.remove_claim() }
   })
 }
 

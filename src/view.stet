@@ -5,6 +5,7 @@ import ./app { App }
 import ./comparison_view
 import ./dialogs
 import ./forms { LienForm }
+import ./key_help
 import ./ladder_view
 import ./money
 import ./price_range { PriceRange }
@@ -32,12 +33,12 @@ pub fn show(edit app: App) {
     ladder_screen(edit app)
   }
 
-  if ui.is_pressed(:char('p'), help: "price") { app.prompt = :price("") }
-  if ui.is_pressed(:char('s'), help: "save list") { app.request_list() }
-  if ui.is_pressed(:char('u'), help: "undo") { app.undo() }
-  if ui.is_pressed(:char('q'), help: "quit") { ui.quit() }
+  if ui.is_pressed(:char('p')) { app.prompt = :price("") }
+  if ui.is_pressed(:char('s')) { app.request_list() }
+  if ui.is_pressed(:char('u')) { app.undo() }
+  if ui.is_pressed(:char('q')) { ui.quit() }
   notice_line(app)
-  ui.key_help()
+  key_help.show(app)
   dialogs.show(edit app)
 }
 
@@ -45,14 +46,14 @@ fn ladder_screen(edit app: App) {
   ladder_view.show(edit app)
   agreements_view.show(edit app)
   ui.autofocus("ladder")
-  if ui.is_pressed(:char('a'), help: "add") { app.prompt = :lien(LienForm {}) }
-  if ui.is_pressed(:char('c'), help: "compare") { app.start_comparing() }
+  if ui.is_pressed(:char('a')) { app.prompt = :lien(LienForm {}) }
+  if ui.is_pressed(:char('c')) { app.start_comparing() }
 }
 
 fn comparison_screen(edit app: App, range: PriceRange) {
   comparison_view.show(edit app, range)
   ui.autofocus("comparison")
-  if ui.is_pressed(:char('c'), help: "ladder") or ui.is_pressed(:escape) { app.range = none }
+  if ui.is_pressed(:char('c')) or ui.is_pressed(:escape) { app.range = none }
 }
 
 fn title_bar(app: App) {
