@@ -50,7 +50,8 @@ None.
 - Undo goes back as far as the start of the sitting.
 - A folder can be open in one copy of the program at a time.
 - A closing.json that can't be read, which includes a named pipe or a link to a missing file, is
-  left alone, and the program exits with 1 at the start. A link to a good file works.
+  left alone, and the program exits with 1 at the start. A link to a good file works, unless it
+  leads out of the places that package.stet allows.
 - Before a save replaces a closing.json that isn't what this sitting opened or last wrote, that's
   kept byte for byte as closing.other-1.json, or under the first free number. An edit back to an
   earlier version counts too. Nothing is merged. The latest such file is named on the screen for the

@@ -91,6 +91,7 @@ fn a_thousand_claims() {
   save_a_thousand_claims(999)
   sit([Step { keys: "c", shows: "340,000.00" }, Step { keys: "s", shows: "Saved the list" }])
   expect_in_list("999. To be signed by L998")
+  expect_in_list("Overtaken: L997 can be paid while L998 is still short.")
 }
 
 // Each agreement in a circle takes a search, so this is the slowest contradiction to name.
