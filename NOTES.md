@@ -4,19 +4,41 @@
 None.
 
 ## Rules that must always hold
-1. The payouts and the seller's remainder add up to the price, to the cent.
-2. An agreement between two creditors never changes what a third creditor or the seller receives.
+1. The costs paid, the payouts and the seller's remainder add up to the price, to the cent.
+2. An agreement between two creditors never changes what a cost, a third creditor or the seller
+   receives.
 3. Agreements that contradict each other are named before any payout is shown.
 4. Nobody is paid more than they're owed, and the seller gets nothing while a creditor is short.
 5. A creditor who gives up its place up to a limit never loses more than that limit by it.
 6. An agreement stays between the two creditors it was drafted for, however the claims are edited.
 7. What the officer has entered is never lost without a word.
 8. An agreement is marked as overtaken exactly when it is, on the screen and in the saved list alike.
+9. No creditor gets anything while a cost is short.
+10. Interest is counted once: however often the date is changed, a claim edited or the closing
+    reopened, the same entries give the same figures.
 
 ## Other rules
-- Rank is by recording date alone, and within a day by which claim was listed first. Property tax
-  and other claims that come first by law have to be given an earlier date, and the price has to be
-  entered net of closing costs.
+- Rank is by recording date alone, and within a day by which claim was listed first. What comes first
+  by law, such as property tax, is entered as a cost.
+- A cost is an amount or a percentage of the whole price, above zero. A percentage has three decimals
+  at most, and together they may not pass 50%. Each is rounded by itself to the nearest cent, halves
+  up, so one may come to nothing.
+- Costs are paid before any claim, in the order entered, and an edited one keeps its place. A cost
+  can't be lifted or lifted over. Under a contradiction, none is shown as paid. With no price, the
+  saved list has no table of payouts, and so no costs.
+- "In full from a price of" is the lowest price at which, and at every price above which, the claim
+  is paid in full. As percentages are rounded, a price a few cents lower may also do.
+- A claim may have a daily sum above zero and a date that its amount is good through, both or
+  neither. It's owed its amount, plus that sum for each day after that date, up to and including the
+  closing date. An earlier closing takes nothing off. With no closing date nothing accrues, and if
+  any claim has a daily sum, the ladder, the comparison and the saved list say so.
+- Interest ranks with its claim, and all else goes by what's owed at closing. A whole agreement
+  covers the interest, while a limit stays the dollars written.
+- No claim may be owed more than the largest amount that can be entered. An entry that would break
+  that or a rule about costs is refused, and a closing.json that does can't be read.
+- Costs and the closing date can be changed whatever agreements stand. `t` starts empty, as `p` does.
+- In a claim's form, Enter on the recording date accepts the claim. Tab or Down goes on to the two
+  fields for interest.
 - "Up to $30,000" means that the first $30,000 of the lifted claim goes ahead of the creditor who
   signs. It isn't a further $30,000 on top of what the lifted claim receives anyway.
 - Agreements take effect in the order that they were drafted, and each trades only what its two
@@ -32,9 +54,9 @@ None.
 - A limit is for one agreement, and may be signed for again. Where two or more needed agreements put
   a limit on the same lift, the saved list and the dialog of each give the sum of the limits as
   they're written, even if the claim is smaller. Nothing is said of that under a contradiction.
-- Each claim has its own name, and case doesn't tell names apart. A creditor with two claims needs
-  two names, such as "First Bank" and "First Bank credit line". A name that's typed or pasted gets
-  one plain space between its words, and loses any soft hyphens and zero-width spaces.
+- Each claim and each cost has its own name, and case doesn't tell names apart. A creditor with two
+  claims needs two names, such as "First Bank" and "First Bank credit line". A name that's typed or
+  pasted gets one plain space between its words, and loses any soft hyphens and zero-width spaces.
 - A claim whose date is corrected goes after the others of its new day.
 - Removing a claim removes the agreements that its creditor is a party to.
 - A claim lifted over a smaller one gets only that one's place. The rest of it stays behind any
@@ -44,9 +66,9 @@ None.
   that's settled, the claims stand in recording order, nothing can be lifted and no list is saved.
 - A lift that would change nothing at any price is refused. An agreement that a later edit leaves
   with no effect is kept, and marked as not needed on the screen and in the list.
-- Amounts are in dollars and whole cents, and are never rounded. A claim or a limit is above zero.
-  An amount with a comma can't begin with 0. Dates are written as 2019-03-28, and may be in the
-  future.
+- Amounts are entered in dollars and whole cents, and aren't rounded. A claim or a limit is above
+  zero. An amount with a comma can't begin with 0. Dates are written as 2019-03-28, and may be in
+  the future.
 - Undo goes back as far as the start of the sitting.
 - A folder can be open in one copy of the program at a time.
 - A closing.json that can't be read, which includes a named pipe or a link to a missing file, is
