@@ -8,3 +8,4 @@ limits src/main.stet
 
   // A payout has to come by way of Closing, which looks for contradictions first.
   only src/closing may use src/waterfall.pay
+  only src/closing may use src/costs.pay

@@ -1,18 +1,27 @@
-// One sale: its price, the claims against the house and the agreements between their creditors.
+// One sale: its price and costs, the claims against the house and the agreements between their
+// creditors.
 import unicode
 import ./contradictions { Contradiction, has_rival, is_circle, is_in_a_circle, is_named }
+import ./costs { Cost, charged, due_to_cost, max_percent, net }
 import ./ladder { Ladder, holds_the_claims, is_counted, needed, pays_as_agreed, shares_add_up }
 import ./money { Amount, Debt }
 import ./waterfall { Agreement, Lien, Payouts, are_among, due, loss, nothing_rests_on, rests_on }
 
 pub type Closing {
   pub price: Amount? = none,
+  // In the order that they were entered, which is the order that they're paid.
+  pub readonly costs: List<Cost> = [],
   pub readonly liens: List<Lien> = [],
   // In the order that they were drafted, which is the order that they take effect.
   pub readonly agreements: List<Agreement> = [],
 }
   claim is_in_recording_order(@liens)
   claim are_among(@agreements, @liens.size)
+  claim are_within_half(@costs)
+
+spec fn are_within_half(all: [Cost]) -> Bool {
+  all.sum(cost => if cost.charge is :percent(rate) { rate.units } else { 0 }) <= 50_000
+}
 
 spec fn is_in_recording_order(liens: [Lien]) -> Bool {
   every i in 0..liens.size {
@@ -25,6 +34,9 @@ spec fn is_last_of_its_day(liens: [Lien], who: Int) -> Bool {
 }
 
 pub data NameTaken {}
+
+// The percentages would come to more than `max_percent`.
+pub data OverHalf {}
 
 // The agreement at position `later` rests on the one that was to be changed.
 pub data RestedOn { later: Size }
@@ -63,20 +75,41 @@ pub fn Closing.payouts(self, price: Amount) -> Payouts? {
     }
   }
 
-  claim if result is some(paid) { paid.creditors.size == @liens.size }
   claim if result is some(paid) {
-    paid.seller.units == max(0, price.units - waterfall.owed(@liens))
+    paid.costs.size == @costs.size and paid.creditors.size == @liens.size
   }
 
-  claim if result is some(paid) { paid.creditors.sum() + paid.seller == price }
+  claim if result is some(paid) {
+    paid.seller.units == max(0, net(@costs, price).units - waterfall.owed(@liens))
+  }
+
+  // **To the cent.**
+  claim if result is some(paid) {
+    paid.costs.sum() + paid.creditors.sum() + paid.seller == price
+  }
+
+  // What a cost receives has nothing to do with the claims or the agreements.
+  claim if result is some(paid) {
+    every at in 0..@costs.size { paid.costs[at].units == due_to_cost(@costs, price, at) }
+  }
+
   claim if result is some(paid) {
     every who in 0..@liens.size {
-      paid.creditors[who].units == due(@liens, @agreements, price, who)
+      paid.creditors[who].units == due(@liens, @agreements, net(@costs, price), who)
+    }
+  }
+
+  // **Costs first.** No creditor gets anything while a cost is short, and nor does the seller.
+  claim if result is some(paid) {
+    every at, cost in @costs {
+      paid.costs[at].units == charged(cost, price)
+        or (paid.seller == 0 and every payout in paid.creditors { payout == 0 })
     }
   }
 
   if not @contradictions().is_empty() { return none }
-  waterfall.pay(@liens, @agreements, price)
+  deducted = costs.pay(@costs, price)
+  Payouts { ..waterfall.pay(@liens, @agreements, deducted.left), costs: deducted.paid }
 }
 
 pub fn Closing.expected_payouts(self) -> Payouts? {
@@ -87,6 +120,7 @@ pub fn Closing.expected_payouts(self) -> Payouts? {
 
 pub fn Closing.without_agreements(self) -> Closing {
   claim result.liens == @liens and result.agreements.size == 0
+  claim is_same_sale(self, result)
 
   Closing { ..self, agreements: [] }
 }
@@ -166,9 +200,10 @@ pub proof fn the_rungs_share_out_the_payouts(
 ) {
   require closing.ladder() == shown, closing.payouts(price) == some(paid)
 
-  claim shares_add_up(shown.rungs, paid, price)
+  spec left = net(closing.costs, price)
+  claim shares_add_up(shown.rungs, paid, left) and paid.costs.sum() + left == price
 
-  ladder.shares_are_poured(shown.rungs, shown.rungs.size, paid, price.units)
+  ladder.shares_are_poured(shown.rungs, shown.rungs.size, paid, left.units)
 }
 
 // Agreements name their creditors, so two names have to differ by more than their case.
@@ -177,10 +212,61 @@ pub fn Closing.find_creditor(self, name: Str) -> Size? {
   @liens.find_where(lien => unicode.name_key(lien.creditor) == key)
 }
 
+pub fn Closing.find_cost(self, name: Str) -> Size? {
+  key = unicode.name_key(name)
+  @costs.find_where(cost => unicode.name_key(cost.name) == key)
+}
+
+fn Closing.has_name(self, name: Str) -> Bool {
+  @find_creditor(name) is not none or @find_cost(name) is not none
+}
+
+// Lists a cost after the others.
+pub fn Closing.add_cost(edit self, cost: Cost) {
+  claim succeeds == (not (old self).has_name(cost.name) and are_within_half(old @costs + [cost]))
+  claim @costs == if succeeds { old @costs + [cost] } else { old @costs }
+  claim identical(self, Closing { ..old self, costs: @costs })
+
+  if @has_name(cost.name) { fail NameTaken {} }
+  @set_costs(@costs + [cost])
+}
+
+// Corrects a cost, which keeps its place.
+pub fn Closing.replace_cost(edit self, at: Size, cost: Cost) {
+  require at < @costs.size
+
+  claim succeeds
+    == ((old self).find_creditor(cost.name) is none
+      and ((old self).find_cost(cost.name) else at) == at
+      and are_within_half((old @costs).with_item_at(at, cost)))
+  claim @costs == if succeeds { (old @costs).with_item_at(at, cost) } else { old @costs }
+  claim identical(self, Closing { ..old self, costs: @costs })
+
+  if @find_creditor(cost.name) is not none { fail NameTaken {} }
+  if @find_cost(cost.name) is some(holder) and holder != at { fail NameTaken {} }
+  var changed = copy @costs
+  changed[at] = cost
+  @set_costs(changed)
+}
+
+fn Closing.set_costs(edit self, take changed: List<Cost>) {
+  if changed.sum(cost => cost.percent()) > max_percent { fail OverHalf {} }
+  @costs = changed
+}
+
+pub fn Closing.remove_cost(edit self, at: Size) {
+  require at < @costs.size
+
+  claim @costs == (old @costs).without(at)
+  claim identical(self, Closing { ..old self, costs: @costs })
+
+  _ = @costs.remove(at)
+}
+
 // Lists a claim, and returns its position.
 pub fn Closing.add_lien(edit self, lien: Lien) -> Size {
-  claim @price == old @price
-  claim succeeds == ((old self).find_creditor(lien.creditor) is none)
+  claim is_same_sale(old self, self)
+  claim succeeds == not (old self).has_name(lien.creditor)
   claim if fails { identical(self, old self) }
   claim if succeeds {
     @liens[result] == lien and @liens.without(result) == old @liens
@@ -196,7 +282,7 @@ pub fn Closing.add_lien(edit self, lien: Lien) -> Size {
       and @agreements[at].limit == was.limit
   }
 
-  if @find_creditor(lien.creditor) is not none { fail NameTaken {} }
+  if @has_name(lien.creditor) { fail NameTaken {} }
   (from, to) = (@liens.size, place_for(@liens, lien))
   @liens.insert(to, lien)
   @agreements = @agreements.map(each => after_move(each, from, to))
@@ -207,8 +293,10 @@ pub fn Closing.add_lien(edit self, lien: Lien) -> Size {
 pub fn Closing.replace_lien(edit self, from: Size, lien: Lien) -> Size {
   require from < @liens.size
 
-  claim @price == old @price
-  claim succeeds == (((old self).find_creditor(lien.creditor) else from) == from)
+  claim is_same_sale(old self, self)
+  claim succeeds
+    == (((old self).find_creditor(lien.creditor) else from) == from
+      and (old self).find_cost(lien.creditor) is none)
   claim if fails { identical(self, old self) }
   claim if succeeds {
     @liens[result] == lien and @liens.without(result) == (old @liens).without(from)
@@ -233,6 +321,7 @@ pub fn Closing.replace_lien(edit self, from: Size, lien: Lien) -> Size {
   }
 
   if @find_creditor(lien.creditor) is some(holder) and holder != from { fail NameTaken {} }
+  if @find_cost(lien.creditor) is not none { fail NameTaken {} }
 
   // It keeps its turn among the claims of its day.
   if @liens[from].recorded == lien.recorded {
@@ -251,7 +340,7 @@ pub fn Closing.replace_lien(edit self, from: Size, lien: Lien) -> Size {
 pub fn Closing.remove_lien(edit self, who: Size) {
   require who < @liens.size
 
-  claim @price == old @price
+  claim is_same_sale(old self, self)
   claim @liens == (old @liens).without(who)
 
   // **Same creditors.** The other agreements are still between the claims that they were between.
@@ -345,11 +434,15 @@ pub fn Closing.set_limit(edit self, at: Size, limit: Debt?) {
   proof if nothing_rests_on(@agreements, at) { can_be_taken_out(@liens, @agreements, at) }
 }
 
-// **Third parties.** The expected price stays, and at every price, all but this agreement's two
-// creditors are due what they were. A contradiction only holds back what's due, so this carries a
-// payout from before one to after it.
+spec fn is_same_sale(before: Closing, after: Closing) -> Bool {
+  after.price == before.price and after.costs == before.costs
+}
+
+// **Third parties.** The expected price and the costs stay, and whatever those leave, all but this
+// agreement's two creditors are due what they were. A contradiction only holds back what's due, so
+// this carries a payout from before one to after it.
 spec fn spares_third_parties(before: Closing, after: Closing, changed: Agreement) -> Bool {
-  after.price == before.price and every price: Amount {
+  is_same_sale(before, after) and every price: Amount {
     every who in 0..before.liens.size {
       changed.involves(who)
         or due(after.liens, after.agreements, price, who)

@@ -1,4 +1,4 @@
-import ./samples { closing_of, date, liens_of }
+import ./samples { closing_of, date, fixed_cost, liens_of, percent_cost }
 
 fn lien(creditor: waterfall.Name, recorded: Str) -> Lien {
   Lien { creditor, amount: 10, recorded: date(recorded) }
@@ -129,4 +129,34 @@ test "an agreement is overtaken only at a price that can be entered" {
   lifts = [Agreement { yielder: 2, lifted: 3 }, Agreement { yielder: 1, lifted: 2 }]
   expect closing_of(liens_of([most - 0.01, 5, 5, 5]), lifts).standings() == [:overtaken, :sound]
   expect closing_of(liens_of([most, 5, 5, 5]), lifts).standings() == [:sound, :sound]
+}
+
+test "the claims share what the costs leave, and agreements don't reach the costs" {
+  both = [fixed_cost("Tax", 10), percent_cost("Commission", 10)]
+  closing = closing_of(liens_of([100, 50]), [Agreement { yielder: 0, lifted: 1 }], both)
+  expect closing.payouts(100) == Payouts { costs: [10, 10], creditors: [30, 50], seller: 0 }
+  expect closing.payouts(200) == Payouts { costs: [10, 20], creditors: [100, 50], seller: 20 }
+  expect closing.payouts(11) == Payouts { costs: [10, 1], creditors: [0, 0], seller: 0 }
+  expect closing.without_agreements().payouts(100)
+    == Payouts { costs: [10, 10], creditors: [80, 0], seller: 0 }
+}
+
+test "a name is unique across claims and costs" {
+  var closing = closing_of(liens_of([10]), [], [fixed_cost("Tax", 1), fixed_cost("Fee", 1)])
+  expect closing.add_cost(fixed_cost(each("a", "TAX"), 5)) fails NameTaken {}
+  expect closing.replace_cost(1, fixed_cost(each("a", "TAX"), 5)) fails NameTaken {}
+  expect closing.add_lien(lien("tax", "2020-01-01")) fails NameTaken {}
+  expect closing.replace_lien(0, lien("tax", "2020-01-01")) fails NameTaken {}
+  closing.replace_cost(0, fixed_cost("TAX", 5))
+  expect closing.costs == [fixed_cost("TAX", 5), fixed_cost("Fee", 1)]
+}
+
+test "percentages may come to half, and a corrected one isn't counted twice" {
+  var closing = closing_of([], [], [percent_cost("Commission", 6), fixed_cost("Tax", 1)])
+  expect closing.add_cost(percent_cost("Fee", 44.001)) fails OverHalf {}
+  expect closing.replace_cost(1, percent_cost("Tax", 44.001)) fails OverHalf {}
+  closing.replace_cost(0, percent_cost("Commission", 50))
+  closing.remove_cost(0)
+  closing.add_cost(percent_cost("Fee", 50))
+  expect closing.costs == [fixed_cost("Tax", 1), percent_cost("Fee", 50)]
 }

@@ -1,8 +1,9 @@
-// Claims for the tests to share.
+// Claims and costs for the tests to share.
 import time
 import ./closing { Closing }
+import ./costs { Cost, Rate }
 import ./money { Debt, Usd }
-import ./waterfall { Agreement, Lien, Payouts }
+import ./waterfall { Agreement, Lien, Name, Payouts }
 
 pub fn date(text: Str) -> time.Date { time.Date.parse(text) else panic("{text} isn't a date") }
 
@@ -14,6 +15,10 @@ pub fn liens_of(amounts: [Debt]) -> List<Lien> {
     recorded: date("{2001 + at}-01-01"),
   })
 }
+
+pub fn fixed_cost(name: Name, amount: Debt) -> Cost { Cost { name, charge: :fixed(amount) } }
+
+pub fn percent_cost(name: Name, rate: Rate) -> Cost { Cost { name, charge: :percent(rate) } }
 
 // Small numbers make ties and overlaps likely, and let a test try every price.
 pub type Few = Int where 1 <= it <= 12
@@ -48,8 +53,12 @@ pub fn consistent_agreements_of(lifts: [Lift], liens: [Lien]) -> List<Agreement>
   drafted
 }
 
-pub fn closing_of(liens: [Lien], agreements: [Agreement]) -> Closing {
+pub fn closing_of(liens: [Lien], agreements: [Agreement], costs: [Cost] = []) -> Closing {
   var closing = Closing()
+  for cost in costs {
+    closing.add_cost(cost) catch _ { panic("the costs keep the rules") }
+  }
+
   for lien in liens {
     _ = closing.add_lien(lien) catch _ { panic("the names differ") }
   }

@@ -10,9 +10,10 @@ pub type Name = Text where not it.is_blank() and not it.chars.any(char => char.i
 // A claim against the house. It's called a lien in the code, where `claim` is a keyword.
 pub data Lien { creditor: Name, amount: Debt, recorded: time.Date }
 
-pub data Payouts { creditors: List<Amount>, seller: Amount }
+// `costs` is filled in by Closing, which takes those off before the rest of the price gets here.
+pub data Payouts { costs: List<Amount> = [], creditors: List<Amount>, seller: Amount }
 
-pub fn Payouts.total(self) -> Amount { @creditors.sum() + @seller }
+pub fn Payouts.total(self) -> Amount { @costs.sum() + @creditors.sum() + @seller }
 
 // The cents that a creditor receives by recording order: what the claims before it leave of the
 // price, up to what it's owed.
@@ -125,7 +126,7 @@ pub fn pay(liens: [Lien], agreements: [Agreement], price: Amount) -> Payouts {
     every who in 0..liens.size { result.creditors[who] == liens[who].amount }
   }
 
-  Payouts { creditors, seller } = pay_by_record(liens, price)
+  Payouts { creditors, seller, .. } = pay_by_record(liens, price)
   var paid = take creditors
   for at, agreement in agreements {
     // An agreement only moves money, so the total stays at the price.
