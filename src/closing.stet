@@ -139,14 +139,38 @@ pub fn Closing.ladder(self) -> Ladder {
   if @contradictions().is_empty() { Ladder(@liens, @agreements) } else { Ladder(@liens, []) }
 }
 
+spec fn is_paid_in_full(closing: Closing, price: Amount, who: Int) -> Bool {
+  lien = closing.liens.get(who) else return false
+  due(closing.liens, closing.agreements, net(closing.costs, price), who) == lien.amount.units
+}
+
+// The lowest price at which, and at every price above which, a creditor is paid in full.
+pub fn Closing.price_to_clear(self, who: Size) -> Amount? {
+  require who < @liens.size
+
+  claim if @contradictions().is_empty() and result is some(lowest) {
+    lowest > 0 and every price: Amount {
+      (if price >= lowest { is_paid_in_full(self, price, who) })
+        and (if price.units == lowest.units - 1 { not is_paid_in_full(self, price, who) })
+    }
+  }
+
+  claim if @contradictions().is_empty() and result is none {
+    not is_paid_in_full(self, money.most, who)
+  }
+
+  costs.price_always_leaving(@costs, try @ladder().price_to_clear(who))
+}
+
 // Whether, at any price, the signer receives something while the lifted claim receives less than
 // the agreement covers.
-spec fn is_ever_out_of_turn(liens: [Lien], agreements: [Agreement], one: Agreement) -> Bool {
+spec fn is_ever_out_of_turn(closing: Closing, one: Agreement) -> Bool {
+  (liens, agreements) = (closing.liens, closing.agreements)
   lien = liens.get(one.lifted) else return false
   covered = min(lien.amount.units, (one.limit else lien.amount).units)
   any price: Amount {
-    due(liens, agreements, price, one.yielder) > 0
-      and due(liens, agreements, price, one.lifted) < covered
+    due(liens, agreements, net(closing.costs, price), one.yielder) > 0
+      and due(liens, agreements, net(closing.costs, price), one.lifted) < covered
   }
 }
 
@@ -161,8 +185,7 @@ pub fn Closing.standings(self) -> List<Standing>? {
   // **Overtaken.** A needed agreement is marked so exactly when it is.
   claim if result is some(all) {
     every at, each in all {
-      each is :not_needed
-        or (each is :overtaken) == is_ever_out_of_turn(@liens, @agreements, @agreements[at])
+      each is :not_needed or (each is :overtaken) == is_ever_out_of_turn(self, @agreements[at])
     }
   }
 
@@ -171,7 +194,8 @@ pub fn Closing.standings(self) -> List<Standing>? {
   List<Standing>.filled_by(@agreements.size, at => {
     if not final.is_needed[at] { return :not_needed }
     one = @agreements[at]
-    if final.pays_out_of_turn(one, one.amount_ahead(@liens)) { :overtaken } else { :sound }
+    sum = final.price_out_of_turn(one, one.amount_ahead(@liens)) else return :sound
+    if costs.first_price_leaving(@costs, sum) is none { :sound } else { :overtaken }
   })
 }
 

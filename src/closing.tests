@@ -160,3 +160,18 @@ test "percentages may come to half, and a corrected one isn't counted twice" {
   closing.add_cost(percent_cost("Fee", 50))
   expect closing.costs == [fixed_cost("Tax", 1), percent_cost("Fee", 50)]
 }
+
+test "a claim is cleared only above the last price at which rounding leaves it short" {
+  both = [percent_cost("Listing", 3), percent_cost("Selling", 3)]
+  closing = closing_of(liens_of([94_000.47]), [], both)
+  expect closing.payouts(100_000.49)?.creditors == [94_000.47]
+  expect closing.payouts(100_000.50)?.creditors == [94_000.46]
+  expect closing.price_to_clear(0) == 100_000.51
+}
+
+test "an agreement is overtaken only if the costs can leave enough to reach its signer" {
+  lifts = [Agreement { yielder: 2, lifted: 3 }, Agreement { yielder: 1, lifted: 2 }]
+  (left, standing) = each((money.Usd(5), Standing.sound), (5.01, :overtaken))
+  closing = closing_of(liens_of([5, 5, 5, 5]), lifts, [fixed_cost("Tax", money.most - left)])
+  expect closing.standings() == [standing, :sound]
+}

@@ -77,3 +77,78 @@ pub fn pay(costs: [Cost], price: Amount) -> Deductions {
 
   Deductions { paid, left }
 }
+
+// `sum` and the costs at this price, or none if that's above any price.
+fn with_costs(costs: [Cost], price: Amount, sum: Amount) -> Amount? {
+  claim if result is some(total) {
+    total.units == sum.units + all_charged(costs, price)
+  } else {
+    sum.units + all_charged(costs, price) > Int.max_value()
+  }
+
+  var total: Amount = sum
+  for at, cost in costs {
+    invariant total.units == sum.units + all_charged(costs[..at], price)
+
+    total = try total.checked_add(cost.amount_at(price))
+  }
+
+  total
+}
+
+// A cent more on the price can round several percentages up at once, and so leave less. This is
+// the lowest price that leaves at least `sum` along with every price above it, if there is one.
+pub fn price_always_leaving(costs: [Cost], sum: Debt) -> Amount? {
+  claim if result is some(lowest) {
+    lowest > 0 and every price: Amount {
+      (if price >= lowest { net(costs, price) >= sum })
+        and (if price.units == lowest.units - 1 { net(costs, price) < sum })
+    }
+  } else {
+    net(costs, money.most) < sum
+  }
+
+  // No cost is larger at a lower price, so every price from `enough` up to this one leaves enough.
+  // The percentages come to half at most, so each round about halves what's left to go.
+  var price: Amount = money.most
+  while with_costs(costs, price, sum) is some(enough) and enough <= price {
+    invariant every higher: Amount { higher <= price or net(costs, higher) >= sum }
+
+    proof costs_never_fall(costs, price)
+    price = enough - 0.01
+  }
+
+  price.checked_add(0.01)
+}
+
+// The lowest price that leaves `sum`, or none if every price leaves less.
+pub fn first_price_leaving(costs: [Cost], sum: Debt) -> Amount? {
+  claim if result is some(price) { net(costs, price) == sum }
+  claim every price: Amount {
+    (result is some(lowest) and price >= lowest) or net(costs, price) < sum
+  }
+
+  // No cost is smaller at a higher price, so no price below `enough` leaves enough.
+  var price: Amount = 0
+  loop {
+    invariant price.units <= sum.units + all_charged(costs, price)
+    invariant every lower: Amount { lower >= price or net(costs, lower) < sum }
+
+    proof costs_never_fall(costs, price)
+    enough = try with_costs(costs, price, sum)
+    if enough == price { return price }
+    price = enough
+  }
+}
+
+proof fn costs_never_fall(costs: [Cost], price: Amount) {
+  claim every other: Amount {
+    if other <= price {
+      all_charged(costs, other) <= all_charged(costs, price)
+    } else {
+      all_charged(costs, other) >= all_charged(costs, price)
+    }
+  }
+
+  if costs.size > 0 { costs_never_fall(costs[..costs.size - 1], price) }
+}

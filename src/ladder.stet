@@ -1,5 +1,6 @@
 // The order in which the dollars of a sale are paid, whatever the price. An agreement can put part
 // of a claim in one place and leave the rest in another, so a claim may have several rungs.
+// The price here is what reaches the claims, once the costs are paid.
 import ./money { Amount, Debt }
 import ./waterfall { Agreement, Lien, Payouts, are_among, due }
 
@@ -145,15 +146,21 @@ pub fn Ladder.price_to_clear(self, who: Size) -> Amount? {
   price
 }
 
-// Whether any price pays the yielder something while the lifted claim has less than `ahead`. No
+spec fn is_out_of_turn(rungs: [Rung], agreement: Agreement, ahead: Debt, price: Amount) -> Bool {
+  poured(rungs, price.units, agreement.yielder) > 0
+    and poured(rungs, price.units, agreement.lifted) < ahead.units
+}
+
+// The lowest price that pays the yielder something while the lifted claim has less than `ahead`. No
 // payout falls as the price rises, so the one to try is the price that brings the yielder a cent.
-pub fn Ladder.pays_out_of_turn(self, agreement: Agreement, ahead: Debt) -> Bool {
-  claim result == any price: Amount {
-    poured(@rungs, price.units, agreement.yielder) > 0
-      and poured(@rungs, price.units, agreement.lifted) < ahead.units
+pub fn Ladder.price_out_of_turn(self, agreement: Agreement, ahead: Debt) -> Debt? {
+  claim if result is some(price) { is_out_of_turn(@rungs, agreement, ahead, price) }
+  claim every price: Amount {
+    (result is some(lowest) and price >= lowest)
+      or not is_out_of_turn(@rungs, agreement, ahead, price)
   }
 
-  var price: Amount = 0.01, lifted_has: Amount = 0
+  var price: Debt = 0.01, lifted_has: Amount = 0
   for at, rung in @rungs {
     invariant price.units == height(@rungs[..at]) + 1
     invariant lifted_has.units == held(@rungs[..at], agreement.lifted)
@@ -163,15 +170,15 @@ pub fn Ladder.pays_out_of_turn(self, agreement: Agreement, ahead: Debt) -> Bool 
     if rung.who == agreement.yielder {
       prove poured(@rungs, price.units, agreement.yielder) > 0
       prove poured(@rungs, price.units, agreement.lifted) == lifted_has.units
-      return lifted_has < ahead
+      return if lifted_has < ahead { price } else { none }
     }
 
     // No price reaches the rungs below this one.
-    price = price.checked_add(rung.amount) else return false
+    price = try price.checked_add(rung.amount)
     if rung.who == agreement.lifted { lifted_has += rung.amount }
   }
 
-  false
+  none
 }
 
 // The creditors that this rung could be lifted over, from the top down.

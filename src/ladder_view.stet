@@ -97,7 +97,7 @@ fn summary(closing: Closing, who: Size) -> Text {
   }
 
   text += money.dollars(lien.amount)
-  if closing.ladder().price_to_clear(who) is some(price) {
+  if closing.price_to_clear(who) is some(price) {
     text += ", in full from a price of {money.dollars(price)}"
   }
 

@@ -6,6 +6,9 @@ pub type Amount = Usd where it >= 0
 // What a claim or a limit can be, since one of nothing would mean nothing.
 pub type Debt = Usd where it > 0
 
+// The largest amount that can be entered.
+pub const most: Amount = Usd.units(Int.max_value())
+
 // Reads an amount such as 1250, 1,250.5 or $1,250.50. Commas have to be in their places, so that
 // 12,50 isn't taken for 1,250, nor 0,500 for 500.
 pub fn parse(typed: Str) -> Amount? {

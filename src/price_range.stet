@@ -1,9 +1,7 @@
 // The prices that the comparison runs over.
-import ./money { Amount, Debt, Usd }
+import ./money { Amount, Debt, Usd, most }
 
 pub data PriceRange { low: Amount, high: Amount } where low < high
-
-const most: Amount = Usd.units(Int.max_value())
 
 // Reaches a round amount, of up to a fifth of the price, to each side of it.
 pub fn PriceRange.around(price: Amount) -> PriceRange {

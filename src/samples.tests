@@ -1,7 +1,7 @@
 // Claims and costs for the tests to share.
 import time
 import ./closing { Closing }
-import ./costs { Cost, Rate }
+import ./costs { Cost, Percent, Rate }
 import ./money { Debt, Usd }
 import ./waterfall { Agreement, Lien, Name, Payouts }
 
@@ -29,6 +29,18 @@ pub fn small_liens(first: Few, rest: [Few]) -> List<Lien> {
   var amounts: List<Debt> = [Usd.units(first)]
   for cents in rest.first_items(4) { amounts.push(Usd.units(cents)) }
   liens_of(amounts)
+}
+
+// A cost of a few cents, or a percentage that's large enough to come to some.
+pub type Levy = cents(Few) | thousandths(Thousandths)
+pub type Thousandths = Int where 1 <= it <= 12_500
+
+// Up to four costs, named Fee1, Fee2 and so on.
+pub fn small_costs(levies: [Levy]) -> List<Cost> {
+  List.filled_by(min(levies.size, 4), at => match levies[at] {
+    :cents(count) => fixed_cost("Fee{at + 1}", Usd.units(count))
+    :thousandths(count) => percent_cost("Fee{at + 1}", Percent.units(count))
+  })
 }
 
 // Agreements among this many creditors, which may well contradict each other.
