@@ -2,18 +2,33 @@
 // name, and all of it is entered again through Closing's own methods.
 import json { Json }
 import time
-import ./closing { Closing }
+import ./closing { Closing, NameTaken, OverHalf }
+import ./costs { Charge, Cost, Rate }
 import ./money { Amount, Debt }
 import ./waterfall { Agreement, Lien, Name }
 
+data SavedCost { name: Name, amount: Debt? = none, percent: Rate? = none }
 data SavedClaim { creditor: Name, amount: Debt, recorded: time.Date }
 data SavedAgreement { yielder: Name, lifted: Name, limit: Debt? = none }
-data Saved { price: Amount? = none, claims: List<SavedClaim>, agreements: List<SavedAgreement> }
+
+data Saved {
+  price: Amount? = none,
+  // Left out if there are none, so that a closing without costs is saved as it always was.
+  costs: List<SavedCost>? = none,
+  claims: List<SavedClaim>,
+  agreements: List<SavedAgreement>,
+}
+
 Saved is Json { is_saved = true }
 
 pub data Damaged { reason: LogLine }
 
 pub fn encode(closing: Closing) -> Text {
+  listed = closing.costs.map(cost => match cost.charge {
+    :fixed(amount) => SavedCost { name: cost.name, amount }
+    :percent(percent) => SavedCost { name: cost.name, percent }
+  })
+
   claims = closing.liens.map(lien => SavedClaim {
     creditor: lien.creditor,
     amount: lien.amount,
@@ -26,7 +41,14 @@ pub fn encode(closing: Closing) -> Text {
     limit: each.limit,
   })
 
-  json.pretty(json.encode(Saved { price: closing.price, claims, agreements })) + "\n"
+  saved = Saved {
+    price: closing.price,
+    costs: if listed.is_empty() { none } else { listed },
+    claims,
+    agreements,
+  }
+
+  json.pretty(json.encode(saved)) + "\n"
 }
 
 pub fn decode(bytes: [u8]) -> Closing {
@@ -40,6 +62,16 @@ pub fn decode(bytes: [u8]) -> Closing {
     }
   }
 
+  for each in saved.costs else [] {
+    cost = Cost { name: each.name, charge: charge_of(each) }
+    closing.add_cost(cost) catch e {
+      fail match e {
+        NameTaken(_) => Damaged { reason: "a cost has the name {each.name}, which is taken" }
+        OverHalf(_) => Damaged { reason: "the percentages come to more than 50%" }
+      }
+    }
+  }
+
   for each in saved.agreements {
     (yielder, lifted) = (position(closing, each.yielder), position(closing, each.lifted))
     if yielder == lifted {
@@ -50,6 +82,14 @@ pub fn decode(bytes: [u8]) -> Closing {
   }
 
   closing
+}
+
+fn charge_of(cost: SavedCost) -> Charge {
+  match (cost.amount, cost.percent) {
+    (some(amount), none) => :fixed(amount)
+    (none, some(rate)) => :percent(rate)
+    else => fail Damaged { reason: "{cost.name} needs either an amount or a percent" }
+  }
 }
 
 fn position(closing: Closing, name: Str) -> Size {

@@ -1,4 +1,4 @@
-import ./samples { Few, Lift, agreements_of, closing_of, small_liens }
+import ./samples { Few, Levy, Lift, agreements_of, closing_of, small_costs, small_liens }
 
 const house = `{"price":280000,"claims":[{"creditor":"Roofer","amount":30000.5,"recorded":"2023-06-30"},{"creditor":"Bank","amount":250000,"recorded":"2015-03-02"}],"agreements":[{"yielder":"Bank","lifted":"Roofer","limit":100}]}`
 
@@ -6,10 +6,11 @@ test "a closing reads back as it was saved" (
   first: Few,
   rest: List<Few>,
   lifts: List<Lift>,
+  levies: List<Levy>,
   price: Amount?,
 ) {
   liens = small_liens(first, rest)
-  var closing = closing_of(liens, agreements_of(lifts, liens.size))
+  var closing = closing_of(liens, agreements_of(lifts, liens.size), small_costs(levies))
   closing.price = price
   expect decode(encode(closing)) == closing
 }
@@ -39,4 +40,26 @@ test "a file that breaks a rule is refused" {
     ("limit", "limti"),
   )
   expect decode(house.replace(good, bad)) fails Damaged { .. }
+}
+
+test "a file whose costs break a rule is refused" {
+  listed = `{"costs":[{"name":"Tax","amount":4200},{"name":"Agent","percent":6},{"name":"Fee","percent":44}],`
+  with_costs = listed + house.trim_prefix("\{")
+  expect decode(with_costs).costs.map(cost => cost.charge)
+    == [:fixed(4200), :percent(6), :percent(44)]
+
+  (good, bad) = each(
+    ("4200", "0"),
+    ("4200", "-1"),
+    (":6", ":0"),
+    (":6", ":2.5555"),
+    (":44", ":44.001"),
+    (":44", ":9000000000000000"),
+    ("Tax", "roofer"),
+    ("Tax", "FEE"),
+    ("Tax", " "),
+    (`,"amount":4200`, ""),
+    (`"amount":4200`, `"amount":4200,"percent":1`),
+  )
+  expect decode(with_costs.replace(good, bad)) fails Damaged { .. }
 }

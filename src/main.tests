@@ -177,3 +177,72 @@ test "a closing.json that stops being a file is left alone, as after any failed 
   expect io.stat_no_follow("elm/closing.json") == before
   expect not io.exists("elm/gone") and not io.exists("elm/closing.other-1.json")
 }
+
+// The example in README.md, as it was saved before there were costs and interest.
+const earlier_closing = """
+  \{
+    "price": 280000.00,
+    "claims": [
+      \{
+        "creditor": "First Bank",
+        "amount": 250000.00,
+        "recorded": "2015-03-02"
+      },
+      \{
+        "creditor": "Credit Union",
+        "amount": 60000.00,
+        "recorded": "2018-09-14"
+      },
+      \{
+        "creditor": "Roofer",
+        "amount": 30000.00,
+        "recorded": "2023-06-30"
+      }
+    ],
+    "agreements": [
+      \{
+        "yielder": "First Bank",
+        "lifted": "Roofer"
+      }
+    ]
+  }
+
+  """
+
+const earlier_list = """
+  AGREEMENTS NEEDED
+
+  They take effect in this order.
+
+  1. To be signed by First Bank
+     First Bank ($250,000.00, recorded 2015-03-02)
+     gives up its place, wholly, to
+     Roofer ($30,000.00, recorded 2023-06-30).
+
+  PAYOUTS AT $280,000.00
+
+  Creditor                  Owed   By record   As agreed
+  First Bank          250,000.00  250,000.00  220,000.00
+  Credit Union         60,000.00   30,000.00   30,000.00
+  Roofer               30,000.00        0.00   30,000.00
+  Seller's remainder                    0.00        0.00
+  Total                           280,000.00  280,000.00
+
+  """
+
+test "a closing from before costs and interest opens, pays, lists and is saved as it was" {
+  run_as_written()
+  io.make_folders("elm")
+  io.save("elm/closing.json", earlier_closing)
+  io.save("elm/agreements.txt", earlier_list)
+  Stdin.after(1s, "c")
+  Stdin.after(2s, "q")
+  expect main() == 0 and Stdout.out.contains("220,000.00")
+  expect not Stdout.out.contains("out of date")
+    and not Stdout.out.lower_ascii().contains("interest")
+
+  opened = load("elm").saved
+  expect opened.expected_payouts()?.creditors == [220_000, 30_000, 30_000]
+  expect agreement_list.write(opened) == earlier_list
+  expect closing_file.encode(opened) == earlier_closing
+}
