@@ -69,6 +69,11 @@ fn payout_table(closing: Closing, price: Amount) -> Text {
   ) else panic("nothing contradicts")
 
   var rows: List<List<Text>> = [["Creditor", "Owed", "By record", "As agreed"]]
+  for at, cost in closing.costs {
+    owed = money.figure(cost.amount_at(price))
+    rows.push(row(wording.cost_label(cost), owed, by_record.costs[at], agreed.costs[at]))
+  }
+
   for who, lien in closing.liens {
     rows.push(
       row(lien.creditor, money.figure(lien.amount), by_record.creditors[who], agreed.creditors[who])

@@ -19,7 +19,7 @@ pub data App {
   closing: Closing = Closing(),
   // What the closing was before each change, for undo.
   earlier: List<Frozen<Closing>> = [],
-  // The selected row of each list.
+  // The selected row of each list. The ladder's rows are the costs, and then the rungs.
   rung: Size = 0,
   agreement: Size = 0,
   // The prices that are being compared, or none while the ladder is shown.
@@ -48,11 +48,18 @@ pub fn App.undo(edit self) {
   @notice = :done("Undid the last change.")
 }
 
-pub fn App.selected_creditor(self) -> Size? { @closing.ladder().rungs.get(@rung)?.who }
+pub fn App.selected_cost(self) -> Size? {
+  if @rung < @closing.costs.size { @rung } else { none }
+}
+
+pub fn App.selected_creditor(self) -> Size? {
+  @closing.ladder().rungs.get(@rung - @closing.costs.size)?.who
+}
 
 fn App.select_creditor(edit self, who: Size) {
-  @rung =
+  first =
     @closing.ladder().rungs.find_where(rung => rung.who == who) else panic("each claim has a rung")
+  @rung = @closing.costs.size + first
 }
 
 pub fn App.start_correcting(edit self) {
@@ -72,10 +79,14 @@ pub fn App.remove_claim(edit self) {
 }
 
 pub fn App.start_lifting(edit self) {
+  if @selected_cost() is not none {
+    return @refuse("A cost can't be lifted. Costs are paid first, in the order entered.")
+  }
+
   lifted = @selected_creditor() else return
   if not @closing.contradictions().is_empty() { return @refuse("Settle the contradiction first.") }
 
-  above = @closing.ladder().creditors_above(@rung)
+  above = @closing.ladder().creditors_above(@rung - @closing.costs.size)
   if above.is_empty() { return @refuse("No other creditor is above that rung.") }
   @prompt = :lift(LiftForm { lifted, choice: above.size - 1, above })
 }

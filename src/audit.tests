@@ -3,7 +3,8 @@ import ./closing { Closing }
 import ./desk { Desk, down }
 import ./money { Usd }
 import ./samples {
-  Few, Lift, agreements_of, closing_of, consistent_agreements_of, liens_of, small_liens,
+  Few, Levy, Lift, agreements_of, closing_of, consistent_agreements_of, liens_of, small_costs,
+  small_liens,
 }
 import ./waterfall { Agreement, Payouts }
 
@@ -13,9 +14,12 @@ fn cents(figure: Str) -> Int {
   figure.replace(",", "").replace(".", "").to_int() else panic("{figure} isn't a figure")
 }
 
-// The figures on a line, in cents. No name in these tests has a period.
+// The figures on a line, in cents. No name in these tests has a period, though a rate may.
 fn figures(line: Str) -> List<Int> {
-  line.words().list().filter(word => word.contains(".")).map(word => cents(word))
+  line.words()
+    .list()
+    .filter(word => word.contains(".") and not word.contains("%"))
+    .map(word => cents(word))
 }
 
 // The figures on the line that begins with this label.
@@ -26,6 +30,7 @@ fn figures_of(text: Str, label: Str) -> List<Int> {
 
 // A rung's line is its rank, a name, a date, what's owed, what's paid and a bar.
 fn read_rung(line: Str) -> Row? {
+  if line.contains("(cost") { return none }
   if not line.ends_with("█") and not line.ends_with("░") { return none }
   words = line.words().list()
   name = words[1..words.size - 4].join(" ")
@@ -38,7 +43,13 @@ fn payouts_at(closing: Closing, price: Int) -> Payouts {
 }
 
 fn audit_ladder(screen: Str, closing: Closing, price: Int) {
-  rows = screen.lines().filter_map(line => read_rung(line))
+  cost_rows = closing.costs.map(cost => {
+    [owed, paid] = figures_of(screen, cost.name) else panic("a cost has two figures")
+    expect owed == cost.amount_at(Usd.units(price)).units
+    Row { creditor: cost.name, owed, paid }
+  })
+
+  rows = cost_rows + screen.lines().filter_map(line => read_rung(line))
   var left = price
   for row in rows {
     expect row.paid == min(row.owed, left)
@@ -57,13 +68,16 @@ fn audit_ladder(screen: Str, closing: Closing, price: Int) {
   }
 }
 
-// Checks one column of a table that has a line for each creditor, counting columns from the right.
+// Checks one column of a table that has a line for each cost and creditor, counting columns from
+// the right.
 fn audit_column(text: Str, column: Int, seller_label: Str, closing: Closing, price: Int) {
-  var labels: List<Text> = closing.liens.map(lien => Text(lien.creditor))
+  var labels: List<Text> = closing.costs.map(cost => Text(cost.name))
+  labels.append(closing.liens.map(lien => Text(lien.creditor)))
   labels.push(seller_label)
   shown = labels.map(label => figures_of(text, label).reversed()[column])
   expect shown.sum() == price and figures_of(text, "Total").reversed()[column] == price
-  expect shown[..shown.size - 1] == payouts_at(closing, price).creditors.map(paid => paid.units)
+  payouts = payouts_at(closing, price)
+  expect shown[..shown.size - 1] == (payouts.costs + payouts.creditors).map(paid => paid.units)
 }
 
 // Checks all that's shown of a closing, on a screen that's tall enough for nothing to scroll.
@@ -71,12 +85,18 @@ pub fn check(closing: Closing) {
   price = closing.price?.units else return
   var desk = Desk()
   desk.app.closing = closing
-  desk.session.resize((80, 20 + closing.ladder().rungs.size + closing.liens.size))
+  rows = closing.ladder().rungs.size + closing.liens.size + 3 * closing.costs.size
+  desk.session.resize((80, 20 + rows))
   ladder = desk.press("")
   comparison = desk.press("cs")
   if not closing.contradictions().is_empty() {
     expect ladder.contains("No payouts until") and comparison.contains("No payouts until")
     expect not ladder.contains("Seller") and not comparison.contains("Seller")
+    for cost in closing.costs {
+      expect figures_of(ladder, cost.name) == [cost.amount_at(Usd.units(price)).units]
+      expect not comparison.contains(cost.name)
+    }
+
     for who, lien in closing.liens {
       expect ladder.contains(
         "\n{who + 1} {lien.creditor} {lien.recorded} {money.figure(lien.amount)}\n"
@@ -118,6 +138,22 @@ test "the ladder, the comparison and the list add up to the cent" (
     closing.draft(agreement)
     check(closing)
     if not closing.contradictions().is_empty() { closing.withdraw(closing.agreements.size - 1) }
+  }
+}
+
+test "they add up with costs too" (
+  amounts: [Few; 3],
+  levies: List<Levy>,
+  lifts: [Lift; 3],
+  price: u8,
+) {
+  liens = small_liens(amounts[0], amounts[1..])
+  var closing = closing_of(liens, [], small_costs(levies))
+  closing.price = Usd.units(price % 100)
+  check(closing)
+  for agreement in agreements_of(lifts, liens.size) {
+    closing.draft(agreement)
+    check(closing)
   }
 }
 

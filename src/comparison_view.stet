@@ -7,6 +7,7 @@ import ./money { Amount, Usd }
 import ./price_range { PriceRange }
 import ./styles
 import ./waterfall { Payouts }
+import ./wording
 
 const min_name_width = 13
 const gap = 1
@@ -37,11 +38,14 @@ fn grid(closing: Closing, range: PriceRange, width: Size) {
 
   fixed_row("Sale price", cell_width, columns.map(each => heading(each.price, closing)))
   ui.separator()
-  ui.scroll_list(
-    "comparison",
-    closing.liens.size,
-    who => creditor(closing, who, columns, cell_width),
-  )
+  ui.scroll_list("comparison", closing.costs.size + closing.liens.size, at => {
+    if at < closing.costs.size {
+      cost(closing, at, columns, cell_width)
+    } else {
+      creditor(closing, at - closing.costs.size, columns, cell_width)
+    }
+  })
+
   ui.separator()
   fixed_row("Seller", cell_width, columns.map(each => Cell {
     text: money.figure(each.agreed.seller),
@@ -59,6 +63,16 @@ fn heading(price: Amount, closing: Closing) -> Cell {
 
 fn total(payouts: Payouts) -> Cell {
   Cell { text: money.figure(payouts.total()), style: styles.bold }
+}
+
+fn cost(closing: Closing, at: Size, columns: [Column], cell_width: Size) {
+  listed = closing.costs[at]
+  cells = columns.map(each => {
+    paid = each.agreed.costs[at]
+    Cell { text: money.figure(paid), style: styles.paid(paid, listed.amount_at(each.price)) }
+  })
+
+  row(wording.cost_label(listed), styles.plain, cell_width, cells)
 }
 
 // What a creditor receives and, if it has an agreement, how that differs from recording order.

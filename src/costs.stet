@@ -52,6 +52,9 @@ pub fn Cost.percent(self) -> Percent {
   if @charge is :percent(rate) { rate } else { 0 }
 }
 
+// As in 2.5%.
+pub fn percent_text(percent: Percent) -> Text { "{percent.text().without_trailing_zeros()}%" }
+
 // Pours the price down the costs, in the order that they were entered.
 pub fn pay(costs: [Cost], price: Amount) -> Deductions {
   claim result.paid.size == costs.size

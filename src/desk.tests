@@ -1,6 +1,8 @@
 // Runs the view with no terminal.
 import extra/term_ui as ui
 import ./app { App }
+import ./money
+import ./samples { fixed_cost, percent_cost }
 import ./styles
 import ./view
 
@@ -8,6 +10,8 @@ pub data Desk { app: App, session: ui.Session }
 
 pub const up = "\x1b[A"
 pub const down = "\x1b[B"
+pub const home = "\x1b[H"
+pub const end = "\x1b[F"
 pub const escape = "\x1b"
 pub const clear = "\x15"
 
@@ -25,9 +29,31 @@ pub fn Desk.with_house() -> Desk {
   desk
 }
 
+// The same claims, with three costs and a price of $320,000.
+pub fn Desk.on_elm_street() -> Desk {
+  var desk = Desk.with_house()
+  costs = [
+    fixed_cost("Property tax", 4200),
+    percent_cost("Commission", 6),
+    fixed_cost("Title fee", 1800),
+  ]
+  desk.app.closing = samples.closing_of(desk.app.closing.liens, [], costs)
+  _ = desk.press("p320000\r{end}")
+  desk
+}
+
 // Returns the screen after these keys are typed, with one space between the words of each row.
 pub fn Desk.press(edit self, keys: Str) -> Text {
   @session.send_keys(keys)
   frame = @session.render((edit provider) => with ui.View = edit provider { view.show(edit @app) })
   frame.text().lines().map(line => line.replace("│", " ").words().list().join(" ")).join("\n")
+}
+
+pub fn Desk.list(edit self) -> Text {
+  _ = @press("s")
+  @app.list_to_save.take() else panic("nothing contradicts")
+}
+
+pub fn Desk.paid(self) -> List<money.Amount> {
+  @app.closing.expected_payouts()?.creditors else panic("nothing contradicts")
 }

@@ -1,12 +1,14 @@
-// The ladder of claims, with the money poured down it.
+// The ladder of costs and claims, with the money poured down it.
 import extra/term_ui as ui
 import extra/tui { Style }
 import ./app { App }
 import ./closing { Closing }
+import ./costs { Cost }
 import ./ladder { Rung }
 import ./money { Amount }
 import ./styles
 import ./waterfall { Lien, Payouts }
+import ./wording
 
 const bar_width = 10
 
@@ -25,6 +27,9 @@ data Line {
   bar: Text = "",
 }
 
+// What one row is owed and paid at the expected price.
+data Share { owed: Amount, paid: Amount }
+
 pub fn show(edit app: App) {
   ui.panel("Ladder", height: :fill, padding: (1, 0), () => {
     if app.closing.liens.is_empty() {
@@ -32,10 +37,11 @@ pub fn show(edit app: App) {
     }
 
     ui.with_size((columns, _) => rungs(edit app, columns))
-    who = app.selected_creditor() else return
+    if app.closing.costs.is_empty() and app.closing.liens.is_empty() { return }
     if app.closing.contradictions().is_empty() {
       ui.separator()
-      ui.text(summary(app.closing, who))
+      if app.selected_cost() is some(at) { ui.text(cost_summary(app.closing.costs[at])) }
+      if app.selected_creditor() is some(who) { ui.text(summary(app.closing, who)) }
     }
 
     if ui.is_pressed(:char('l')) { app.start_lifting() }
@@ -45,22 +51,23 @@ pub fn show(edit app: App) {
 }
 
 fn rungs(edit app: App, columns: Size) {
+  listed = app.closing.costs
   liens = app.closing.liens
+  price = app.closing.price
   all = app.closing.ladder().rungs
   payouts = app.closing.expected_payouts()
-  largest = max(liens.map(lien => lien.amount).max() else 0, app.closing.price else 0)
+  largest = max(
+    max(liens.map(lien => lien.amount).max() else 0, price else 0),
+    listed.filter_map(cost => known_amount(cost, price)).max() else 0,
+  )
   layout = Layout {
     rank: "{all.size}".size,
     figure: money.figure(largest).size,
     is_wide: columns >= wide_columns,
   }
 
-  first_short = if payouts is some(paid) {
-    all.find_where(rung => rung.paid(paid) < rung.amount)
-  } else {
-    none
-  }
-
+  shares = if payouts is some(paid) { shares_of(listed, all, paid) } else { [] }
+  first_short = shares.find_where(share => share.paid < share.owed)
   heading = Line {
     rank: "#",
     creditor: "Creditor",
@@ -69,23 +76,52 @@ fn rungs(edit app: App, columns: Size) {
     paid: "Paid",
   }
 
-  if not all.is_empty() { fixed_row(heading, layout, styles.dim) }
+  count = listed.size + all.size
+  if count > 0 { fixed_row(heading, layout, styles.dim) }
   selected = app.rung
   has_focus = ui.has_focus("ladder")
-  app.rung = ui.list("ladder", all.size, selected, at => {
-    rung = all[at]
-    paid = payouts.map(each => rung.paid(each))
-    paid_style = paid.map(received => styles.paid(received, rung.amount)) else styles.plain
+  app.rung = ui.list("ladder", count, selected, at => {
+    line = if at < listed.size {
+      cost_line(listed[at], price)
+    } else {
+      rung = all[at - listed.size]
+      rung_line(at - listed.size, rung, liens[rung.who])
+    }
+
     name_style = styles.highlight(has_focus and at == selected)
+    Share { owed, paid } = shares.get(at) else return row(line, layout, name_style, styles.plain)
     is_first_short = first_short == some(at)
     if is_first_short and paid == 0 { dry_line("The money runs out here") }
-    row(rung_line(at, rung, liens[rung.who], paid), layout, name_style, paid_style)
-    if is_first_short and paid is some(part) and part > 0 {
-      dry_line("The money runs out here, {money.dollars(rung.amount - part)} short of that rung")
+    filled = Line { ..line, paid: money.figure(paid), bar: bar(paid, owed) }
+    row(filled, layout, name_style, styles.paid(paid, owed))
+    if is_first_short and paid > 0 {
+      dry_line("The money runs out here, {money.dollars(owed - paid)} short of that rung")
     }
   })
 
   if payouts is some(paid) { totals(paid, layout) }
+}
+
+fn shares_of(listed: [Cost], rungs: [Rung], payouts: Payouts) -> List<Share> {
+  price = payouts.total()
+  List.filled_by(listed.size, at => Share {
+    owed: listed[at].amount_at(price),
+    paid: payouts.costs[at],
+  }) + rungs.map(rung => Share { owed: rung.amount, paid: rung.paid(payouts) })
+}
+
+// A percentage has no amount until there's a price.
+fn known_amount(cost: Cost, price: Amount?) -> Amount? {
+  if cost.charge is :fixed(amount) { amount } else { cost.amount_at(try price) }
+}
+
+fn cost_summary(cost: Cost) -> Text {
+  charge = match cost.charge {
+    :fixed(amount) => money.dollars(amount)
+    :percent(rate) => "{costs.percent_text(rate)} of the price"
+  }
+
+  "{cost.name}: a cost of {charge}, which comes before any claim."
 }
 
 // The selected claim as a whole, since it may be spread over several rungs.
@@ -109,8 +145,15 @@ fn summary(closing: Closing, who: Size) -> Text {
   text
 }
 
-fn rung_line(at: Size, rung: Rung, lien: Lien, paid: Amount?) -> Line {
-  line = Line {
+fn cost_line(cost: Cost, price: Amount?) -> Line {
+  Line {
+    creditor: wording.cost_label(cost),
+    owed: known_amount(cost, price).map(amount => money.figure(amount)) else "",
+  }
+}
+
+fn rung_line(at: Size, rung: Rung, lien: Lien) -> Line {
+  Line {
     rank: "{at + 1}",
     creditor: if rung.amount < lien.amount {
       "{part_name(rung, lien)} {lien.creditor}"
@@ -120,9 +163,6 @@ fn rung_line(at: Size, rung: Rung, lien: Lien, paid: Amount?) -> Line {
     recorded: "{lien.recorded}",
     owed: money.figure(rung.amount),
   }
-
-  received = paid else return line
-  Line { ..line, paid: money.figure(received), bar: bar(received, rung.amount) }
 }
 
 fn part_name(rung: Rung, lien: Lien) -> Str {
@@ -130,7 +170,9 @@ fn part_name(rung: Rung, lien: Lien) -> Str {
 }
 
 // A bar is empty only if nothing is paid, and full only if everything is.
-fn bar(paid: Amount, owed: money.Debt) -> Text {
+fn bar(paid: Amount, owed: Amount) -> Text {
+  if owed == 0 { return "" }  // A percentage can round to nothing.
+
   share = Int(i128(paid.units) * bar_width / owed.units)
   filled = if paid > 0 { max(share, 1) } else { 0 }
   "█".repeat(filled) + "░".repeat(bar_width - filled)

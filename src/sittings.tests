@@ -1,7 +1,7 @@
 // Whole sittings of random work at the screen, with the rules checked after each action.
 import ./audit
 import ./closing { Closing }
-import ./desk { Desk, clear, down, escape, up }
+import ./desk { Desk, clear, down, end, escape, home, up }
 import ./money { Usd }
 import ./samples { Few }
 import ./waterfall { Agreement }
@@ -18,9 +18,6 @@ type Action =
   | withdraw(agreement: Steps)
   | price(Few)
   | undo
-
-const home = "\x1b[H"
-const end = "\x1b[F"
 
 fn thousands(count: Few?) -> Text {
   if count is some(n) { "{n}0000" } else { "" }

@@ -1,6 +1,6 @@
 // What the officer is told of agreements that don't do what they seem to say.
 import ./closing { Closing }
-import ./desk { Desk, clear, escape, up }
+import ./desk { Desk, clear, end, escape, up }
 import ./money { Debt, Usd }
 import ./samples {
   Few, Lift, agreements_of, at_every_price, closing_of, consistent_agreements_of, liens_of,
@@ -9,23 +9,12 @@ import ./samples {
 import ./waterfall { Agreement }
 import ./wording
 
-const end = "\x1b[F"
-
 // Alder, Birch and Cedar, in that order, who are owed $100,000 each.
 fn Desk.with_trees(price: Str) -> Desk {
   var desk = Desk()
   _ = desk.press("aAlder\r100000\r2015-01-01\raBirch\r100000\r2016-01-01\r")
   _ = desk.press("aCedar\r100000\r2017-01-01\rp{price}\r")
   desk
-}
-
-fn Desk.list(edit self) -> Text {
-  _ = @press("s")
-  @app.list_to_save.take() else panic("nothing contradicts")
-}
-
-fn Desk.paid(self) -> List<money.Amount> {
-  @app.closing.expected_payouts()?.creditors else panic("nothing contradicts")
 }
 
 // The numbers of the agreements on this screen that are marked as overtaken.

@@ -1,8 +1,16 @@
-// Sentences about agreements. People count agreements from 1.
+// Sentences about agreements and costs. People count agreements from 1.
 import ./closing { Closing }
 import ./contradictions { Contradiction }
+import ./costs { Cost, percent_text }
 import ./money
 import ./waterfall { Agreement }
+
+pub fn cost_label(cost: Cost) -> Text {
+  match cost.charge {
+    :fixed(_) => "{cost.name} (cost)"
+    :percent(rate) => "{cost.name} (cost, {percent_text(rate)})"
+  }
+}
 
 pub fn parties(closing: Closing, agreement: Agreement) -> Text {
   "{closing.name(agreement.yielder)} gives up its place to {closing.name(agreement.lifted)}"
