@@ -1,13 +1,14 @@
 // The state of the interface, and what the officer can do to it. There are no ports here.
 import ./agreement_list
-import ./closing { Closing, RestedOn }
-import ./forms { LienForm, LiftForm, RangeForm, Refusal }
+import ./closing { Closing, NameTaken, OverHalf, RestedOn }
+import ./forms { CostForm, LienForm, LiftForm, RangeForm, Refusal }
 import ./money { Amount }
 import ./price_range { PriceRange }
 
 // What has the keyboard, if the main screen doesn't.
 pub type Prompt =
   | price(Text)
+  | cost(CostForm)
   | lien(LienForm)
   | lift(LiftForm)
   | limit(agreement: Size, typed: Text)
@@ -63,12 +64,29 @@ fn App.select_creditor(edit self, who: Size) {
 }
 
 pub fn App.start_correcting(edit self) {
+  if @selected_cost() is some(at) {
+    @prompt = :cost(CostForm.correcting(at, @closing.costs[at]))
+    return
+  }
+
   who = @selected_creditor() else return
   @prompt = :lien(LienForm.correcting(who, @closing.liens[who]))
 }
 
-pub fn App.remove_claim(edit self) {
-  who = @selected_creditor() else return
+pub fn App.remove_selected(edit self) {
+  if @selected_cost() is some(at) { return @remove_cost(at) }
+  if @selected_creditor() is some(who) { @remove_claim(who) }
+}
+
+fn App.remove_cost(edit self, at: Size) {
+  @notice = :done("Removed {@closing.costs[at].name}. Press u to undo that.")
+
+  var changed = copy @closing
+  changed.remove_cost(at)
+  @adopt(changed)
+}
+
+fn App.remove_claim(edit self, who: Size) {
   signed = @closing.agreements.count(each => each.involves(who))
   along = if signed > 0 { ", with its {signed.with_noun("agreement", "agreements")}" } else { "" }
   @notice = :done("Removed {@closing.name(who)}{along}. Press u to undo that.")
@@ -133,6 +151,7 @@ pub fn App.submit(edit self) {
 fn App.answer(edit self, prompt: Prompt) {
   match prompt {
     :price(typed) => @set_price(forms.read_amount(typed, "price"))
+    :cost(form) => @enter_cost(form)
     :lien(form) => @enter_lien(form)
     :range(form) => @range = form.read()
     :lift(form) => @lift(form)
@@ -177,6 +196,26 @@ pub fn limited(closing: Closing, at: Size, typed: Str) -> Closing {
   changed
 }
 
+fn App.enter_cost(edit self, form: CostForm) {
+  cost = form.read()
+  var changed = copy @closing
+  {
+    if form.replaces is some(at) { changed.replace_cost(at, cost) } else { changed.add_cost(cost) }
+  } catch e {
+    fail match e {
+      NameTaken(_) => name_taken("A claim or another cost")
+      OverHalf(_) => forms.over_half()
+    }
+  }
+
+  @rung = form.replaces else @closing.costs.size
+  @adopt(changed)
+}
+
+fn name_taken(holder: Str) -> Refusal {
+  Refusal { message: "{holder} has that name. Add a word to tell them apart." }
+}
+
 fn App.enter_lien(edit self, form: LienForm) {
   lien = form.read()
   var changed = copy @closing
@@ -187,7 +226,9 @@ fn App.enter_lien(edit self, form: LienForm) {
       changed.add_lien(lien)
     }
   } catch _ {
-    fail Refusal { message: "Another claim has that name. Add a word to tell them apart." }
+    fail name_taken(
+      if @closing.find_cost(lien.creditor) is none { "Another claim" } else { "A cost" }
+    )
   }
 
   @adopt(changed)

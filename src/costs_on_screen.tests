@@ -1,5 +1,5 @@
 // Costs, as the officer enters and sees them.
-import ./desk { Desk, down, end, home, up }
+import ./desk { Desk, clear, down, end, home, up }
 
 fn rows_of(screen: Str) -> List<Text> {
   screen.lines().map(row => Text(row.replace("─", "").trim()))
@@ -77,4 +77,64 @@ test "under a contradiction, no cost is shown as paid" {
   screen = desk.press("l\r{down}l\r{home}")
   expect screen.contains("Property tax (cost) 4,200.00\nCommission (cost, 6%) 19,200.00\n")
   expect not desk.press("c").contains("Commission")
+}
+
+test "a cost that breaks a rule is explained, and changes nothing" {
+  (keys, why) = each(
+    ("oFee\r0\r", "The cost has to be above zero"),
+    ("oFee\r0%\r", "The cost has to be above zero"),
+    ("oFee\r-1%\r", "Write a percentage above zero"),
+    ("oFee\r2.5555%\r", "three decimals at most"),
+    ("oFee\r44.001%\r", "may not pass 50%"),
+    ("oFee\r60%\r", "may not pass 50%"),
+    ("oFee\rsix\r", "Write an amount like"),
+    ("o \r5\r", "Give the cost a name"),
+    ("oroofer\r5\r", "A claim or another cost has that name"),
+    ("oroofer\r1%\r", "A claim or another cost has that name"),
+    ("oTitle\u{a0}FEE\r5\r", "A claim or another cost has that name"),
+    ("{home}e\r{clear}44.001%\r", "may not pass 50%"),
+    ("aCommission\r5\r2020-01-01\r", "A cost has that name"),
+  )
+  var desk = Desk.on_elm_street()
+  before = copy desk.app.closing
+  expect desk.press(keys).contains(why) and desk.app.closing == before
+}
+
+test "e corrects a cost in its place, d deletes it, and u undoes each" {
+  var desk = Desk.on_elm_street()
+  before = copy desk.app.closing
+  expect desk.press("oFee\r44%\r").contains("Fee (cost, 44%) 140,800.00 140,800.00")
+  expect desk.press("e").contains("Amount 44%")
+  expect desk.press("\r{clear}1.425%\r").contains("Fee (cost, 1.425%) 4,560.00 4,560.00")
+  expect rows_of(desk.press("{home}e\r{clear}1%\r"))[3]
+    .starts_with("Property tax (cost, 1%) 3,200.00")
+  expect desk.press("d").contains("Removed Property tax. Press u")
+  expect desk.app.closing.costs.map(cost => Text(cost.name)) == ["Commission", "Title fee", "Fee"]
+  _ = desk.press("uuuu")
+  expect desk.app.closing == before
+}
+
+test "costs can be changed whatever agreements stand" {
+  var desk = Desk.on_elm_street()
+  _ = desk.press(each("l\rl\r", "l\r{down}l\r"))
+  agreed = copy desk.app.closing.agreements
+  _ = desk.press("oFee\r5\r{home}d{home}e\r{clear}7%\r")
+  expect desk.app.closing.costs.map(cost => cost.amount_at(100)) == [7, 1800, 5]
+  expect agreed.size == 2 and desk.app.closing.agreements == agreed
+}
+
+test "a cost can be entered before any claim or price" {
+  var desk = Desk()
+  expect desk.press("oTax\r5\roAgent\r6%\r").contains("Tax (cost) 5.00\nAgent (cost, 6%)\n")
+  expect desk.press("p100\r").contains("Seller's remainder 89.00")
+}
+
+test "a cent more on the price can leave a claim short again" {
+  var desk = Desk()
+  _ = desk.press("oListing\r3%\roSelling\r3%\raAlder\r94000.47\r2015-01-01\r")
+  screen = desk.press("p100000.49\r")
+  expect screen.count("3%) 3,000.01 3,000.01") == 2 and not screen.contains("runs out")
+  expect screen.contains("Alder: $94,000.47 of $94,000.47, in full from a price of $100,000.51.")
+  expect desk.press("p100000.50\r").count("3%) 3,000.02 3,000.02") == 2
+  expect desk.paid() == [94_000.46]
 }

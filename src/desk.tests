@@ -2,7 +2,6 @@
 import extra/term_ui as ui
 import ./app { App }
 import ./money
-import ./samples { fixed_cost, percent_cost }
 import ./styles
 import ./view
 
@@ -32,12 +31,7 @@ pub fn Desk.with_house() -> Desk {
 // The same claims, with three costs and a price of $320,000.
 pub fn Desk.on_elm_street() -> Desk {
   var desk = Desk.with_house()
-  costs = [
-    fixed_cost("Property tax", 4200),
-    percent_cost("Commission", 6),
-    fixed_cost("Title fee", 1800),
-  ]
-  desk.app.closing = samples.closing_of(desk.app.closing.liens, [], costs)
+  _ = desk.press("oProperty tax\r4200\roCommission\r6%\roTitle fee\r1,800\r")
   _ = desk.press("p320000\r{end}")
   desk
 }

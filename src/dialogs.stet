@@ -2,7 +2,7 @@
 import extra/term_ui as ui
 import ./app { App, Prompt, lifted, limited }
 import ./closing { Closing, Standing }
-import ./forms { LienForm, LiftForm, RangeForm }
+import ./forms { CostForm, LienForm, LiftForm, RangeForm }
 import ./money
 import ./styles
 import ./waterfall { Agreement }
@@ -33,6 +33,7 @@ pub fn show(edit app: App) {
 fn title(prompt: Prompt, closing: Closing) -> Text {
   match prompt {
     :price(_) => "Expected sale price"
+    :cost(form) => if form.replaces is none { "Add a cost" } else { "Edit a cost" }
     :lien(form) => if form.replaces is none { "Add a claim" } else { "Edit a claim" }
     :lift(form) => "Lift {closing.name(form.lifted)}"
     :range(_) => "Prices to compare"
@@ -44,6 +45,7 @@ fn title(prompt: Prompt, closing: Closing) -> Text {
 fn fields(edit prompt: Prompt, closing: Closing) -> Bool {
   match edit prompt {
     :price(typed) => field("Price", edit typed, "dollars and cents")
+    :cost(form) => cost_fields(edit form)
     :lien(form) => lien_fields(edit form)
     :lift(form) => lift_fields(edit form, closing)
     :range(form) => range_fields(edit form)
@@ -79,7 +81,7 @@ fn preview(prompt: Prompt, closing: Closing) {
     match prompt {
       :lift(form) => show_effect(closing, lifted(closing, form), closing.agreements.size)
       :limit(at, typed) => show_effect(closing, limited(closing, at, typed), at)
-      :price(_) | :lien(_) | :range(_) => {}
+      :price(_) | :cost(_) | :lien(_) | :range(_) => {}
     }
   } catch refusal {
     ui.text(refusal.message, style: styles.dim)
@@ -132,6 +134,11 @@ fn show_newly_overtaken(before: Closing, after: Closing, standings: [Standing]) 
   // A line for each of many would squeeze the choices out of the dialog.
   if newly.size > max_explained { return }
   for at in newly { ui.text(wording.out_of_turn(after, after.agreements[at])) }
+}
+
+fn cost_fields(edit form: CostForm) -> Bool {
+  if field("Name", edit form.name, "what it's for") { ui.focus("Amount") }
+  field("Amount", edit form.charge, "dollars and cents, or a percentage of the price, like 2.5%")
 }
 
 fn lien_fields(edit form: LienForm) -> Bool {

@@ -1,6 +1,7 @@
 // What the officer has typed so far, and what it means.
 import time
 import unicode
+import ./costs { Charge, Cost, Percent, Rate, max_percent, percent_text }
 import ./money { Amount, Debt }
 import ./price_range { PriceRange }
 import ./waterfall { Agreement, Lien, Name }
@@ -33,6 +34,52 @@ pub fn LienForm.read(self) -> Lien {
     else fail Refusal { message: "Write a real date as year-month-day, like 2019-03-28." }
 
   Lien { creditor, amount, recorded }
+}
+
+pub data CostForm {
+  // The position of the cost that's being corrected, or none for a new one.
+  replaces: Size? = none,
+  name: Text = "",
+  charge: Text = "",
+}
+
+pub fn CostForm.correcting(at: Size, cost: Cost) -> CostForm {
+  charge = match cost.charge {
+    :fixed(amount) => money.figure(amount)
+    :percent(rate) => percent_text(rate)
+  }
+
+  CostForm { replaces: at, name: cost.name, charge }
+}
+
+pub fn CostForm.read(self) -> Cost {
+  name = Name.of(as_it_reads(@name))
+    else fail Refusal { message: "Give the cost a name, in printable characters." }
+  Cost { name, charge: read_charge(@charge) }
+}
+
+fn read_charge(typed: Str) -> Charge {
+  if typed.trim().strip_suffix("%") is some(number) { return :percent(read_rate(number.trim())) }
+  if money.parse(typed) is none {
+    fail Refusal { message: "Write an amount like 4,200.00, or a percentage like 2.5%." }
+  }
+
+  :fixed(read_debt(typed, "cost"))
+}
+
+fn read_rate(number: Str) -> Rate {
+  is_plain = number.bytes.all(byte => byte.is_digit() or byte == '.')
+    and (number.cut('.').1 else "").size <= 3
+  percent = (if is_plain { Percent.read(number) } else { none }) else fail Refusal {
+    message: "Write a percentage above zero, with three decimals at most, like 2.5%.",
+  }
+
+  if percent == 0 { fail Refusal { message: "The cost has to be above zero." } }
+  Rate.of(percent) else fail over_half()
+}
+
+pub fn over_half() -> Refusal {
+  Refusal { message: "The percentages together may not pass {percent_text(max_percent)}." }
 }
 
 // A pasted name can bring odd spaces, soft hyphens and zero-width spaces, which would let it pass

@@ -25,3 +25,17 @@ test "a name keeps its spelling" {
   name = each("Crédit Müller & Co., N.A.", "みずほ銀行", "وام\u{200c}دهنده")
   expect creditor(name) == name
 }
+
+test "a percentage is read as people write it, and nothing is rounded or guessed" {
+  expect read_charge(each("2.5%", " 2.500 % ", "02.5%")) == :percent(2.5)
+  expect read_charge(".001%") == :percent(0.001) and read_charge("50%") == :percent(50)
+  expect read_charge("2.5") == :fixed(2.50)
+  expect read_charge(
+    each("%", ".%", "+1%", "1e1%", "2,5%", "$5%", "5%%", "1.2.3%", "2.5000%", "50.001%", "%5")
+  ) fails Refusal { .. }
+}
+
+test "a cost's form reads back as the cost that it shows" (charge: Charge) {
+  cost = Cost { name: "Fee", charge }
+  expect CostForm.correcting(0, cost).read() == cost
+}

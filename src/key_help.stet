@@ -35,11 +35,15 @@ fn keys(app: App) -> List<(Text, Text)> {
     listed.append([("left", "lower"), ("right", "higher"), ("r", "range"), ("c", "ladder")])
   } else {
     if ui.has_focus("agreements") { listed.append([("e", "limit"), ("d", "withdraw")]) }
-    if ui.has_focus("ladder") and not app.closing.liens.is_empty() {
-      listed.append([("l", "lift"), ("e", "edit"), ("d", "delete")])
+    if ui.has_focus("ladder") {
+      if app.selected_cost() is not none {
+        listed.append([("e", "edit"), ("d", "delete")])
+      } else if not app.closing.liens.is_empty() {
+        listed.append([("l", "lift"), ("e", "edit"), ("d", "delete")])
+      }
     }
 
-    listed.append([("a", "add"), ("c", "compare")])
+    listed.append([("a", "add"), ("o", "cost"), ("c", "compare")])
   }
 
   listed.append([("p", "price"), ("s", "save list"), ("u", "undo"), ("q", "quit")])

@@ -4,10 +4,11 @@ const anywhere = "p price, s save list, u undo, q quit"
 
 test "the keys that work are listed, each on one line with its word, at any width" {
   (keys, listed) = each(
-    ("ddd", "a add, c compare, {anywhere}"),
-    ("", "l lift, e edit, d delete, a add, c compare, {anywhere}"),
-    ("l\r\t", "e limit, d withdraw, a add, c compare, {anywhere}"),
-    ("l\r{down}l\r\t\t", "a add, c compare, {anywhere}"),
+    ("ddd", "a add, o cost, c compare, {anywhere}"),
+    ("", "l lift, e edit, d delete, a add, o cost, c compare, {anywhere}"),
+    ("oTax\r5\r", "e edit, d delete, a add, o cost, c compare, {anywhere}"),
+    ("l\r\t", "e limit, d withdraw, a add, o cost, c compare, {anywhere}"),
+    ("l\r{down}l\r\t\t", "a add, o cost, c compare, {anywhere}"),
     ("c", "left lower, right higher, r range, c ladder, {anywhere}"),
     ("l\r{down}l\rc", "left lower, right higher, r range, c ladder, {anywhere}"),
   )

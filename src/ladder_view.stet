@@ -46,7 +46,7 @@ pub fn show(edit app: App) {
 
     if ui.is_pressed(:char('l')) { app.start_lifting() }
     if ui.is_pressed(:char('e')) or ui.is_pressed(:enter) { app.start_correcting() }
-    if ui.is_pressed(:char('d')) { app.remove_claim() }
+    if ui.is_pressed(:char('d')) { app.remove_selected() }
   })
 }
 

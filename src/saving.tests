@@ -102,6 +102,7 @@ table Step | keys: Str {
   save     | "s"
   price    | "p75\r"
   add      | "aPlumber\r20\r2024-01-01\r"
+  cost     | "oFee\r2.5%\r"
   rename   | "e Inc\r\r\r"
   delete   | "d"
   lift     | "\x1b[Fl\r"

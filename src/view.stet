@@ -4,7 +4,7 @@ import ./agreements_view
 import ./app { App }
 import ./comparison_view
 import ./dialogs
-import ./forms { LienForm }
+import ./forms { CostForm, LienForm }
 import ./key_help
 import ./ladder_view
 import ./money
@@ -47,6 +47,7 @@ fn ladder_screen(edit app: App) {
   agreements_view.show(edit app)
   ui.autofocus("ladder")
   if ui.is_pressed(:char('a')) { app.prompt = :lien(LienForm {}) }
+  if ui.is_pressed(:char('o')) { app.prompt = :cost(CostForm {}) }
   if ui.is_pressed(:char('c')) { app.start_comparing() }
 }
 
