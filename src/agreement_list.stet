@@ -3,7 +3,7 @@ import unicode
 import ./closing { Closing }
 import ./forms { Refusal }
 import ./money { Amount }
-import ./waterfall { Agreement, Lien }
+import ./waterfall { Agreement }
 import ./wording
 
 // Agreements keep the numbers that they have on the screen.
@@ -48,18 +48,18 @@ pub fn write(closing: Closing) -> Text {
 }
 
 fn entry(closing: Closing, agreement: Agreement) -> Text {
-  (yielder, lifted) = (closing.liens[agreement.yielder], closing.liens[agreement.lifted])
   """
-    To be signed by {yielder.creditor}
-       {described(yielder)}
+    To be signed by {closing.name(agreement.yielder)}
+       {described(closing, agreement.yielder)}
        gives up its place, {wording.terms(agreement)}, to
-       {described(lifted)}.
+       {described(closing, agreement.lifted)}.
 
     """
 }
 
-fn described(lien: Lien) -> Text {
-  "{lien.creditor} ({money.dollars(lien.amount)}, recorded {lien.recorded})"
+fn described(closing: Closing, who: Size) -> Text {
+  lien = closing.liens[who]
+  "{lien.creditor} ({money.dollars(closing.owed(who))}, recorded {lien.recorded})"
 }
 
 fn payout_table(closing: Closing, price: Amount) -> Text {
@@ -74,7 +74,7 @@ fn payout_table(closing: Closing, price: Amount) -> Text {
     rows.push(row(wording.cost_label(cost), owed, by_record.costs[at], agreed.costs[at]))
   }
 
-  for who, lien in closing.liens {
+  for who, lien in closing.liens_at_closing() {
     rows.push(
       row(lien.creditor, money.figure(lien.amount), by_record.creditors[who], agreed.creditors[who])
     )

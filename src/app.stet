@@ -1,6 +1,6 @@
 // The state of the interface, and what the officer can do to it. There are no ports here.
 import ./agreement_list
-import ./closing { Closing, NameTaken, OverHalf, RestedOn }
+import ./closing { Closing, NameTaken, OverHalf, OwedTooMuch, RestedOn }
 import ./forms { CostForm, LienForm, LiftForm, RangeForm, Refusal }
 import ./money { Amount }
 import ./price_range { PriceRange }
@@ -216,6 +216,12 @@ fn name_taken(holder: Str) -> Refusal {
   Refusal { message: "{holder} has that name. Add a word to tell them apart." }
 }
 
+fn owed_too_much(excess: OwedTooMuch) -> Refusal {
+  Refusal {
+    message: "With interest, {excess.creditor} would be owed more than {money.dollars(money.most)}.",
+  }
+}
+
 fn App.enter_lien(edit self, form: LienForm) {
   lien = form.read()
   var changed = copy @closing
@@ -225,10 +231,12 @@ fn App.enter_lien(edit self, form: LienForm) {
     } else {
       changed.add_lien(lien)
     }
-  } catch _ {
-    fail name_taken(
-      if @closing.find_cost(lien.creditor) is none { "Another claim" } else { "A cost" }
-    )
+  } catch e {
+    is_a_cost = @closing.find_cost(lien.creditor) is not none
+    fail match e {
+      NameTaken(_) => name_taken(if is_a_cost { "A cost" } else { "Another claim" })
+      OwedTooMuch(excess) => owed_too_much(excess)
+    }
   }
 
   @adopt(changed)

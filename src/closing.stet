@@ -1,16 +1,20 @@
-// One sale: its price and costs, the claims against the house and the agreements between their
-// creditors.
+// One sale: its price, date and costs, the claims against the house and the agreements between
+// their creditors.
+import time
 import unicode
 import ./contradictions { Contradiction, has_rival, is_circle, is_in_a_circle, is_named }
 import ./costs { Cost, charged, due_to_cost, max_percent, net }
+import ./interest { accrued, cents_owed, fits }
 import ./ladder { Ladder, holds_the_claims, is_counted, needed, pays_as_agreed, shares_add_up }
 import ./money { Amount, Debt }
 import ./waterfall { Agreement, Lien, Payouts, are_among, due, loss, nothing_rests_on, rests_on }
 
 pub type Closing {
   pub price: Amount? = none,
+  pub readonly date: time.Date? = none,
   // In the order that they were entered, which is the order that they're paid.
   pub readonly costs: List<Cost> = [],
+  // As they were entered. `owed` and `liens_at_closing` add the interest.
   pub readonly liens: List<Lien> = [],
   // In the order that they were drafted, which is the order that they take effect.
   pub readonly agreements: List<Agreement> = [],
@@ -18,6 +22,7 @@ pub type Closing {
   claim is_in_recording_order(@liens)
   claim are_among(@agreements, @liens.size)
   claim are_within_half(@costs)
+  claim every lien in @liens { fits(lien, @date) }
 
 spec fn are_within_half(all: [Cost]) -> Bool {
   all.sum(cost => if cost.charge is :percent(rate) { rate.units } else { 0 }) <= 50_000
@@ -38,6 +43,9 @@ pub data NameTaken {}
 // The percentages would come to more than `max_percent`.
 pub data OverHalf {}
 
+// With its interest, this claim would be owed more than the largest amount.
+pub data OwedTooMuch { creditor: Text }
+
 // The agreement at position `later` rests on the one that was to be changed.
 pub data RestedOn { later: Size }
 
@@ -47,6 +55,28 @@ pub type Standing = not_needed | sound | overtaken
 pub fn Closing.new() -> Closing { Closing {} }
 
 pub fn Closing.name(self, who: Size) -> Str { @liens[who].creditor }
+
+// What a creditor is owed on the closing date.
+pub fn Closing.owed(self, who: Size) -> Debt {
+  require who < @liens.size
+
+  claim result.units == cents_owed(@liens[who], @date)
+
+  interest.owed(@liens[who], @date) else panic("each claim fits in an amount")
+}
+
+// **Interest is counted once.** Every figure goes by these, which depend on nothing but the claims
+// as they were entered and the closing date as it now stands.
+spec fn as_owed(closing: Closing) -> [Lien] {
+  closing.liens.map(lien => accrued(lien, closing.date))
+}
+
+pub fn Closing.liens_at_closing(self) -> List<Lien> {
+  claim result == as_owed(self)
+  claim every who, lien in result { lien.amount.units == cents_owed(@liens[who], @date) }
+
+  List.filled_by(@liens.size, who => Lien { ..@liens[who], amount: @owed(who), interest: none })
+}
 
 pub fn Closing.contradictions(self) -> List<Contradiction> {
   claim every at, each in @agreements {
@@ -80,7 +110,7 @@ pub fn Closing.payouts(self, price: Amount) -> Payouts? {
   }
 
   claim if result is some(paid) {
-    paid.seller.units == max(0, net(@costs, price).units - waterfall.owed(@liens))
+    paid.seller.units == max(0, net(@costs, price).units - waterfall.owed(as_owed(self)))
   }
 
   // **To the cent.**
@@ -95,7 +125,7 @@ pub fn Closing.payouts(self, price: Amount) -> Payouts? {
 
   claim if result is some(paid) {
     every who in 0..@liens.size {
-      paid.creditors[who].units == due(@liens, @agreements, net(@costs, price), who)
+      paid.creditors[who].units == due(as_owed(self), @agreements, net(@costs, price), who)
     }
   }
 
@@ -109,7 +139,7 @@ pub fn Closing.payouts(self, price: Amount) -> Payouts? {
 
   if not @contradictions().is_empty() { return none }
   deducted = costs.pay(@costs, price)
-  Payouts { ..waterfall.pay(@liens, @agreements, deducted.left), costs: deducted.paid }
+  Payouts { ..waterfall.pay(@liens_at_closing(), @agreements, deducted.left), costs: deducted.paid }
 }
 
 pub fn Closing.expected_payouts(self) -> Payouts? {
@@ -127,21 +157,22 @@ pub fn Closing.without_agreements(self) -> Closing {
 
 // Agreements that contradict each other settle no order, so the claims then stand as recorded.
 pub fn Closing.ladder(self) -> Ladder {
-  claim holds_the_claims(result.rungs, @liens) and is_counted(result.rungs)
+  claim holds_the_claims(result.rungs, as_owed(self)) and is_counted(result.rungs)
   claim if @contradictions().is_empty() {
     result.is_needed.size == @agreements.size
-      and pays_as_agreed(result.rungs, @liens, @agreements)
-      and pays_as_agreed(result.rungs, @liens, needed(@agreements, result.is_needed))
+      and pays_as_agreed(result.rungs, as_owed(self), @agreements)
+      and pays_as_agreed(result.rungs, as_owed(self), needed(@agreements, result.is_needed))
   } else {
-    pays_as_agreed(result.rungs, @liens, [])
+    pays_as_agreed(result.rungs, as_owed(self), [])
   }
 
-  if @contradictions().is_empty() { Ladder(@liens, @agreements) } else { Ladder(@liens, []) }
+  liens = @liens_at_closing()
+  if @contradictions().is_empty() { Ladder(liens, @agreements) } else { Ladder(liens, []) }
 }
 
 spec fn is_paid_in_full(closing: Closing, price: Amount, who: Int) -> Bool {
-  lien = closing.liens.get(who) else return false
-  due(closing.liens, closing.agreements, net(closing.costs, price), who) == lien.amount.units
+  lien = as_owed(closing).get(who) else return false
+  due(as_owed(closing), closing.agreements, net(closing.costs, price), who) == lien.amount.units
 }
 
 // The lowest price at which, and at every price above which, a creditor is paid in full.
@@ -165,7 +196,7 @@ pub fn Closing.price_to_clear(self, who: Size) -> Amount? {
 // Whether, at any price, the signer receives something while the lifted claim receives less than
 // the agreement covers.
 spec fn is_ever_out_of_turn(closing: Closing, one: Agreement) -> Bool {
-  (liens, agreements) = (closing.liens, closing.agreements)
+  (liens, agreements) = (as_owed(closing), closing.agreements)
   lien = liens.get(one.lifted) else return false
   covered = min(lien.amount.units, (one.limit else lien.amount).units)
   any price: Amount {
@@ -190,11 +221,11 @@ pub fn Closing.standings(self) -> List<Standing>? {
   }
 
   if not @contradictions().is_empty() { return none }
-  final = @ladder()
+  (final, liens) = (@ladder(), @liens_at_closing())
   List<Standing>.filled_by(@agreements.size, at => {
     if not final.is_needed[at] { return :not_needed }
     one = @agreements[at]
-    sum = final.price_out_of_turn(one, one.amount_ahead(@liens)) else return :sound
+    sum = final.price_out_of_turn(one, one.amount_ahead(liens)) else return :sound
     if costs.first_price_leaving(@costs, sum) is none { :sound } else { :overtaken }
   })
 }
@@ -245,6 +276,19 @@ fn Closing.has_name(self, name: Str) -> Bool {
   @find_creditor(name) is not none or @find_cost(name) is not none
 }
 
+pub fn Closing.set_date(edit self, date: time.Date?) {
+  claim succeeds == every lien in old @liens { fits(lien, date) }
+  claim @date == if succeeds { date } else { old @date }
+  claim identical(self, Closing { ..old self, date: @date })
+
+  for lien in @liens { check_fits(lien, date) }
+  @date = date
+}
+
+fn check_fits(lien: Lien, date: time.Date?) {
+  if interest.owed(lien, date) is none { fail OwedTooMuch { creditor: lien.creditor } }
+}
+
 // Lists a cost after the others.
 pub fn Closing.add_cost(edit self, cost: Cost) {
   claim succeeds == (not (old self).has_name(cost.name) and are_within_half(old @costs + [cost]))
@@ -290,7 +334,7 @@ pub fn Closing.remove_cost(edit self, at: Size) {
 // Lists a claim, and returns its position.
 pub fn Closing.add_lien(edit self, lien: Lien) -> Size {
   claim is_same_sale(old self, self)
-  claim succeeds == not (old self).has_name(lien.creditor)
+  claim succeeds == (not (old self).has_name(lien.creditor) and fits(lien, @date))
   claim if fails { identical(self, old self) }
   claim if succeeds {
     @liens[result] == lien and @liens.without(result) == old @liens
@@ -307,6 +351,7 @@ pub fn Closing.add_lien(edit self, lien: Lien) -> Size {
   }
 
   if @has_name(lien.creditor) { fail NameTaken {} }
+  check_fits(lien, @date)
   (from, to) = (@liens.size, place_for(@liens, lien))
   @liens.insert(to, lien)
   @agreements = @agreements.map(each => after_move(each, from, to))
@@ -320,7 +365,8 @@ pub fn Closing.replace_lien(edit self, from: Size, lien: Lien) -> Size {
   claim is_same_sale(old self, self)
   claim succeeds
     == (((old self).find_creditor(lien.creditor) else from) == from
-      and (old self).find_cost(lien.creditor) is none)
+      and (old self).find_cost(lien.creditor) is none
+      and fits(lien, @date))
   claim if fails { identical(self, old self) }
   claim if succeeds {
     @liens[result] == lien and @liens.without(result) == (old @liens).without(from)
@@ -346,6 +392,7 @@ pub fn Closing.replace_lien(edit self, from: Size, lien: Lien) -> Size {
 
   if @find_creditor(lien.creditor) is some(holder) and holder != from { fail NameTaken {} }
   if @find_cost(lien.creditor) is not none { fail NameTaken {} }
+  check_fits(lien, @date)
 
   // It keeps its turn among the claims of its day.
   if @liens[from].recorded == lien.recorded {
@@ -423,7 +470,7 @@ pub fn Closing.withdraw(edit self, at: Size) {
   claim spares_third_parties(old self, self, (old @agreements)[at])
 
   if @obstacle(at) is some(later) { fail RestedOn { later } }
-  proof if nothing_rests_on(@agreements, at) { can_be_taken_out(@liens, @agreements, at) }
+  proof if nothing_rests_on(@agreements, at) { can_be_taken_out(as_owed(self), @agreements, at) }
   _ = @agreements.remove(at)
 }
 
@@ -440,37 +487,37 @@ pub fn Closing.set_limit(edit self, at: Size, limit: Debt?) {
   claim spares_third_parties(old self, self, (old @agreements)[at])
   claim if succeeds and limit is some(most) {
     every price: Amount {
-      loss(@liens, @agreements, at, price, @agreements[at].yielder) <= most.units
+      loss(as_owed(self), @agreements, at, price, @agreements[at].yielder) <= most.units
     }
   }
 
   if @obstacle(at) is some(later) { fail RestedOn { later } }
-  proof if nothing_rests_on(@agreements, at) { can_be_taken_out(@liens, @agreements, at) }
+  proof if nothing_rests_on(@agreements, at) { can_be_taken_out(as_owed(self), @agreements, at) }
   @agreements[at].limit = limit
   prove every price: Amount {
     if limit is some(most) {
-      loss(@liens, @agreements, at, price, @agreements[at].yielder) <= most.units
+      loss(as_owed(self), @agreements, at, price, @agreements[at].yielder) <= most.units
     }
   } by {
-    waterfall.nobody_loses_more_than_the_limit(@liens, @agreements, at, price)
+    waterfall.nobody_loses_more_than_the_limit(as_owed(self), @agreements, at, price)
   }
 
-  proof if nothing_rests_on(@agreements, at) { can_be_taken_out(@liens, @agreements, at) }
+  proof if nothing_rests_on(@agreements, at) { can_be_taken_out(as_owed(self), @agreements, at) }
 }
 
 spec fn is_same_sale(before: Closing, after: Closing) -> Bool {
-  after.price == before.price and after.costs == before.costs
+  after.price == before.price and after.date == before.date and after.costs == before.costs
 }
 
-// **Third parties.** The expected price and the costs stay, and whatever those leave, all but this
-// agreement's two creditors are due what they were. A contradiction only holds back what's due, so
-// this carries a payout from before one to after it.
+// **Third parties.** The expected price, the date and the costs stay, and whatever the costs leave,
+// all but this agreement's two creditors are due what they were. A contradiction only holds back
+// what's due, so this carries a payout from before one to after it.
 spec fn spares_third_parties(before: Closing, after: Closing, changed: Agreement) -> Bool {
   is_same_sale(before, after) and every price: Amount {
     every who in 0..before.liens.size {
       changed.involves(who)
-        or due(after.liens, after.agreements, price, who)
-          == due(before.liens, before.agreements, price, who)
+        or due(as_owed(after), after.agreements, price, who)
+          == due(as_owed(before), before.agreements, price, who)
     }
   }
 }

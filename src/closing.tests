@@ -1,4 +1,4 @@
-import ./samples { closing_of, date, fixed_cost, liens_of, percent_cost }
+import ./samples { closing_of, date, fixed_cost, liens_of, percent_cost, with_interest }
 
 fn lien(creditor: waterfall.Name, recorded: Str) -> Lien {
   Lien { creditor, amount: 10, recorded: date(recorded) }
@@ -174,4 +174,28 @@ test "an agreement is overtaken only if the costs can leave enough to reach its 
   (left, standing) = each((money.Usd(5), Standing.sound), (5.01, :overtaken))
   closing = closing_of(liens_of([5, 5, 5, 5]), lifts, [fixed_cost("Tax", money.most - left)])
   expect closing.standings() == [standing, :sound]
+}
+
+test "a whole agreement covers interest, and a limit stays as it's written" {
+  var liens = liens_of([100, 30])
+  liens[1] = with_interest(liens[1], 1, "2028-02-15")
+  var closing = closing_of(liens, [Agreement { yielder: 0, lifted: 1 }])
+  closing.set_date(date("2028-02-20"))
+  expect closing.payouts(100)?.creditors == [65, 35] and closing.price_to_clear(1) == 35
+  closing.set_limit(0, 30)
+  expect closing.payouts(100)?.creditors == [70, 30] and closing.price_to_clear(1) == 135
+  expect closing.liens == liens
+}
+
+test "no date, claim or correction makes a claim owed more than the largest amount" {
+  largest = with_interest(liens_of([money.most])[0], 0.01, "2028-02-15")
+  var closing = closing_of([largest], [])
+  closing.set_date(date("2028-02-15"))
+  before = copy closing
+  expect closing.set_date(date("2028-02-16")) fails OwedTooMuch { creditor: "A" }
+
+  earlier = with_interest(largest, 0.01, "2028-02-14")
+  expect closing.replace_lien(0, earlier) fails OwedTooMuch { creditor: "A" }
+  expect closing.add_lien(Lien { ..earlier, creditor: "B" }) fails OwedTooMuch { creditor: "B" }
+  expect closing == before
 }

@@ -2,17 +2,27 @@
 // name, and all of it is entered again through Closing's own methods.
 import json { Json }
 import time
-import ./closing { Closing, NameTaken, OverHalf }
+import ./closing { Closing, NameTaken, OverHalf, OwedTooMuch }
 import ./costs { Charge, Cost, Rate }
+import ./interest { Interest }
 import ./money { Amount, Debt }
 import ./waterfall { Agreement, Lien, Name }
 
 data SavedCost { name: Name, amount: Debt? = none, percent: Rate? = none }
-data SavedClaim { creditor: Name, amount: Debt, recorded: time.Date }
+
+data SavedClaim {
+  creditor: Name,
+  amount: Debt,
+  recorded: time.Date,
+  per_day: Debt? = none,
+  good_through: time.Date? = none,
+}
+
 data SavedAgreement { yielder: Name, lifted: Name, limit: Debt? = none }
 
 data Saved {
   price: Amount? = none,
+  closing_date: time.Date? = none,
   // Left out if there are none, so that a closing without costs is saved as it always was.
   costs: List<SavedCost>? = none,
   claims: List<SavedClaim>,
@@ -33,6 +43,8 @@ pub fn encode(closing: Closing) -> Text {
     creditor: lien.creditor,
     amount: lien.amount,
     recorded: lien.recorded,
+    per_day: lien.interest?.per_day,
+    good_through: lien.interest?.good_through,
   })
 
   agreements = closing.agreements.map(each => SavedAgreement {
@@ -43,6 +55,7 @@ pub fn encode(closing: Closing) -> Text {
 
   saved = Saved {
     price: closing.price,
+    closing_date: closing.date,
     costs: if listed.is_empty() { none } else { listed },
     claims,
     agreements,
@@ -55,10 +68,20 @@ pub fn decode(bytes: [u8]) -> Closing {
   saved = json.decode_saved<Saved>(bytes) catch e { fail Damaged { reason: "{e}" } }
   var closing = Closing()
   closing.price = saved.price
+  closing.set_date(saved.closing_date) catch _ { panic("there are no claims yet") }
   for each in saved.claims {
-    lien = Lien { creditor: each.creditor, amount: each.amount, recorded: each.recorded }
-    _ = closing.add_lien(lien) catch _ {
-      fail Damaged { reason: "two claims are named {each.creditor}" }
+    lien = Lien {
+      creditor: each.creditor,
+      amount: each.amount,
+      recorded: each.recorded,
+      interest: interest_of(each),
+    }
+
+    _ = closing.add_lien(lien) catch e {
+      fail match e {
+        NameTaken(_) => Damaged { reason: "two claims are named {each.creditor}" }
+        OwedTooMuch(_) => Damaged { reason: "{each.creditor} is owed more than the largest amount" }
+      }
     }
   }
 
@@ -82,6 +105,16 @@ pub fn decode(bytes: [u8]) -> Closing {
   }
 
   closing
+}
+
+fn interest_of(saved: SavedClaim) -> Interest? {
+  match (saved.per_day, saved.good_through) {
+    (some(per_day), some(good_through)) => Interest { per_day, good_through }
+    (none, none) => none
+    else => fail Damaged {
+      reason: "{saved.creditor} needs both per_day and good_through, or neither",
+    }
+  }
 }
 
 fn charge_of(cost: SavedCost) -> Charge {

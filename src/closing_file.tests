@@ -63,3 +63,26 @@ test "a file whose costs break a rule is refused" {
   )
   expect decode(with_costs.replace(good, bad)) fails Damaged { .. }
 }
+
+test "a claim is saved as it was entered, whatever the closing date" (one: Lien, date: time.Date?) {
+  var closing = closing_of([one], [])
+  closing.set_date(date) catch _ {}  // A date that's refused leaves none.
+  expect decode(encode(closing)) == closing and decode(encode(closing)).liens == [one]
+}
+
+test "a file whose interest breaks a rule is refused" {
+  dated = house.replace(`"claims"`, `"closing_date":"2028-02-16","claims"`)
+  growing = dated.replace("30000.5", `30000.5,"per_day":10,"good_through":"2028-02-15"`)
+  expect decode(growing).owed(1) == 30_010.50
+
+  (good, bad) = each(
+    (`"per_day":10,`, ""),
+    (`,"good_through":"2028-02-15"`, ""),
+    (`"per_day":10`, `"per_day":0`),
+    (`"per_day":10`, `"per_day":0.001`),
+    ("2028-02-15", "2027-02-29"),
+    ("2028-02-16", "2027-02-29"),
+    ("30000.5", "92233720368547758.07"),
+  )
+  expect decode(growing.replace(good, bad)) fails Damaged { .. }
+}

@@ -77,7 +77,7 @@ fn cost(closing: Closing, at: Size, columns: [Column], cell_width: Size) {
 
 // What a creditor receives and, if it has an agreement, how that differs from recording order.
 fn creditor(closing: Closing, who: Size, columns: [Column], cell_width: Size) {
-  owed = closing.liens[who].amount
+  owed = closing.owed(who)
   paid = columns.map(each => each.agreed.creditors[who])
   cells = paid.map(amount => Cell { text: money.figure(amount), style: styles.paid(amount, owed) })
   row(closing.name(who), styles.plain, cell_width, cells)

@@ -52,7 +52,7 @@ pub fn show(edit app: App) {
 
 fn rungs(edit app: App, columns: Size) {
   listed = app.closing.costs
-  liens = app.closing.liens
+  liens = app.closing.liens_at_closing()
   price = app.closing.price
   all = app.closing.ladder().rungs
   payouts = app.closing.expected_payouts()
@@ -132,7 +132,7 @@ fn summary(closing: Closing, who: Size) -> Text {
     text += "{money.dollars(payouts.creditors[who])} of "
   }
 
-  text += money.dollars(lien.amount)
+  text += money.dollars(closing.owed(who))
   if closing.price_to_clear(who) is some(price) {
     text += ", in full from a price of {money.dollars(price)}"
   }

@@ -2,6 +2,7 @@
 import time
 import ./closing { Closing }
 import ./costs { Cost, Percent, Rate }
+import ./interest { Interest }
 import ./money { Debt, Usd }
 import ./waterfall { Agreement, Lien, Name, Payouts }
 
@@ -14,6 +15,10 @@ pub fn liens_of(amounts: [Debt]) -> List<Lien> {
     amount: amounts[at],
     recorded: date("{2001 + at}-01-01"),
   })
+}
+
+pub fn with_interest(lien: Lien, per_day: Debt, good_through: Str) -> Lien {
+  Lien { ..lien, interest: Interest { per_day, good_through: date(good_through) } }
 }
 
 pub fn fixed_cost(name: Name, amount: Debt) -> Cost { Cost { name, charge: :fixed(amount) } }

@@ -1,14 +1,16 @@
 // Who receives what from a sale. Every list here is in recording order, and a creditor is known by
 // its position in that order.
 import time
+import ./interest { Interest }
 import ./money { Amount, Debt }
 
 part proofs/waterfall
 
 pub type Name = Text where not it.is_blank() and not it.chars.any(char => char.is_unsafe_to_print())
 
-// A claim against the house. It's called a lien in the code, where `claim` is a keyword.
-pub data Lien { creditor: Name, amount: Debt, recorded: time.Date }
+// A claim against the house. It's called a lien in the code, where `claim` is a keyword. Payouts
+// and rungs go by `amount` alone, so Closing adds the interest to that first.
+pub data Lien { creditor: Name, amount: Debt, recorded: time.Date, interest: Interest? = none }
 
 // `costs` is filled in by Closing, which takes those off before the rest of the price gets here.
 pub data Payouts { costs: List<Amount> = [], creditors: List<Amount>, seller: Amount }
