@@ -1,4 +1,5 @@
 // The state of the interface, and what the officer can do to it. There are no ports here.
+import time
 import ./agreement_list
 import ./closing { Closing, NameTaken, OverHalf, OwedTooMuch, RestedOn }
 import ./forms { CostForm, LienForm, LiftForm, RangeForm, Refusal }
@@ -8,6 +9,7 @@ import ./price_range { PriceRange }
 // What has the keyboard, if the main screen doesn't.
 pub type Prompt =
   | price(Text)
+  | date(Text)
   | cost(CostForm)
   | lien(LienForm)
   | lift(LiftForm)
@@ -151,6 +153,7 @@ pub fn App.submit(edit self) {
 fn App.answer(edit self, prompt: Prompt) {
   match prompt {
     :price(typed) => @set_price(forms.read_amount(typed, "price"))
+    :date(typed) => @set_date(forms.read_closing_date(typed))
     :cost(form) => @enter_cost(form)
     :lien(form) => @enter_lien(form)
     :range(form) => @range = form.read()
@@ -164,6 +167,13 @@ fn App.set_price(edit self, price: Amount) {
   changed.price = price
   @adopt(changed)
   if @range is not none { @range = PriceRange.around(price) }
+}
+
+fn App.set_date(edit self, date: time.Date?) {
+  var changed = copy @closing
+  changed.set_date(date) catch excess { fail owed_too_much(excess) }
+  if date is none and @closing.date is not none { @notice = :done("Cleared the closing date.") }
+  @adopt(changed)
 }
 
 fn App.lift(edit self, form: LiftForm) {

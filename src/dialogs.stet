@@ -8,7 +8,7 @@ import ./styles
 import ./waterfall { Agreement }
 import ./wording
 
-const label_width = 10
+const label_width = 14
 const max_choices = 6
 const max_explained = 4
 
@@ -33,6 +33,7 @@ pub fn show(edit app: App) {
 fn title(prompt: Prompt, closing: Closing) -> Text {
   match prompt {
     :price(_) => "Expected sale price"
+    :date(_) => "Closing date"
     :cost(form) => if form.replaces is none { "Add a cost" } else { "Edit a cost" }
     :lien(form) => if form.replaces is none { "Add a claim" } else { "Edit a claim" }
     :lift(form) => "Lift {closing.name(form.lifted)}"
@@ -41,10 +42,11 @@ fn title(prompt: Prompt, closing: Closing) -> Text {
   }
 }
 
-// Returns true when Enter is pressed in the last field.
+// Returns true when Enter is pressed in a field that ends the form.
 fn fields(edit prompt: Prompt, closing: Closing) -> Bool {
   match edit prompt {
     :price(typed) => field("Price", edit typed, "dollars and cents")
+    :date(typed) => field("Date", edit typed, "YYYY-MM-DD, or leave empty to clear it")
     :cost(form) => cost_fields(edit form)
     :lien(form) => lien_fields(edit form)
     :lift(form) => lift_fields(edit form, closing)
@@ -81,7 +83,7 @@ fn preview(prompt: Prompt, closing: Closing) {
     match prompt {
       :lift(form) => show_effect(closing, lifted(closing, form), closing.agreements.size)
       :limit(at, typed) => show_effect(closing, limited(closing, at, typed), at)
-      :price(_) | :cost(_) | :lien(_) | :range(_) => {}
+      :price(_) | :date(_) | :cost(_) | :lien(_) | :range(_) => {}
     }
   } catch refusal {
     ui.text(refusal.message, style: styles.dim)
@@ -144,7 +146,12 @@ fn cost_fields(edit form: CostForm) -> Bool {
 fn lien_fields(edit form: LienForm) -> Bool {
   if field("Creditor", edit form.creditor, "who is owed") { ui.focus("Amount") }
   if field("Amount", edit form.amount, "dollars and cents") { ui.focus("Recorded") }
-  field("Recorded", edit form.recorded, "YYYY-MM-DD")
+  is_entered = field("Recorded", edit form.recorded, "YYYY-MM-DD")
+
+  ui.label("")
+  ui.label("If the payoff letter gives interest, Tab or ↓ goes on to:", style: styles.dim)
+  if field("Per day", edit form.per_day, "dollars and cents") { ui.focus("Good through") }
+  field("Good through", edit form.good_through, "YYYY-MM-DD") or is_entered
 }
 
 // Returns true when Enter is pressed.

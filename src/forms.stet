@@ -2,6 +2,7 @@
 import time
 import unicode
 import ./costs { Charge, Cost, Percent, Rate, max_percent, percent_text }
+import ./interest { Interest }
 import ./money { Amount, Debt }
 import ./price_range { PriceRange }
 import ./waterfall { Agreement, Lien, Name }
@@ -15,6 +16,8 @@ pub data LienForm {
   creditor: Text = "",
   amount: Text = "",
   recorded: Text = "",
+  per_day: Text = "",
+  good_through: Text = "",
 }
 
 pub fn LienForm.correcting(who: Size, lien: Lien) -> LienForm {
@@ -23,6 +26,8 @@ pub fn LienForm.correcting(who: Size, lien: Lien) -> LienForm {
     creditor: lien.creditor,
     amount: money.figure(lien.amount),
     recorded: "{lien.recorded}",
+    per_day: lien.interest.map(terms => money.figure(terms.per_day)) else "",
+    good_through: lien.interest.map(terms => "{terms.good_through}") else "",
   }
 }
 
@@ -30,10 +35,20 @@ pub fn LienForm.read(self) -> Lien {
   creditor = Name.of(as_it_reads(@creditor))
     else fail Refusal { message: "Give the creditor a name, in printable characters." }
   amount = read_debt(@amount, "amount")
-  recorded = time.Date.parse(@recorded.trim())
-    else fail Refusal { message: "Write a real date as year-month-day, like 2019-03-28." }
+  recorded = read_date(@recorded, "date")
+  Lien { creditor, amount, recorded, interest: @read_interest() }
+}
 
-  Lien { creditor, amount, recorded }
+fn LienForm.read_interest(self) -> Interest? {
+  if @per_day.is_blank() and @good_through.is_blank() { return none }
+  if @per_day.is_blank() or @good_through.is_blank() {
+    fail Refusal { message: "Give both the daily sum and the good-through date, or neither." }
+  }
+
+  Interest {
+    per_day: read_debt(@per_day, "daily sum"),
+    good_through: read_date(@good_through, "good-through date"),
+  }
 }
 
 pub data CostForm {
@@ -120,6 +135,15 @@ pub fn RangeForm.read(self) -> PriceRange {
 // With no limit, the place is given up wholly.
 pub fn read_limit(typed: Str) -> Debt? {
   if typed.is_blank() { none } else { read_debt(typed, "limit") }
+}
+
+pub fn read_closing_date(typed: Str) -> time.Date? {
+  if typed.is_blank() { none } else { read_date(typed, "date") }
+}
+
+fn read_date(typed: Str, what: Str) -> time.Date {
+  time.Date.parse(typed.trim())
+    else fail Refusal { message: "Write a real {what} as year-month-day, like 2019-03-28." }
 }
 
 pub fn read_amount(typed: Str, what: Str) -> Amount {

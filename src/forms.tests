@@ -39,3 +39,8 @@ test "a cost's form reads back as the cost that it shows" (charge: Charge) {
   cost = Cost { name: "Fee", charge }
   expect CostForm.correcting(0, cost).read() == cost
 }
+
+test "a claim's form reads back as the claim that it shows" (any_claim: Lien) {
+  lien = Lien { ..any_claim, creditor: "Bank" }
+  expect LienForm.correcting(0, lien).read() == lien
+}

@@ -1,6 +1,6 @@
 import ./desk { Desk, down }
 
-const anywhere = "p price, s save list, u undo, q quit"
+const anywhere = "p price, t date, s save list, u undo, q quit"
 
 test "the keys that work are listed, each on one line with its word, at any width" {
   (keys, listed) = each(

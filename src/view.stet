@@ -34,6 +34,7 @@ pub fn show(edit app: App) {
   }
 
   if ui.is_pressed(:char('p')) { app.prompt = :price("") }
+  if ui.is_pressed(:char('t')) { app.prompt = :date("") }
   if ui.is_pressed(:char('s')) { app.request_list() }
   if ui.is_pressed(:char('u')) { app.undo() }
   if ui.is_pressed(:char('q')) { ui.quit() }
@@ -60,6 +61,7 @@ fn comparison_screen(edit app: App, range: PriceRange) {
 fn title_bar(app: App) {
   ui.row(gap: 2, padding: (1, 0), () => {
     ui.label("Who Gets Paid First", style: styles.bold, width: :fill)
+    if app.closing.date is some(date) { ui.label("Closing date {date}", style: styles.bold) }
     price = if app.closing.price is some(price) { money.dollars(price) } else { "not set" }
     ui.label("Expected price {price}", style: styles.bold)
   })
