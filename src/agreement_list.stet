@@ -31,7 +31,10 @@ pub fn write(closing: Closing) -> Text {
     "They take effect in this order.\n"
   }
 
-  var sections: List<Text> = ["AGREEMENTS NEEDED\n", opening]
+  var sections: List<Text> = ["AGREEMENTS NEEDED\n"]
+  if closing.date is some(date) { sections.push("Closing date {date}\n") }
+  if wording.missing_date(closing) is some(warning) { sections.push("{warning}\n") }
+  sections.push(opening)
   sections.append(needed)
   for at in 0..standings.size {
     if closing.repeated_limits(standings, at) is some(same) and same[0] == at {
@@ -40,6 +43,8 @@ pub fn write(closing: Closing) -> Text {
   }
 
   if not idle.is_empty() { sections.append(["DRAFTED BUT NOT NEEDED\n", idle.join("")]) }
+  growing = interest_lines(closing)
+  if not growing.is_empty() { sections.append(["INTEREST\n", growing]) }
   if closing.price is some(price) {
     sections.append(["PAYOUTS AT {money.dollars(price)}\n", payout_table(closing, price)])
   }
@@ -60,6 +65,15 @@ fn entry(closing: Closing, agreement: Agreement) -> Text {
 fn described(closing: Closing, who: Size) -> Text {
   lien = closing.liens[who]
   "{lien.creditor} ({money.dollars(closing.owed(who))}, recorded {lien.recorded})"
+}
+
+fn interest_lines(closing: Closing) -> Text {
+  var lines = ""
+  for who, lien in closing.liens {
+    if wording.with_interest(closing, who) is some(parts) { lines += "{lien.creditor}: {parts}.\n" }
+  }
+
+  lines
 }
 
 fn payout_table(closing: Closing, price: Amount) -> Text {

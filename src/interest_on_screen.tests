@@ -84,3 +84,53 @@ test "a claim is never owed more than the largest amount" {
   expect desk.press(keys).contains("would be owed more than ${most}.")
     and desk.app.closing == before
 }
+
+const not_counted = "Interest isn't counted: no closing date."
+
+test "the ladder, the comparison and the list say so just while interest lacks a closing date" {
+  (keys, is_said) = each(
+    ("", true),
+    ("t2028-02-01\r", false),
+    ("t2028-02-15\r", false),
+    ("t2028-03-16\rt\r", true),
+    ("d", false),
+  )
+  var desk = Desk.with_interest()
+  expect desk.press(keys).contains(not_counted) == is_said
+  expect desk.press("c").contains(not_counted) == is_said
+  expect desk.list().contains(not_counted) == is_said
+}
+
+test "the selected claim shows the amount entered, the days, the daily sum and the interest" {
+  var desk = Desk.with_interest()
+  expect desk.press("")
+    .contains("Owed $250,000.00 and 0 days at $41.10, or $0.00, after 2028-02-15.")
+  expect desk.press("t2028-02-16\r").contains("$250,000.00 and 1 day at $41.10, or $41.10,")
+
+  thirty_days = "$250,000.00 and 30 days at $41.10, or $1,233.00,"
+  expect desk.press("t2028-03-16\r").contains(thirty_days)
+  expect not desk.press(down).contains(" days at ")
+
+  // That's no payout, so a contradiction doesn't hold it back.
+  screen = desk.press("{end}l\r{down}l\r{up}")
+  expect screen.contains("No payouts until") and screen.contains(thirty_days)
+}
+
+test "the list gives the closing date, and each claim's interest" {
+  var desk = Desk()
+  _ = desk.press("aA\r100\r2015-01-01\t1.50\r2028-02-15\raB\r50\r2016-01-01\r")
+  _ = desk.press("aC\r30\r2017-01-01\t2\r2028-04-01\rt2028-03-16\r")
+  expect desk.list() == """
+    AGREEMENTS NEEDED
+
+    Closing date 2028-03-16
+
+    None. The claims are paid in recording order.
+
+    INTEREST
+
+    A: $100.00 and 30 days at $1.50, or $45.00, after 2028-02-15.
+    C: $30.00 and 0 days at $2.00, or $0.00, after 2028-04-01.
+
+    """
+}

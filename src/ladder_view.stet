@@ -38,11 +38,9 @@ pub fn show(edit app: App) {
 
     ui.with_size((columns, _) => rungs(edit app, columns))
     if app.closing.costs.is_empty() and app.closing.liens.is_empty() { return }
-    if app.closing.contradictions().is_empty() {
-      ui.separator()
-      if app.selected_cost() is some(at) { ui.text(cost_summary(app.closing.costs[at])) }
-      if app.selected_creditor() is some(who) { ui.text(summary(app.closing, who)) }
-    }
+    details = details_of_selected(app)
+    if not details.is_empty() { ui.separator() }
+    for detail in details { ui.text(detail) }
 
     if ui.is_pressed(:char('l')) { app.start_lifting() }
     if ui.is_pressed(:char('e')) or ui.is_pressed(:enter) { app.start_correcting() }
@@ -113,6 +111,17 @@ fn shares_of(listed: [Cost], rungs: [Rung], payouts: Payouts) -> List<Share> {
 // A percentage has no amount until there's a price.
 fn known_amount(cost: Cost, price: Amount?) -> Amount? {
   if cost.charge is :fixed(amount) { amount } else { cost.amount_at(try price) }
+}
+
+fn details_of_selected(app: App) -> List<Text> {
+  closing = app.closing
+  if app.selected_cost() is some(at) { return [cost_summary(closing.costs[at])] }
+
+  who = app.selected_creditor() else return []
+  var details = List<Text>()
+  if closing.contradictions().is_empty() { details.push(summary(closing, who)) }
+  if wording.with_interest(closing, who) is some(parts) { details.push("Owed {parts}.") }
+  details
 }
 
 fn cost_summary(cost: Cost) -> Text {

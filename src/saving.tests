@@ -103,6 +103,9 @@ table Step | keys: Str {
   price    | "p75\r"
   add      | "aPlumber\r20\r2024-01-01\r"
   cost     | "oFee\r2.5%\r"
+  interest | "aMason\r9\r2024-01-01\t1\r2028-02-15\r"
+  date     | "t2028-03-16\r"
+  no_date  | "t\r"
   rename   | "e Inc\r\r\r"
   delete   | "d"
   lift     | "\x1b[Fl\r"
@@ -134,6 +137,51 @@ test "the screen warns just while the saved list isn't the closing's" (steps: Li
       expect screen(program).contains(out_of_date) == files_disagree()
     }
   })
+}
+
+test "interest is counted once, after the closing is reopened and the claim edited" with scenarios {
+  scenarios.run(main.main, autostart: false, () => {
+    first = start()
+    first.type_text("aFirst Bank\r250000\r2015-03-02\t41.10\r2028-02-15\roAgent\r6%\r")
+    first.type_text("p320000\rt2028-03-16\rsq")
+    expect first.wait_for_exit(1s) == 0
+    saved = contents("closing.json")
+
+    second = start()
+    second.type_text("\x1b[Be")
+    expect shows(second, "Amount        250,000.00")
+    second.type_text("\r\r\r")
+    expect shows(second, "First Bank: $251,233.00 of $251,233.00")
+    expect shows(second, "$250,000.00 and 30 days at $41.10, or $1,233.00")
+    expect not screen(second).contains(out_of_date) and contents("closing.json") == saved
+  })
+}
+
+test "an earlier closing date leaves an agreement not needed and the list behind, until it's undone"
+    with scenarios {
+  scenarios.run(main.main, autostart: false, () => {
+    program = start()
+    program.type_text("aAlder\r30000\r2015-01-01\raBirch\r50000\r2016-01-01\r")
+    program.type_text("aCedar\r30000\r2017-01-01\t10\r2028-02-15\rp60000\rt2028-03-16\r")
+    program.type_text("l\x1b[A\r\x1b[B\x1b[Bl\rs")
+    expect shows(program, "Saved the list") and not screen(program).contains("not needed")
+    expect contents("agreements.txt").contains("2. To be signed by Birch")
+    expect saved_payouts() == [0, 29_700, 30_300]
+
+    program.type_text("t2028-02-15\r")
+    expect shows(program, out_of_date) and saved_payouts() == [0, 30_000, 30_000]
+    marked = screen(program).lines().filter(row => row.contains("not needed")).join("")
+    expect marked.contains("2  Birch gives up") and not marked.contains("Alder")
+
+    program.type_text("u")
+    expect shows(program, "Closing date 2028-03-16") and saved_payouts() == [0, 29_700, 30_300]
+    expect not screen(program).contains("not needed") and not screen(program).contains(out_of_date)
+  })
+}
+
+fn saved_payouts() -> List<money.Amount> {
+  closing = closing_file.decode(contents("closing.json"))
+  closing.expected_payouts()?.creditors else panic("nothing contradicts")
 }
 
 const trees = "aAlder\r100000\r2015-01-01\raBirch\r100000\r2016-01-01\raCedar\r100000\r2017-01-01\r"

@@ -10,6 +10,7 @@ import ./ladder_view
 import ./money
 import ./price_range { PriceRange }
 import ./styles
+import ./wording
 
 // This runs again after every key, so change the state only inside a handler.
 pub fn show(edit app: App) {
@@ -26,6 +27,7 @@ pub fn show(edit app: App) {
   }
 
   if app.list_warning is some(warning) { ui.text(warning, style: styles.warning) }
+  if wording.missing_date(app.closing) is some(warning) { ui.text(warning, style: styles.warning) }
   agreements_view.show_contradictions(app.closing)
   if app.range is some(range) {
     comparison_screen(edit app, range)

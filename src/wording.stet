@@ -1,4 +1,4 @@
-// Sentences about agreements and costs. People count agreements from 1.
+// Sentences about agreements, costs and interest. People count agreements from 1.
 import ./closing { Closing }
 import ./contradictions { Contradiction }
 import ./costs { Cost, percent_text }
@@ -10,6 +10,21 @@ pub fn cost_label(cost: Cost) -> Text {
     :fixed(_) => "{cost.name} (cost)"
     :percent(rate) => "{cost.name} (cost, {percent_text(rate)})"
   }
+}
+
+// What a claim with interest is made of, as in "$100.00 and 2 days at $1.50, or $3.00, after…".
+pub fn with_interest(closing: Closing, who: Size) -> Text? {
+  lien = closing.liens[who]
+  letter = try lien.interest
+  days = letter.days(closing.date).with_noun("day", "days")
+  (entered, per_day) = (money.dollars(lien.amount), money.dollars(letter.per_day))
+  accrued = money.dollars(closing.owed(who) - lien.amount)
+  "{entered} and {days} at {per_day}, or {accrued}, after {letter.good_through}"
+}
+
+pub fn missing_date(closing: Closing) -> Text? {
+  if closing.date is not none or closing.liens.all(lien => lien.interest is none) { return none }
+  "Interest isn't counted: no closing date."
 }
 
 pub fn parties(closing: Closing, agreement: Agreement) -> Text {
