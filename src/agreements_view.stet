@@ -7,8 +7,10 @@ import ./styles
 import ./wording
 
 const max_rows = 5
+const border_rows = 2
 
-pub fn show(edit app: App) {
+// `room` is the height that the ladder can spare. One agreement is shown even if there's none.
+pub fn show(edit app: App, room: Int) {
   count = app.closing.agreements.size
   if count == 0 { return }
 
@@ -17,7 +19,8 @@ pub fn show(edit app: App) {
     standings = app.closing.standings()
     selected = app.agreement
     has_focus = ui.has_focus("agreements")
-    app.agreement = ui.list("agreements", count, selected, height: :at_most(max_rows), at => {
+    rows = (room - border_rows).clamp(1, max_rows)
+    app.agreement = ui.list("agreements", count, selected, height: :at_most(rows), at => {
       ui.row(gap: 2, () => {
         agreement = app.closing.agreements[at]
         style = styles.highlight(has_focus and at == selected)

@@ -30,6 +30,12 @@ data Line {
 // What one row is owed and paid at the expected price.
 data Share { owed: Amount, paid: Amount }
 
+// Enough for a few rungs and all that's around them. A contradiction leaves out the totals and the
+// summary.
+pub fn min_height(closing: Closing) -> Size {
+  if closing.contradictions().is_empty() { 13 } else { 8 }
+}
+
 pub fn show(edit app: App) {
   ui.panel("Ladder", height: :fill, padding: (1, 0), () => {
     if app.closing.liens.is_empty() {

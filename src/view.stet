@@ -46,8 +46,11 @@ pub fn show(edit app: App) {
 }
 
 fn ladder_screen(edit app: App) {
-  ladder_view.show(edit app)
-  agreements_view.show(edit app)
+  ui.with_size((_, rows) => {
+    ladder_view.show(edit app)
+    agreements_view.show(edit app, room: rows - ladder_view.min_height(app.closing))
+  })
+
   ui.autofocus("ladder")
   if ui.is_pressed(:char('a')) { app.prompt = :lien(LienForm {}) }
   if ui.is_pressed(:char('o')) { app.prompt = :cost(CostForm {}) }
