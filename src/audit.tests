@@ -63,7 +63,7 @@ fn audit_ladder(screen: Str, closing: Closing, price: Int) {
   payouts = payouts_at(closing, price)
   for who, lien in closing.liens {
     own = rows.filter(row => row.creditor == lien.creditor)
-    expect own.sum(row => row.owed) == lien.amount.units
+    expect own.sum(row => row.owed) == closing.owed(who).units
     expect own.sum(row => row.paid) == payouts.creditors[who].units
   }
 }
@@ -86,7 +86,7 @@ pub fn check(closing: Closing) {
   var desk = Desk()
   desk.app.closing = closing
   rows = closing.ladder().rungs.size + closing.liens.size + 3 * closing.costs.size
-  desk.session.resize((80, 20 + rows))
+  desk.session.resize((80, 24 + rows))
   ladder = desk.press("")
   comparison = desk.press("cs")
   if not closing.contradictions().is_empty() {
@@ -99,7 +99,7 @@ pub fn check(closing: Closing) {
 
     for who, lien in closing.liens {
       expect ladder.contains(
-        "\n{who + 1} {lien.creditor} {lien.recorded} {money.figure(lien.amount)}\n"
+        "\n{who + 1} {lien.creditor} {lien.recorded} {money.figure(closing.owed(who))}\n"
       )
     }
 

@@ -1,10 +1,12 @@
 // Whole sittings of random work at the screen, with the rules checked after each action.
 import ./audit
 import ./closing { Closing }
+import ./closing_file
+import ./costs { Percent }
 import ./desk { Desk, clear, down, end, escape, home, up }
 import ./money { Usd }
-import ./samples { Few }
-import ./waterfall { Agreement }
+import ./samples { Few, Thousandths, closing_of }
+import ./waterfall { Agreement, Lien }
 
 type Steps = Int where 0 <= it <= 4
 
@@ -23,12 +25,15 @@ fn thousands(count: Few?) -> Text {
   if count is some(n) { "{n}0000" } else { "" }
 }
 
-fn Desk.act(edit self, action: Action, turn: Int) -> Text {
-  list = if action is :limit(_, _) | :withdraw(_) { "agreements" } else { "ladder" }
+fn Desk.tab_to(edit self, list: Str) {
   for _ in 0..2 {
     if @session.focused_name() != list { _ = @press("\t") }
   }
+}
 
+fn Desk.act(edit self, action: Action, turn: Int) -> Text {
+  list = if action is :limit(_, _) | :withdraw(_) { "agreements" } else { "ladder" }
+  @tab_to(list)
   if action is :limit(_, _) | :withdraw(_) and @app.closing.agreements.is_empty() {
     return @press("")
   }
@@ -158,7 +163,7 @@ test "undo goes back through every change of a sitting" (actions: List<Action>) 
 }
 
 test "no key, click or size of screen makes it panic" (choices: List<u8>, columns: u8, rows: u8) {
-  var desk = Desk.with_house()
+  var desk = if each(false, true) { Desk.on_elm_street() } else { Desk.with_house() }
   _ = desk.press("l\r")
   desk.session.resize((Int(columns), Int(rows) % 50))
   for choice in choices.first_items(40) {
@@ -168,4 +173,91 @@ test "no key, click or size of screen makes it panic" (choices: List<u8>, column
   }
 
   _ = desk.press("")
+}
+
+type Day = Int where 1 <= it <= 29
+
+type Entry =
+  | work(Action)
+  | fixed_cost(Few)
+  | percent_cost(Thousandths)
+  | interest(rung: Steps, per_day: Few, good_through: Day)
+  | closing_date(Day?)
+
+fn Desk.enter(edit self, entry: Entry, turn: Int) -> Text {
+  keys = match entry {
+    :work(action) => return @act(action, turn)
+    :fixed_cost(amount) => "oFee {turn}\r{amount}000\r"
+    :percent_cost(rate) => "oFee {turn}\r{Percent.units(rate * 2)}%\r"
+    :interest(rung, per_day, day) => {
+      @tab_to("ladder")
+      _ = @press("{end}{up.repeat(rung)}")
+      if @app.selected_creditor() is none { return @press("") }
+      "e\r\r\t{clear}{per_day}00.01\r{clear}2028-02-{day.zero_pad(2)}\r"
+    }
+    :closing_date(some(day)) => "t2028-02-{day.zero_pad(2)}\r"
+    :closing_date(none) => "t\r"
+  }
+
+  _ = @press(keys)
+  @press(escape)
+}
+
+// A slow model: the closing that an officer would enter after working out the interest and the
+// costs by hand, and the cents that those costs receive. Every date for interest is in one month.
+fn by_hand(closing: Closing) -> (Closing, List<Int>) {
+  liens = closing.liens.map(lien => {
+    var amount = lien.amount
+    if (lien.interest, closing.date) is (some(letter), some(date)) {
+      for day in 1..=29 {
+        if letter.good_through.day < day <= date.day { amount += letter.per_day }
+      }
+    }
+
+    Lien { creditor: lien.creditor, amount, recorded: lien.recorded }
+  })
+
+  price = closing.price?.units else 0
+  var left = price, received = List<Int>()
+  for cost in closing.costs {
+    cents = match cost.charge {
+      :fixed(amount) => amount.units
+      :percent(rate) => (price * rate.units * 2 / 100_000 + 1) / 2
+    }
+
+    received.push(min(cents, left))
+    left -= min(cents, left)
+  }
+
+  var plain = closing_of(liens, closing.agreements)
+  plain.price = Usd.units(left)
+  (plain, received)
+}
+
+test "with costs and interest, every figure is what working them out by hand would give" (
+  entries: [Entry; 10],
+) {
+  var desk = Desk.on_elm_street(), earlier = List<Closing>()
+  _ = desk.press("e\r\r\t1000\r2028-02-10\rt2028-02-20\rl{up}\r")
+  for turn, entry in entries.filter(each => each is not :work(:undo)) {
+    before = copy desk.app.closing
+    _ = desk.enter(entry, turn)
+    after = desk.app.closing
+    if after == before { continue }
+
+    earlier.push(before)
+    audit.check(after)
+    expect closing_file.decode(closing_file.encode(after)) == after
+
+    (plain, to_costs) = by_hand(after)
+    expect after.ladder() == plain.ladder() and after.standings() == plain.standings()
+    (paid, expected) = (after.expected_payouts(), plain.expected_payouts())
+    expect paid?.creditors == expected?.creditors and paid?.seller == expected?.seller
+    if paid is some(payouts) { expect payouts.costs.map(one => one.units) == to_costs }
+  }
+
+  for closing in reverse earlier {
+    _ = desk.press("u")
+    expect desk.app.closing == closing
+  }
 }

@@ -73,10 +73,16 @@ fn one_house() {
 }
 
 // Far more than any house has: a thousand claims, of which this many give up their place to the
-// next.
-fn save_a_thousand_claims(yielders: Size) {
+// next. `extra` is more JSON for the closing, and `each_claim` for its claims.
+fn save_a_thousand_claims(yielders: Size, extra: Str = "", each_claim: Str = "") {
   claims = List.filled_by(1000, n => {
-    `{"creditor":"L` + "{n}" + `","amount":` + "{100 + n}" + `,"recorded":"2020-01-01"}`
+    `{"creditor":"L`
+      + "{n}"
+      + `","amount":`
+      + "{100 + n}"
+      + `,"recorded":"2020-01-01"`
+      + each_claim
+      + "}"
   })
 
   agreements = List.filled_by(yielders, n => {
@@ -84,13 +90,30 @@ fn save_a_thousand_claims(yielders: Size) {
   })
 
   lists = `"claims":[` + claims.join(",") + `],"agreements":[` + agreements.join(",") + "]"
-  io.save("closing.json", `{"price":300000,` + lists + "}")
+  io.save("closing.json", `{"price":300000,` + extra + lists + "}")
 }
 
 fn a_thousand_claims() {
   save_a_thousand_claims(999)
   sit([Step { keys: "c", shows: "340,000.00" }, Step { keys: "s", shows: "Saved the list" }])
   expect_in_list("999. To be signed by L998")
+  expect_in_list("Overtaken: L997 can be paid while L998 is still short.")
+}
+
+// The percentages come to half, which is when the price that clears a claim is slowest to find.
+fn a_thousand_costs_and_interest() {
+  costs = List.filled_by(1000, n => `{"name":"C` + "{n}" + `","percent":0.05}`)
+  interest = `,"per_day":0.01,"good_through":"2028-02-15"`
+  save_a_thousand_claims(999, `"costs":[` + costs.join(",") + "],", interest)
+  sit([
+    Step { keys: "oX\r1%\r", shows: "may not pass 50%" },
+    Step { keys: "\x7f\rc", shows: "340,000.00" },
+    Step { keys: "t2028-03-16\rc\x1b[F", shows: "$1,098.00 and 30 days at $0.01, or $0.30" },
+    Step { keys: "s", shows: "Saved the list" },
+  ])
+
+  expect_in_list("L999: $1,099.00 and 30 days at $0.01, or $0.30")
+  expect_in_list("C999 (cost, 0.05%)")
   expect_in_list("Overtaken: L997 can be paid while L998 is still short.")
 }
 
@@ -120,5 +143,6 @@ fn main() {
   a_named_pipe()
   one_house()
   a_thousand_claims()
+  a_thousand_costs_and_interest()
   a_circle_of_a_thousand()
 }
