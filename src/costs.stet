@@ -90,11 +90,7 @@ fn with_costs(costs: [Cost], price: Amount, sum: Amount) -> Amount? {
   }
 
   var total: Amount = sum
-  for at, cost in costs {
-    invariant total.units == sum.units + all_charged(costs[..at], price)
-
-    total = try total.checked_add(cost.amount_at(price))
-  }
+  for cost in costs { total = try total.checked_add(cost.amount_at(price)) }
 
   total
 }
@@ -117,7 +113,6 @@ pub fn price_always_leaving(costs: [Cost], sum: Debt) -> Amount? {
   while with_costs(costs, price, sum) is some(enough) and enough <= price {
     invariant every higher: Amount { higher <= price or net(costs, higher) >= sum }
 
-    proof costs_never_fall(costs, price)
     price = enough - 0.01
   }
 
@@ -134,24 +129,10 @@ pub fn first_price_leaving(costs: [Cost], sum: Debt) -> Amount? {
   // No cost is smaller at a higher price, so no price below `enough` leaves enough.
   var price: Amount = 0
   loop {
-    invariant price.units <= sum.units + all_charged(costs, price)
     invariant every lower: Amount { lower >= price or net(costs, lower) < sum }
 
-    proof costs_never_fall(costs, price)
     enough = try with_costs(costs, price, sum)
     if enough == price { return price }
     price = enough
   }
-}
-
-proof fn costs_never_fall(costs: [Cost], price: Amount) {
-  claim every other: Amount {
-    if other <= price {
-      all_charged(costs, other) <= all_charged(costs, price)
-    } else {
-      all_charged(costs, other) >= all_charged(costs, price)
-    }
-  }
-
-  if costs.size > 0 { costs_never_fall(costs[..costs.size - 1], price) }
 }

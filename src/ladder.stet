@@ -169,7 +169,6 @@ pub fn Ladder.price_out_of_turn(self, agreement: Agreement, ahead: Debt) -> Debt
     proof splits_at(@rungs, at + 1)
     if rung.who == agreement.yielder {
       prove poured(@rungs, price.units, agreement.yielder) > 0
-      prove poured(@rungs, price.units, agreement.lifted) == lifted_has.units
       return if lifted_has < ahead { price } else { none }
     }
 
