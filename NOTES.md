@@ -18,11 +18,11 @@ None.
     reopened, the same entries give the same figures.
 
 ## Other rules
-- Rank is by recording date alone, and within a day by which claim was listed first. What comes first
-  by law, such as property tax, is entered as a cost.
-- A cost is an amount or a percentage of the whole price, above zero. A percentage has three decimals
-  at most, and together they may not pass 50%. Each is rounded by itself to the nearest cent, halves
-  up, so one may come to nothing.
+- Rank is by recording date alone, and within a day by which claim was listed first. What comes
+  first by law, such as property tax, is entered as a cost.
+- A cost is an amount or a percentage of the whole price, above zero. A percentage has three
+  decimals at most, and together they may not pass 50%. Each is rounded by itself to the nearest
+  cent, halves up, so one may come to nothing.
 - Costs are paid before any claim, in the order entered, and an edited one keeps its place. A cost
   can't be lifted or lifted over. Under a contradiction, none is shown as paid. With no price, the
   saved list has no table of payouts, and so no costs.
@@ -36,7 +36,8 @@ None.
   covers the interest, while a limit stays the dollars written.
 - No claim may be owed more than the largest amount that can be entered. An entry that would break
   that or a rule about costs is refused, and a closing.json that does can't be read.
-- Costs and the closing date can be changed whatever agreements stand. `t` starts empty, as `p` does.
+- Costs and the closing date can be changed whatever agreements stand. `t` starts empty, as `p`
+  does.
 - In a claim's form, Enter on the recording date accepts the claim. Tab or Down goes on to the two
   fields for interest.
 - "Up to $30,000" means that the first $30,000 of the lifted claim goes ahead of the creditor who

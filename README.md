@@ -1,6 +1,7 @@
 # Who Gets Paid First
-A full-screen terminal program for a closing officer. It pours a sale price down the claims against
-a house, shows where the money runs out, and says who would have to sign for each change of rank.
+A full-screen terminal program for a closing officer. It pours a sale price down the costs of the
+sale and the claims against a house, with their interest to closing day. It shows where the money
+runs out, and says who would have to sign for each change of rank.
 
     stet build
     tmp/main 12-elm-street
@@ -15,8 +16,10 @@ edit made in the very instant of a save can be missed.
 
 | Key | What it does |
 |-|-|
-| `a`, `e`, `d` | Add a claim, or edit or delete the selected one. Ctrl-U empties a field |
-| `p` | Enter the expected price |
+| `a` | Add a claim. If it has interest, Tab goes on to its daily sum and good-through date |
+| `o` | Add a cost, as an amount or a percentage of the price, such as 2.5% |
+| `e`, `d` | Edit or delete the selected claim or cost. Ctrl-U empties a field |
+| `p`, `t` | Enter the expected price, and the closing date. An empty answer clears the date |
 | `l` | Lift the selected claim above another, wholly or up to a limit, which drafts an agreement |
 | Tab | Go to the agreements, where `e` changes a limit and `d` withdraws one |
 | `c` | Compare payouts across prices. Left and Right slide the range, and `r` sets it |
@@ -43,25 +46,57 @@ above Alder, Birch can be paid while Cedar is still short. The first agreement i
 "overtaken" on the screen and in the list, and the dialog says so before Enter. If a creditor is
 asked to sign for the same limit twice, the dialog and the list say what those add up to.
 
+## Costs and interest
+Costs are paid before any claim, in the order entered, and a percentage is worked out afresh at each
+price. A claim with a daily sum grows from its good-through date to the closing date. Add Commission
+for 6%, give First Bank 41.10 a day good through 2028-02-15, and close on 2028-03-16:
+
+    #  Creditor                  Recorded          Owed        Paid
+       Commission (cost, 6%)                  16,800.00   16,800.00  ██████████
+    1  Roofer                    2023-06-30   30,000.00   30,000.00  ██████████
+    2  part of First Bank        2015-03-02  221,233.00  221,233.00  ██████████
+    3  Credit Union              2018-09-14   60,000.00   11,967.00  █░░░░░░░░░
+    ── The money runs out here, $48,033.00 short of that rung ─────────────────
+    4  rest of First Bank        2015-03-02   30,000.00        0.00  ░░░░░░░░░░
+
+First Bank is now owed $250,000.00 and 30 days at $41.10, or $1,233.00. With no closing date nothing
+accrues, and the screen and the list say so.
+
 ## What's proved
-These hold for any claims, any agreements and any price. They're about the figures that are worked
-out, and stop before those are drawn or written. They don't rule out a panic.
+These hold for any costs, claims, agreements, closing date and price. They're about the figures that
+are worked out, and stop before those are drawn or written. They don't rule out a panic.
+
+**Costs**
+- Costs are paid in order until the money runs out, and a percentage is of the whole price, rounded
+  by itself with halves up. What a cost receives depends on no claim and no agreement.
+- No creditor gets anything while a cost is short, and nor does the seller.
+- The percentages never come to more than 50%. A new cost goes last, an edited one keeps its place,
+  and neither changes a claim or an agreement.
+
+**Interest**
+- Payouts, rungs and the marks on agreements go by what's owed at closing. That's the amount
+  entered, plus the daily sum for each day after the good-through date up to the closing date.
+- Changing the date changes nothing that was entered, so no earlier date leaves interest behind.
+- No claim is ever owed more than the largest amount, and a date is refused just when one would be.
 
 **Payouts**
-- The payouts and the seller's remainder add up to the price, to the cent.
+- The costs paid, the payouts and the seller's remainder add up to the price, to the cent.
 - Nobody is paid more than they're owed, and the seller gets nothing while a creditor is short.
 - Claims stay in order of date, and a new one goes last on its day. A creditor that's in no
   agreement is paid by that order alone.
 
 **The ladder**
-- A creditor's rungs add up to its claim, and their shares to its payout. All the shares and the
-  seller's remainder add up to the price, and no rung gets anything until those above it are full.
-- A claim is paid in full from the price that's said to clear it, and at no lower one.
+- A creditor's rungs add up to its claim, and their shares to its payout. The costs paid, all the
+  shares and the seller's remainder add up to the price, and no rung gets anything until those above
+  it are full.
+- A claim is paid in full at the price that's said to clear it and at every higher one, and not at a
+  cent less. If no price is given, even the largest leaves it short.
 
 **Agreements**
 - Drafting an agreement, withdrawing it or changing its limit changes no payout but its two
   creditors'. That holds while a contradiction keeps the payouts back too, so a creditor whose
-  agreements weren't touched gets the same after it as before, unless a claim was edited meanwhile.
+  agreements weren't touched gets the same after it as before, unless a claim, a cost or the date
+  was changed meanwhile.
 - Drafting an agreement never costs the lifted claim anything.
 - The signer never gets less, by more than the limit, than it would with that agreement struck out.
   That's so after the limit is changed, and whatever is agreed later. It's for each agreement by
@@ -70,7 +105,7 @@ out, and stop before those are drawn or written. They don't rule out a panic.
 - A needed agreement is found to be overtaken exactly when some price pays its signer while the
   lifted claim gets less than the agreement covers. None is under a contradiction.
 - Adding, editing or deleting a claim never moves an agreement to another creditor.
-- No change to a claim or an agreement alters the expected price.
+- No change to a claim or an agreement alters the expected price, the closing date or a cost.
 
 **Contradictions**
 - An agreement is found to be contradictory if it's part of a circle, or puts a different limit on
@@ -93,7 +128,10 @@ call.
 - That the rule for an agreement is the one that's meant. Rungs and payouts are compared with a
   model that moves single cents.
 - That the screen says when the saved list is out of date.
-- The keys, reading what's typed, undo, and that no two claims have one name.
+- That editing a claim or reopening the closing doesn't count its interest again, and what the
+  screens and the list say of interest. Random sittings are compared with a model that works out
+  costs and interest by hand.
+- The keys, reading what's typed, undo, and that no two claims or costs have one name.
 - Saving and loading, including after a kill or a power cut, on a full or failing disk and with a
   second copy running. That an outside edit is kept, and that a closing.json that can't be read is
   left alone.
@@ -103,8 +141,9 @@ call.
 |-|-|
 | waterfall, contradictions, ladder | The payouts, the agreements that can't all be meant, and the rungs |
 | proofs/ | The lemmas behind those three |
+| costs, interest | What comes off the price first, and what a claim has grown to |
 | closing, closing_file | One sale with the changes that it allows, and its JSON |
 | app, forms, money, price_range | The state of the interface, and reading what's typed |
 | view, *_view, dialogs, key_help, styles | The screens and keys |
-| wording, agreement_list | Sentences about agreements, and the saved list |
+| wording, agreement_list | Sentences about agreements, costs and interest, and the saved list |
 | main | The terminal and the files |
