@@ -1,14 +1,19 @@
 # Notes
 
 ## Open questions about the spec
-None.
+- Who gets the odd cents when the remainder doesn't divide evenly among the sellers? The ticket gives
+  each "the remainder divided by their number, to the nearest cent", but those checks wouldn't add
+  up: $100.00 among three would pay out $99.99, and $0.01 between two would pay out $0.02. Rule 1
+  outranks that, so for now the first sellers get a cent more than the rest, as in $33.34, $33.33
+  and $33.33. A remainder that divides evenly is paid just as the ticket says.
 
 ## Rules that must always hold
-1. The costs paid, the payouts and the seller's remainder add up to the price, to the cent.
-2. An agreement between two creditors never changes what a cost, a third creditor or the seller
+1. The costs paid, the payouts and the sellers' shares of the remainder add up to the price, to the
+   cent.
+2. An agreement between two creditors never changes what a cost, a third creditor or a seller
    receives.
 3. Agreements that contradict each other are named before any payout is shown.
-4. Nobody is paid more than they're owed, and the seller gets nothing while a creditor is short.
+4. Nobody is paid more than they're owed, and no seller gets anything while a creditor is short.
 5. A creditor who gives up its place up to a limit never loses more than that limit by it.
 6. An agreement stays between the two creditors it was drafted for, however the claims are edited.
 7. What the officer has entered is never lost without a word.
@@ -16,6 +21,8 @@ None.
 9. No creditor gets anything while a cost is short.
 10. Interest is counted once: however often the date is changed, a claim edited or the closing
     reopened, the same entries give the same figures.
+11. The number of sellers never changes what a cost or a creditor receives, or who has to sign.
+12. A closing with one seller is paid, saved and listed exactly as before there could be several.
 
 ## Other rules
 - Rank is by recording date alone, and within a day by which claim was listed first. What comes
@@ -36,8 +43,11 @@ None.
   covers the interest, while a limit stays the dollars written.
 - No claim may be owed more than the largest amount that can be entered. An entry that would break
   that or a rule about costs is refused, and a closing.json that does can't be read.
-- Costs and the closing date can be changed whatever agreements stand. `t` starts empty, as `p`
-  does.
+- A closing has 1 to 4 sellers, who own equal parts, and a new one has one. Any other number is
+  refused, and a closing.json with one can't be read. With two or more, each has a row, such as
+  "Seller 1 of 2", wherever the remainder would be shown, even if they get nothing.
+- Costs, the closing date and the number of sellers can be changed whatever agreements stand. `t`
+  and `n` start empty, as `p` does.
 - In a claim's form, Enter on the recording date accepts the claim. Tab or Down goes on to the two
   fields for interest.
 - "Up to $30,000" means that the first $30,000 of the lifted claim goes ahead of the creditor who
