@@ -94,7 +94,7 @@ fn payout_table(closing: Closing, price: Amount) -> Text {
     )
   }
 
-  rows.push(row("Seller's remainder", "", by_record.seller, agreed.seller))
+  rows.push(row("Seller's remainder", "", by_record.remainder, agreed.remainder))
   rows.push(row("Total", "", by_record.total(), agreed.total()))
   unicode.format_table(rows, [:left, :right, :right, :right])
 }

@@ -110,12 +110,12 @@ pub fn Closing.payouts(self, price: Amount) -> Payouts? {
   }
 
   claim if result is some(paid) {
-    paid.seller.units == max(0, net(@costs, price).units - waterfall.owed(as_owed(self)))
+    paid.remainder.units == max(0, net(@costs, price).units - waterfall.owed(as_owed(self)))
   }
 
   // **To the cent.**
   claim if result is some(paid) {
-    paid.costs.sum() + paid.creditors.sum() + paid.seller == price
+    paid.costs.sum() + paid.creditors.sum() + paid.remainder == price
   }
 
   // What a cost receives has nothing to do with the claims or the agreements.
@@ -133,7 +133,7 @@ pub fn Closing.payouts(self, price: Amount) -> Payouts? {
   claim if result is some(paid) {
     every at, cost in @costs {
       paid.costs[at].units == charged(cost, price)
-        or (paid.seller == 0 and every payout in paid.creditors { payout == 0 })
+        or (paid.remainder == 0 and every payout in paid.creditors { payout == 0 })
     }
   }
 

@@ -41,7 +41,7 @@ test "agreements follow their creditors as claims come, move and go" {
 
 test "there are no payouts while agreements contradict each other" {
   var closing = three_with_two_agreements()
-  expect closing.payouts(140) == Payouts { creditors: [100, 10, 30], seller: 0 }
+  expect closing.payouts(140) == Payouts { creditors: [100, 10, 30], remainder: 0 }
   closing.draft(Agreement { yielder: 2, lifted: 0 })
   expect closing.payouts(140) is none and closing.contradictions()[0].agreements == [1, 2]
 }
@@ -134,11 +134,11 @@ test "an agreement is overtaken only at a price that can be entered" {
 test "the claims share what the costs leave, and agreements don't reach the costs" {
   both = [fixed_cost("Tax", 10), percent_cost("Commission", 10)]
   closing = closing_of(liens_of([100, 50]), [Agreement { yielder: 0, lifted: 1 }], both)
-  expect closing.payouts(100) == Payouts { costs: [10, 10], creditors: [30, 50], seller: 0 }
-  expect closing.payouts(200) == Payouts { costs: [10, 20], creditors: [100, 50], seller: 20 }
-  expect closing.payouts(11) == Payouts { costs: [10, 1], creditors: [0, 0], seller: 0 }
+  expect closing.payouts(100) == Payouts { costs: [10, 10], creditors: [30, 50], remainder: 0 }
+  expect closing.payouts(200) == Payouts { costs: [10, 20], creditors: [100, 50], remainder: 20 }
+  expect closing.payouts(11) == Payouts { costs: [10, 1], creditors: [0, 0], remainder: 0 }
   expect closing.without_agreements().payouts(100)
-    == Payouts { costs: [10, 10], creditors: [80, 0], seller: 0 }
+    == Payouts { costs: [10, 10], creditors: [80, 0], remainder: 0 }
 }
 
 test "a name is unique across claims and costs" {

@@ -48,7 +48,7 @@ fn grid(closing: Closing, range: PriceRange, width: Size) {
 
   ui.separator()
   fixed_row("Seller", cell_width, columns.map(each => Cell {
-    text: money.figure(each.agreed.seller),
+    text: money.figure(each.agreed.remainder),
   }))
 
   fixed_row("Total", cell_width, columns.map(each => total(each.agreed)))

@@ -120,7 +120,7 @@ pub spec fn shares_add_up(rungs: [Rung], payouts: Payouts, price: Amount) -> Boo
 
   fill_in_order
     and make_each_payout
-    and rungs.sum(rung => share(rung, payouts)) + payouts.seller.units == price.units
+    and rungs.sum(rung => share(rung, payouts)) + payouts.remainder.units == price.units
 }
 
 spec fn shares_of(rungs: [Rung], payouts: Payouts, who: Int) -> Int {

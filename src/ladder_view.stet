@@ -201,7 +201,7 @@ fn dry_line(text: Str) {
 }
 
 fn totals(payouts: Payouts, layout: Layout) {
-  seller = Line { creditor: "Seller's remainder", paid: money.figure(payouts.seller) }
+  seller = Line { creditor: "Seller's remainder", paid: money.figure(payouts.remainder) }
   total = Line { creditor: "Total", paid: money.figure(payouts.total()) }
   fixed_row(seller, layout, styles.plain)
   fixed_row(total, layout, styles.bold)

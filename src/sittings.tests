@@ -62,7 +62,7 @@ fn affected(before: Closing, after: Closing) -> Set<Int> {
     price = Usd(step * 10_000)
     (some(had), some(has)) =
       (before.payouts(price), after.payouts(price)) else panic("both are settled")
-    expect had.seller == has.seller
+    expect had.remainder == has.remainder
     for who, paid in has.creditors {
       if paid != had.creditors[who] { creditors.add(who) }
     }
@@ -252,7 +252,7 @@ test "with costs and interest, every figure is what working them out by hand wou
     (plain, to_costs) = by_hand(after)
     expect after.ladder() == plain.ladder() and after.standings() == plain.standings()
     (paid, expected) = (after.expected_payouts(), plain.expected_payouts())
-    expect paid?.creditors == expected?.creditors and paid?.seller == expected?.seller
+    expect paid?.creditors == expected?.creditors and paid?.remainder == expected?.remainder
     if paid is some(payouts) { expect payouts.costs.map(one => one.units) == to_costs }
   }
 

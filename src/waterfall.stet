@@ -13,9 +13,9 @@ pub type Name = Text where not it.is_blank() and not it.chars.any(char => char.i
 pub data Lien { creditor: Name, amount: Debt, recorded: time.Date, interest: Interest? = none }
 
 // `costs` is filled in by Closing, which takes those off before the rest of the price gets here.
-pub data Payouts { costs: List<Amount> = [], creditors: List<Amount>, seller: Amount }
+pub data Payouts { costs: List<Amount> = [], creditors: List<Amount>, remainder: Amount }
 
-pub fn Payouts.total(self) -> Amount { @costs.sum() + @creditors.sum() + @seller }
+pub fn Payouts.total(self) -> Amount { @costs.sum() + @creditors.sum() + @remainder }
 
 // The cents that a creditor receives by recording order: what the claims before it leave of the
 // price, up to what it's owed.
@@ -30,8 +30,8 @@ pub spec fn owed(liens: [Lien]) -> Int { liens.sum(lien => lien.amount.units) }
 // so that no screen can get a payout from it under a contradiction.
 fn pay_by_record(liens: [Lien], price: Amount) -> Payouts {
   claim result.creditors.size == liens.size
-  claim result.creditors.sum() + result.seller == price
-  claim result.seller.units == max(0, price.units - owed(liens))
+  claim result.creditors.sum() + result.remainder == price
+  claim result.remainder.units == max(0, price.units - owed(liens))
   claim every who in 0..liens.size {
     result.creditors[who].units == due_by_record(liens, price, who)
   }
@@ -46,7 +46,7 @@ fn pay_by_record(liens: [Lien], price: Amount) -> Payouts {
     left -= paid
   }
 
-  Payouts { creditors, seller: left }
+  Payouts { creditors, remainder: left }
 }
 
 // The yielder gives up its place to the lifted claim: to all of that, or to its first `limit`.
@@ -117,35 +117,35 @@ pub fn pay(liens: [Lien], agreements: [Agreement], price: Amount) -> Payouts {
   }
 
   // **To the cent.** The payouts and the seller's remainder add up to the price.
-  claim result.creditors.sum() + result.seller == price
+  claim result.creditors.sum() + result.remainder == price
 
   // No agreement changes the seller's remainder.
-  claim result.seller.units == max(0, price.units - owed(liens))
+  claim result.remainder.units == max(0, price.units - owed(liens))
 
   // Nobody is overpaid, and the seller gets nothing while a creditor is short.
   claim every who in 0..liens.size { result.creditors[who] <= liens[who].amount }
-  claim if result.seller > 0 {
+  claim if result.remainder > 0 {
     every who in 0..liens.size { result.creditors[who] == liens[who].amount }
   }
 
-  Payouts { creditors, seller, .. } = pay_by_record(liens, price)
+  Payouts { creditors, remainder, .. } = pay_by_record(liens, price)
   var paid = take creditors
   for at, agreement in agreements {
     // An agreement only moves money, so the total stays at the price.
-    invariant paid.size == liens.size and paid.sum() + seller == price
+    invariant paid.size == liens.size and paid.sum() + remainder == price
     invariant every who in 0..liens.size {
       paid[who].units == due(liens, agreements[..at], price, who)
     }
 
     invariant every who in 0..liens.size { paid[who] <= liens[who].amount }
-    invariant if seller > 0 {
+    invariant if remainder > 0 {
       every who in 0..liens.size { paid[who] == liens[who].amount }
     }
 
     honor(edit paid, liens, agreement)
   }
 
-  Payouts { creditors: paid, seller }
+  Payouts { creditors: paid, remainder }
 }
 
 // **Third parties.** One more agreement changes what nobody receives but its own two creditors.
