@@ -1,5 +1,5 @@
-// One sale: its price, date and costs, the claims against the house and the agreements between
-// their creditors.
+// One sale: its price, date, sellers and costs, the claims against the house and the agreements
+// between their creditors.
 import time
 import unicode
 import ./contradictions { Contradiction, has_rival, is_circle, is_in_a_circle, is_named }
@@ -7,11 +7,13 @@ import ./costs { Cost, charged, due_to_cost, max_percent, net }
 import ./interest { accrued, cents_owed, fits }
 import ./ladder { Ladder, holds_the_claims, is_counted, needed, pays_as_agreed, shares_add_up }
 import ./money { Amount, Debt }
+import ./sellers { SellerCount }
 import ./waterfall { Agreement, Lien, Payouts, are_among, due, loss, nothing_rests_on, rests_on }
 
 pub type Closing {
   pub price: Amount? = none,
   pub readonly date: time.Date? = none,
+  pub seller_count: SellerCount = 1,
   // In the order that they were entered, which is the order that they're paid.
   pub readonly costs: List<Cost> = [],
   // As they were entered. `owed` and `liens_at_closing` add the interest.
@@ -118,6 +120,14 @@ pub fn Closing.payouts(self, price: Amount) -> Payouts? {
     paid.costs.sum() + paid.creditors.sum() + paid.remainder == price
   }
 
+  claim if result is some(paid) {
+    paid.costs.sum() + paid.creditors.sum() + paid.sellers.sum() == price
+  }
+
+  claim if result is some(paid) {
+    paid.sellers == sellers.shares(paid.remainder, @seller_count)
+  }
+
   // What a cost receives has nothing to do with the claims or the agreements.
   claim if result is some(paid) {
     every at in 0..@costs.size { paid.costs[at].units == due_to_cost(@costs, price, at) }
@@ -129,7 +139,7 @@ pub fn Closing.payouts(self, price: Amount) -> Payouts? {
     }
   }
 
-  // **Costs first.** No creditor gets anything while a cost is short, and nor does the seller.
+  // **Costs first.** No creditor gets anything while a cost is short, and nor does a seller.
   claim if result is some(paid) {
     every at, cost in @costs {
       paid.costs[at].units == charged(cost, price)
@@ -139,7 +149,9 @@ pub fn Closing.payouts(self, price: Amount) -> Payouts? {
 
   if not @contradictions().is_empty() { return none }
   deducted = costs.pay(@costs, price)
-  Payouts { ..waterfall.pay(@liens_at_closing(), @agreements, deducted.left), costs: deducted.paid }
+  poured = waterfall.pay(@liens_at_closing(), @agreements, deducted.left)
+  shares = sellers.shares(poured.remainder, @seller_count)
+  Payouts { ..poured, costs: deducted.paid, sellers: shares }
 }
 
 pub fn Closing.expected_payouts(self) -> Payouts? {
@@ -506,12 +518,15 @@ pub fn Closing.set_limit(edit self, at: Size, limit: Debt?) {
 }
 
 spec fn is_same_sale(before: Closing, after: Closing) -> Bool {
-  after.price == before.price and after.date == before.date and after.costs == before.costs
+  after.price == before.price
+    and after.date == before.date
+    and after.seller_count == before.seller_count
+    and after.costs == before.costs
 }
 
-// **Third parties.** The expected price, the date and the costs stay, and whatever the costs leave,
-// all but this agreement's two creditors are due what they were. A contradiction only holds back
-// what's due, so this carries a payout from before one to after it.
+// **Third parties.** The expected price, the date, the sellers and the costs stay, and whatever the
+// costs leave, all but this agreement's two creditors are due what they were. A contradiction only
+// holds back what's due, so this carries a payout from before one to after it.
 spec fn spares_third_parties(before: Closing, after: Closing, changed: Agreement) -> Bool {
   is_same_sale(before, after) and every price: Amount {
     every who in 0..before.liens.size {

@@ -12,8 +12,14 @@ pub type Name = Text where not it.is_blank() and not it.chars.any(char => char.i
 // and rungs go by `amount` alone, so Closing adds the interest to that first.
 pub data Lien { creditor: Name, amount: Debt, recorded: time.Date, interest: Interest? = none }
 
-// `costs` is filled in by Closing, which takes those off before the rest of the price gets here.
-pub data Payouts { costs: List<Amount> = [], creditors: List<Amount>, remainder: Amount }
+// `costs` and `sellers` are filled in by Closing, which takes the costs off before the rest of the
+// price gets here, and afterward shares the remainder among the sellers.
+pub data Payouts {
+  costs: List<Amount> = [],
+  creditors: List<Amount>,
+  remainder: Amount,
+  sellers: List<Amount> = [],
+}
 
 pub fn Payouts.total(self) -> Amount { @costs.sum() + @creditors.sum() + @remainder }
 
