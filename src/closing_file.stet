@@ -6,6 +6,7 @@ import ./closing { Closing, NameTaken, OverHalf, OwedTooMuch }
 import ./costs { Charge, Cost, Rate }
 import ./interest { Interest }
 import ./money { Amount, Debt }
+import ./sellers { SellerCount }
 import ./waterfall { Agreement, Lien, Name }
 
 data SavedCost { name: Name, amount: Debt? = none, percent: Rate? = none }
@@ -23,6 +24,8 @@ data SavedAgreement { yielder: Name, lifted: Name, limit: Debt? = none }
 data Saved {
   price: Amount? = none,
   closing_date: time.Date? = none,
+  // Left out if there's one, so that such a closing is saved as it always was.
+  sellers: SellerCount? = none,
   // Left out if there are none, so that a closing without costs is saved as it always was.
   costs: List<SavedCost>? = none,
   claims: List<SavedClaim>,
@@ -56,6 +59,7 @@ pub fn encode(closing: Closing) -> Text {
   saved = Saved {
     price: closing.price,
     closing_date: closing.date,
+    sellers: if closing.seller_count == 1 { none } else { closing.seller_count },
     costs: if listed.is_empty() { none } else { listed },
     claims,
     agreements,
@@ -68,6 +72,7 @@ pub fn decode(bytes: [u8]) -> Closing {
   saved = json.decode_saved<Saved>(bytes) catch e { fail Damaged { reason: "{e}" } }
   var closing = Closing()
   closing.price = saved.price
+  closing.seller_count = saved.sellers else 1
   closing.set_date(saved.closing_date) catch _ { panic("there are no claims yet") }
   for each in saved.claims {
     lien = Lien {

@@ -8,10 +8,12 @@ test "a closing reads back as it was saved" (
   lifts: List<Lift>,
   levies: List<Levy>,
   price: Amount?,
+  seller_count: SellerCount,
 ) {
   liens = small_liens(first, rest)
   var closing = closing_of(liens, agreements_of(lifts, liens.size), small_costs(levies))
   closing.price = price
+  closing.seller_count = seller_count
   expect decode(encode(closing)) == closing
 }
 
@@ -85,4 +87,19 @@ test "a file whose interest breaks a rule is refused" {
     ("30000.5", "92233720368547758.07"),
   )
   expect decode(growing.replace(good, bad)) fails Damaged { .. }
+}
+
+fn house_with_sellers(count: Str) -> Text {
+  house.replace(`"claims"`, `"sellers":` + count + `,"claims"`)
+}
+
+test "a file has from one to four sellers, and one if it doesn't say" {
+  count = each(1..5)
+  expect decode(house_with_sellers("{count}")).seller_count == count
+  expect decode(house).seller_count == 1
+}
+
+test "a file with any other number of sellers is refused" {
+  count = each("0", "5", "-2", "2.5", `"two"`, "258", "18446744073709551618")
+  expect decode(house_with_sellers(count)) fails Damaged { .. }
 }

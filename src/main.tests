@@ -59,6 +59,16 @@ test "a file that isn't a closing is left alone" {
   expect main() == 1 and io.read_text("elm/closing.json") == "shopping list"
 }
 
+test "a closing with no sellers, or five, is left alone" {
+  run_as_written()
+  saved = `{"sellers":` + each("0", "5") + `,"claims":[],"agreements":[]}`
+  io.make_folders("elm")
+  io.save("elm/closing.json", saved)
+  Stdin.after(1s, "p100\rq")
+  expect main() == 1 and Log.lines.any(line => line.contains("sellers"))
+  expect io.read_text("elm/closing.json") == saved and io.list_names("elm") == ["closing.json"]
+}
+
 test "a link to a missing closing isn't opened as an empty one" {
   run_as_written()
   io.make_folders("elm")
@@ -243,6 +253,92 @@ test "a closing from before costs and interest opens, pays, lists and is saved a
 
   opened = load("elm").saved
   expect opened.expected_payouts()?.creditors == [220_000, 30_000, 30_000]
+  expect opened.expected_payouts()?.sellers == [0]
   expect agreement_list.write(opened) == earlier_list
   expect closing_file.encode(opened) == earlier_closing
+}
+
+// README.md's example with costs and interest, as it was saved before there were several sellers.
+const one_seller_closing = """
+  \{
+    "price": 280000.00,
+    "closing_date": "2028-03-16",
+    "costs": [
+      \{
+        "name": "Commission",
+        "percent": 6.000
+      }
+    ],
+    "claims": [
+      \{
+        "creditor": "First Bank",
+        "amount": 250000.00,
+        "recorded": "2015-03-02",
+        "per_day": 41.10,
+        "good_through": "2028-02-15"
+      },
+      \{
+        "creditor": "Credit Union",
+        "amount": 60000.00,
+        "recorded": "2018-09-14"
+      },
+      \{
+        "creditor": "Roofer",
+        "amount": 30000.00,
+        "recorded": "2023-06-30"
+      }
+    ],
+    "agreements": [
+      \{
+        "yielder": "First Bank",
+        "lifted": "Roofer"
+      }
+    ]
+  }
+
+  """
+
+const one_seller_list = """
+  AGREEMENTS NEEDED
+
+  Closing date 2028-03-16
+
+  They take effect in this order.
+
+  1. To be signed by First Bank
+     First Bank ($251,233.00, recorded 2015-03-02)
+     gives up its place, wholly, to
+     Roofer ($30,000.00, recorded 2023-06-30).
+
+  INTEREST
+
+  First Bank: $250,000.00 and 30 days at $41.10, or $1,233.00, after 2028-02-15.
+
+  PAYOUTS AT $280,000.00
+
+  Creditor                     Owed   By record   As agreed
+  Commission (cost, 6%)   16,800.00   16,800.00   16,800.00
+  First Bank             251,233.00  251,233.00  221,233.00
+  Credit Union            60,000.00   11,967.00   11,967.00
+  Roofer                  30,000.00        0.00   30,000.00
+  Seller's remainder                       0.00        0.00
+  Total                              280,000.00  280,000.00
+
+  """
+
+test "a closing from before there were several sellers opens, pays, lists and is saved as it was" {
+  run_as_written()
+  io.make_folders("elm")
+  io.save("elm/closing.json", one_seller_closing)
+  io.save("elm/agreements.txt", one_seller_list)
+  Stdin.after(1s, "q")
+  expect main() == 0 and Stdout.out.contains("Seller's remainder")
+  expect not Stdout.out.contains("out of date")
+
+  opened = load("elm").saved
+  paid = opened.expected_payouts() else panic("nothing contradicts")
+  expect paid.costs == [16_800] and paid.creditors == [221_233, 11_967, 30_000]
+  expect opened.seller_count == 1 and paid.sellers == [0]
+  expect agreement_list.write(opened) == one_seller_list
+  expect closing_file.encode(opened) == one_seller_closing
 }
