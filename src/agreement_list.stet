@@ -94,7 +94,11 @@ fn payout_table(closing: Closing, price: Amount) -> Text {
     )
   }
 
-  rows.push(row("Seller's remainder", "", by_record.remainder, agreed.remainder))
+  for at in 0..closing.seller_count {
+    label = wording.seller_label(at, closing.seller_count)
+    rows.push(row(label, "", by_record.sellers[at], agreed.sellers[at]))
+  }
+
   rows.push(row("Total", "", by_record.total(), agreed.total()))
   unicode.format_table(rows, [:left, :right, :right, :right])
 }

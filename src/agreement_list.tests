@@ -41,6 +41,21 @@ test "the list says who signs what, and what everyone is then paid" {
     """
 }
 
+test "each seller has a row in both columns, and the odd cents go to the first" {
+  var closing = closing_of(liens_of([1000]), [])
+  closing.price = 1100
+  closing.seller_count = 3
+  expect write(closing).ends_with("""
+    Creditor           Owed  By record  As agreed
+    A              1,000.00   1,000.00   1,000.00
+    Seller 1 of 3                33.34      33.34
+    Seller 2 of 3                33.33      33.33
+    Seller 3 of 3                33.33      33.33
+    Total                     1,100.00   1,100.00
+
+    """)
+}
+
 test "with no agreements and no price, it says that none is needed" {
   expect write(closing_of(liens_of([5]), []))
     == "AGREEMENTS NEEDED\n\nNone. The claims are paid in recording order.\n"

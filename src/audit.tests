@@ -6,6 +6,7 @@ import ./samples {
   Few, Levy, Lift, agreements_of, closing_of, consistent_agreements_of, liens_of, small_costs,
   small_liens,
 }
+import ./sellers { SellerCount }
 import ./waterfall { Agreement, Payouts }
 
 data Row { creditor: Text, owed: Int, paid: Int }
@@ -42,6 +43,23 @@ fn payouts_at(closing: Closing, price: Int) -> Payouts {
   closing.payouts(Usd.units(price)) else panic("nothing contradicts")
 }
 
+// Returns what one column gives each seller, counting columns from the right. Their rows have to be
+// the only ones for a seller, in order and just above the total.
+fn read_sellers(text: Str, column: Int, lone_label: Str, count: Size) -> List<Int> {
+  lines = text.lines()
+  total = lines.find_where(line => line.starts_with("Total ")) else panic("there's no total")
+  expect lines.count(line => line.starts_with("Seller")) == count
+
+  var shares = List<Int>()
+  for at, line in lines[total - count..total] {
+    label: Text = if count == 1 { lone_label } else { "Seller {at + 1} of {count}" }
+    shares.push(figures_of(line, label).reversed()[column])
+  }
+
+  expect shares.reversed().is_sorted() and shares[0] - shares[count - 1] <= 1
+  shares
+}
+
 fn audit_ladder(screen: Str, closing: Closing, price: Int) {
   cost_rows = closing.costs.map(cost => {
     [owed, paid] = figures_of(screen, cost.name) else panic("a cost has two figures")
@@ -56,7 +74,8 @@ fn audit_ladder(screen: Str, closing: Closing, price: Int) {
     left -= row.paid
   }
 
-  expect figures_of(screen, "Seller's remainder") == [left]
+  expect read_sellers(screen, 0, "Seller's remainder", closing.seller_count).sum() == left
+  expect screen.lines().all(line => not line.starts_with("Seller") or figures(line).size == 1)
   expect figures_of(screen, "Total") == [price]
   expect screen.contains("The money runs out") == rows.any(row => row.paid < row.owed)
 
@@ -70,14 +89,14 @@ fn audit_ladder(screen: Str, closing: Closing, price: Int) {
 
 // Checks one column of a table that has a line for each cost and creditor, counting columns from
 // the right.
-fn audit_column(text: Str, column: Int, seller_label: Str, closing: Closing, price: Int) {
+fn audit_column(text: Str, column: Int, lone_label: Str, closing: Closing, price: Int) {
   var labels: List<Text> = closing.costs.map(cost => Text(cost.name))
   labels.append(closing.liens.map(lien => Text(lien.creditor)))
-  labels.push(seller_label)
   shown = labels.map(label => figures_of(text, label).reversed()[column])
-  expect shown.sum() == price and figures_of(text, "Total").reversed()[column] == price
+  expect shown.sum() + read_sellers(text, column, lone_label, closing.seller_count).sum() == price
+  expect figures_of(text, "Total").reversed()[column] == price
   payouts = payouts_at(closing, price)
-  expect shown[..shown.size - 1] == (payouts.costs + payouts.creditors).map(paid => paid.units)
+  expect shown == (payouts.costs + payouts.creditors).map(paid => paid.units)
 }
 
 // Checks all that's shown of a closing, on a screen that's tall enough for nothing to scroll.
@@ -86,7 +105,7 @@ pub fn check(closing: Closing) {
   var desk = Desk()
   desk.app.closing = closing
   rows = closing.ladder().rungs.size + closing.liens.size + 3 * closing.costs.size
-  desk.session.resize((80, 24 + rows))
+  desk.session.resize((80, 23 + closing.seller_count + rows))
   ladder = desk.press("")
   comparison = desk.press("cs")
   if not closing.contradictions().is_empty() {
@@ -155,6 +174,20 @@ test "they add up with costs too" (
     closing.draft(agreement)
     check(closing)
   }
+}
+
+test "they add up with several sellers, whether or not the remainder divides evenly" (
+  amounts: [Few; 2],
+  levies: List<Levy>,
+  lifts: [Lift; 2],
+  seller_count: SellerCount,
+  price: u16,
+) {
+  liens = small_liens(amounts[0], amounts[1..])
+  var closing = closing_of(liens, agreements_of(lifts, liens.size), small_costs(levies))
+  closing.price = Usd.units(price)
+  closing.seller_count = seller_count
+  check(closing)
 }
 
 test "an agreement's dialog asks for a signature just when the list does" (

@@ -47,9 +47,10 @@ fn grid(closing: Closing, range: PriceRange, width: Size) {
   })
 
   ui.separator()
-  fixed_row("Seller", cell_width, columns.map(each => Cell {
-    text: money.figure(each.agreed.remainder),
-  }))
+  for at in 0..closing.seller_count {
+    cells = columns.map(each => Cell { text: money.figure(each.agreed.sellers[at]) })
+    fixed_row(wording.seller_label(at, closing.seller_count, alone: "Seller"), cell_width, cells)
+  }
 
   fixed_row("Total", cell_width, columns.map(each => total(each.agreed)))
 }

@@ -201,9 +201,12 @@ fn dry_line(text: Str) {
 }
 
 fn totals(payouts: Payouts, layout: Layout) {
-  seller = Line { creditor: "Seller's remainder", paid: money.figure(payouts.remainder) }
+  for at, share in payouts.sellers {
+    label = wording.seller_label(at, payouts.sellers.size)
+    fixed_row(Line { creditor: label, paid: money.figure(share) }, layout, styles.plain)
+  }
+
   total = Line { creditor: "Total", paid: money.figure(payouts.total()) }
-  fixed_row(seller, layout, styles.plain)
   fixed_row(total, layout, styles.bold)
 }
 

@@ -1,4 +1,4 @@
-// Sentences about agreements, costs and interest. People count agreements from 1.
+// Sentences about agreements, costs, interest and sellers. People count agreements from 1.
 import ./closing { Closing }
 import ./contradictions { Contradiction }
 import ./costs { Cost, percent_text }
@@ -10,6 +10,11 @@ pub fn cost_label(cost: Cost) -> Text {
     :fixed(_) => "{cost.name} (cost)"
     :percent(rate) => "{cost.name} (cost, {percent_text(rate)})"
   }
+}
+
+// `alone` is the label for a seller who has the whole remainder.
+pub fn seller_label(at: Size, count: Size, alone: Str = "Seller's remainder") -> Text {
+  if count == 1 { alone } else { "Seller {at + 1} of {count}" }
 }
 
 // What a claim with interest is made of, as in "$100.00 and 2 days at $1.50, or $3.00, after…".
