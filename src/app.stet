@@ -5,11 +5,13 @@ import ./closing { Closing, NameTaken, OverHalf, OwedTooMuch, RestedOn }
 import ./forms { CostForm, LienForm, LiftForm, RangeForm, Refusal }
 import ./money { Amount }
 import ./price_range { PriceRange }
+import ./sellers { SellerCount }
 
 // What has the keyboard, if the main screen doesn't.
 pub type Prompt =
   | price(Text)
   | date(Text)
+  | sellers(Text)
   | cost(CostForm)
   | lien(LienForm)
   | lift(LiftForm)
@@ -154,6 +156,7 @@ fn App.answer(edit self, prompt: Prompt) {
   match prompt {
     :price(typed) => @set_price(forms.read_amount(typed, "price"))
     :date(typed) => @set_date(forms.read_closing_date(typed))
+    :sellers(typed) => @set_seller_count(forms.read_seller_count(typed))
     :cost(form) => @enter_cost(form)
     :lien(form) => @enter_lien(form)
     :range(form) => @range = form.read()
@@ -174,6 +177,15 @@ fn App.set_date(edit self, date: time.Date?) {
   changed.set_date(date) catch excess { fail owed_too_much(excess) }
   if date is none and @closing.date is not none { @notice = :done("Cleared the closing date.") }
   @adopt(changed)
+}
+
+fn App.set_seller_count(edit self, count: SellerCount) {
+  var changed = copy @closing
+  changed.seller_count = count
+  @adopt(changed)
+
+  // With no price, or under a contradiction, there are no rows to show the change.
+  @notice = :done("This closing has {count.with_noun("seller", "sellers")}.")
 }
 
 fn App.lift(edit self, form: LiftForm) {

@@ -4,6 +4,7 @@ import ./app { App, Prompt, lifted, limited }
 import ./closing { Closing, Standing }
 import ./forms { CostForm, LienForm, LiftForm, RangeForm }
 import ./money
+import ./sellers { max_sellers }
 import ./styles
 import ./waterfall { Agreement }
 import ./wording
@@ -34,6 +35,7 @@ fn title(prompt: Prompt, closing: Closing) -> Text {
   match prompt {
     :price(_) => "Expected sale price"
     :date(_) => "Closing date"
+    :sellers(_) => "Number of sellers"
     :cost(form) => if form.replaces is none { "Add a cost" } else { "Edit a cost" }
     :lien(form) => if form.replaces is none { "Add a claim" } else { "Edit a claim" }
     :lift(form) => "Lift {closing.name(form.lifted)}"
@@ -47,6 +49,7 @@ fn fields(edit prompt: Prompt, closing: Closing) -> Bool {
   match edit prompt {
     :price(typed) => field("Price", edit typed, "dollars and cents")
     :date(typed) => field("Date", edit typed, "YYYY-MM-DD, or leave empty to clear it")
+    :sellers(typed) => field("Sellers", edit typed, "1 to {max_sellers}, who own equal parts")
     :cost(form) => cost_fields(edit form)
     :lien(form) => lien_fields(edit form)
     :lift(form) => lift_fields(edit form, closing)
@@ -83,7 +86,7 @@ fn preview(prompt: Prompt, closing: Closing) {
     match prompt {
       :lift(form) => show_effect(closing, lifted(closing, form), closing.agreements.size)
       :limit(at, typed) => show_effect(closing, limited(closing, at, typed), at)
-      :price(_) | :date(_) | :cost(_) | :lien(_) | :range(_) => {}
+      :price(_) | :date(_) | :sellers(_) | :cost(_) | :lien(_) | :range(_) => {}
     }
   } catch refusal {
     ui.text(refusal.message, style: styles.dim)

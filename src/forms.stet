@@ -5,6 +5,7 @@ import ./costs { Charge, Cost, Percent, Rate, max_percent, percent_text }
 import ./interest { Interest }
 import ./money { Amount, Debt }
 import ./price_range { PriceRange }
+import ./sellers { SellerCount, max_sellers }
 import ./waterfall { Agreement, Lien, Name }
 
 // Why something wasn't done, in a sentence for the officer.
@@ -139,6 +140,14 @@ pub fn read_limit(typed: Str) -> Debt? {
 
 pub fn read_closing_date(typed: Str) -> time.Date? {
   if typed.is_blank() { none } else { read_date(typed, "date") }
+}
+
+pub fn read_seller_count(typed: Str) -> SellerCount {
+  if typed.trim().parse_digits(10) is some(number) and SellerCount.of(number) is some(count) {
+    return count
+  }
+
+  fail Refusal { message: "Write the number of sellers as a whole number from 1 to {max_sellers}." }
 }
 
 fn read_date(typed: Str, what: Str) -> time.Date {

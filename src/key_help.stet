@@ -46,6 +46,7 @@ fn keys(app: App) -> List<(Text, Text)> {
     listed.append([("a", "add"), ("o", "cost"), ("c", "compare")])
   }
 
-  listed.append([("p", "price"), ("t", "date"), ("s", "save list"), ("u", "undo"), ("q", "quit")])
+  listed.append([("p", "price"), ("t", "date"), ("n", "sellers")])
+  listed.append([("s", "save list"), ("u", "undo"), ("q", "quit")])
   listed
 }

@@ -1,6 +1,6 @@
 import ./desk { Desk, down }
 
-const anywhere = "p price, t date, s save list, u undo, q quit"
+const anywhere = "p price, t date, n sellers, s save list, u undo, q quit"
 
 test "the keys that work are listed, each on one line with its word, at any width" {
   (keys, listed) = each(
@@ -26,5 +26,5 @@ test "the keys that work are listed, each on one line with its word, at any widt
 
 test "no key of the screen behind a dialog is listed" {
   var desk = Desk.with_house()
-  expect not desk.press(each("p", "l", "cr")).contains("quit")
+  expect not desk.press(each("p", "n", "l", "cr")).contains("quit")
 }

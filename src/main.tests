@@ -112,7 +112,7 @@ test "Alt-D in a claim's name deletes a word, and not the claim" {
 
 test "no key with Alt closes a dialog or reaches the screen behind it" {
   run_as_written()
-  opening = each("a", "o", "e", "p", "t", "\x1b[Bl", "\te", "cr")
+  opening = each("a", "o", "e", "p", "t", "n", "\x1b[Bl", "\te", "cr")
   keys = "abcdefghijklmnopqrstuvwxyz.\x7f"
   key = Char(keys[each(0..keys.size)])
   Stdin.after(1s, "{two_claims}l\r{opening}\x1b{key}")

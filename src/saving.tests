@@ -106,6 +106,7 @@ table Step | keys: Str {
   interest | "aMason\r9\r2024-01-01\t1\r2028-02-15\r"
   date     | "t2028-03-16\r"
   no_date  | "t\r"
+  sellers  | "n3\r"
   rename   | "e Inc\r\r\r"
   delete   | "d"
   lift     | "\x1b[Fl\r"
@@ -177,6 +178,47 @@ test "an earlier closing date leaves an agreement not needed and the list behind
     expect shows(program, "Closing date 2028-03-16") and saved_payouts() == [0, 29_700, 30_300]
     expect not screen(program).contains("not needed") and not screen(program).contains(out_of_date)
   })
+}
+
+test "the number of sellers is saved at once, and leaves the list behind until it's undone"
+    with scenarios {
+  scenarios.run(main.main, autostart: false, () => {
+    first = start()
+    first.type_text("aFirst Bank\r250000\r2015-03-02\raCredit Union\r60000\r2018-09-14\r")
+    first.type_text("aRoofer\r30000\r2023-06-30\r")
+    first.type_text("oProperty tax\r4200\roCommission\r6%\roTitle fee\r1800\rp400001\rs")
+    expect shows(first, "Saved the list") and seller_rows(first) == ["Seller's remainder 30,000.94"]
+    alone = contents("closing.json")
+
+    halves: List<Text> = ["Seller 1 of 2 15,000.47", "Seller 2 of 2 15,000.47"]
+    first.type_text("n2\r")
+    expect shows(first, out_of_date) and seller_rows(first) == halves
+    expect closing_file.decode(contents("closing.json")).seller_count == 2
+
+    first.type_text("u")
+    expect shows(first, "Undid") and seller_rows(first) == ["Seller's remainder 30,000.94"]
+    expect not screen(first).contains(out_of_date) and contents("closing.json") == alone
+
+    first.type_text("n2\rq")
+    expect first.wait_for_exit(1s) == 0
+    second = start()
+    expect shows(second, out_of_date) and seller_rows(second) == halves
+  })
+}
+
+test "a list with no payouts reads the same for any number of sellers" with scenarios {
+  scenarios.run(main.main, autostart: false, () => {
+    program = start()
+    program.type_text("{trees}sn2\r")
+    expect shows(program, "This closing has 2 sellers")
+      and not screen(program).contains(out_of_date)
+    expect contents("agreements.txt").contains("None. The claims are paid in recording order.")
+  })
+}
+
+fn seller_rows(program: HostProcess) -> List<Text> {
+  rows = screen(program).lines().map(row => row.replace("│", " ").words().list().join(" "))
+  rows.filter(row => row.starts_with("Seller"))
 }
 
 fn saved_payouts() -> List<money.Amount> {

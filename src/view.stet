@@ -37,6 +37,7 @@ pub fn show(edit app: App) {
 
   if ui.is_pressed(:char('p')) { app.prompt = :price("") }
   if ui.is_pressed(:char('t')) { app.prompt = :date("") }
+  if ui.is_pressed(:char('n')) { app.prompt = :sellers("") }
   if ui.is_pressed(:char('s')) { app.request_list() }
   if ui.is_pressed(:char('u')) { app.undo() }
   if ui.is_pressed(:char('q')) { ui.quit() }
