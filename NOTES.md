@@ -80,7 +80,8 @@
 - Amounts are entered in dollars and whole cents, and aren't rounded. A claim or a limit is above
   zero. An amount with a comma can't begin with 0. Dates are written as 2019-03-28, and may be in
   the future.
-- The screen lists up to five agreements at a time, and fewer if the ladder needs the room.
+- The screen lists up to five agreements at a time, and fewer if the ladder needs the room. If
+  several sellers still leave it short, the ladder drops its dividing line, and then its heading.
 - Undo goes back as far as the start of the sitting.
 - A folder can be open in one copy of the program at a time.
 - A closing.json that can't be read, which includes a named pipe or a link to a missing file, is

@@ -9,6 +9,10 @@ import ./wording
 const max_rows = 5
 const border_rows = 2
 
+pub fn min_height(closing: Closing) -> Size {
+  if closing.agreements.is_empty() { 0 } else { border_rows + 1 }
+}
+
 // `room` is the height that the ladder can spare. One agreement is shown even if there's none.
 pub fn show(edit app: App, room: Int) {
   count = app.closing.agreements.size

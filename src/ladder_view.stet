@@ -33,19 +33,22 @@ data Share { owed: Amount, paid: Amount }
 // Enough for a few rungs and all that's around them. A contradiction leaves out the totals and the
 // summary.
 pub fn min_height(closing: Closing) -> Size {
-  if closing.contradictions().is_empty() { 13 } else { 8 }
+  if closing.contradictions().is_empty() { 12 + closing.seller_count } else { 8 }
 }
 
-pub fn show(edit app: App) {
+// `lacking` is how far the screen falls short of `min_height`. To make up for the rows of further
+// sellers, the separator then gives way, and next the heading.
+pub fn show(edit app: App, lacking: Int) {
+  rows_to_free = min(lacking, app.closing.seller_count - 1)
   ui.panel("Ladder", height: :fill, padding: (1, 0), () => {
     if app.closing.liens.is_empty() {
       ui.text("No claims yet. Press a to add one, and p to enter the expected price.")
     }
 
-    ui.with_size((columns, _) => rungs(edit app, columns))
+    ui.with_size((columns, _) => rungs(edit app, columns, has_heading: rows_to_free < 2))
     if app.closing.costs.is_empty() and app.closing.liens.is_empty() { return }
     details = details_of_selected(app)
-    if not details.is_empty() { ui.separator() }
+    if not details.is_empty() and rows_to_free < 1 { ui.separator() }
     for detail in details { ui.text(detail) }
 
     if ui.is_pressed(:char('l')) { app.start_lifting() }
@@ -54,7 +57,7 @@ pub fn show(edit app: App) {
   })
 }
 
-fn rungs(edit app: App, columns: Size) {
+fn rungs(edit app: App, columns: Size, has_heading: Bool) {
   listed = app.closing.costs
   liens = app.closing.liens_at_closing()
   price = app.closing.price
@@ -81,7 +84,7 @@ fn rungs(edit app: App, columns: Size) {
   }
 
   count = listed.size + all.size
-  if count > 0 { fixed_row(heading, layout, styles.dim) }
+  if count > 0 and has_heading { fixed_row(heading, layout, styles.dim) }
   selected = app.rung
   has_focus = ui.has_focus("ladder")
   app.rung = ui.list("ladder", count, selected, at => {

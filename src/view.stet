@@ -48,8 +48,9 @@ pub fn show(edit app: App) {
 
 fn ladder_screen(edit app: App) {
   ui.with_size((_, rows) => {
-    ladder_view.show(edit app)
-    agreements_view.show(edit app, room: rows - ladder_view.min_height(app.closing))
+    spare = rows - ladder_view.min_height(app.closing)
+    ladder_view.show(edit app, lacking: agreements_view.min_height(app.closing) - spare)
+    agreements_view.show(edit app, room: spare)
   })
 
   ui.autofocus("ladder")

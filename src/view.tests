@@ -261,6 +261,7 @@ test "0,500 is refused as a price, a claim's amount and a limit" {
 test "at 80 by 24, with every warning up, each row of the ladder and each agreement can be seen" {
   is_contradicted = each(false, true)
   var desk = Desk.on_elm_street()
+  _ = desk.press("n{each(1, 4)}\r")
   for n in 1..=6 {
     _ = desk.press("aX{n}\r1000\r2023-06-30\t1\r2028-02-15\rl\r")
   }
