@@ -6,6 +6,7 @@ import ./costs { Percent }
 import ./desk { Desk, clear, down, end, escape, home, up }
 import ./money { Usd }
 import ./samples { Few, Thousandths, closing_of }
+import ./sellers { SellerCount }
 import ./waterfall { Agreement, Lien }
 
 type Steps = Int where 0 <= it <= 4
@@ -162,9 +163,14 @@ test "undo goes back through every change of a sitting" (actions: List<Action>) 
   }
 }
 
-test "no key, click or size of screen makes it panic" (choices: List<u8>, columns: u8, rows: u8) {
+test "no key, click or size of screen makes it panic" (
+  choices: List<u8>,
+  columns: u8,
+  rows: u8,
+  seller_count: SellerCount,
+) {
   var desk = if each(false, true) { Desk.on_elm_street() } else { Desk.with_house() }
-  _ = desk.press("l\r")
+  _ = desk.press("l\rn{seller_count}\r")
   desk.session.resize((Int(columns), Int(rows) % 50))
   for choice in choices.first_items(40) {
     _ = desk.press("")
@@ -183,6 +189,7 @@ type Entry =
   | percent_cost(Thousandths)
   | interest(rung: Steps, per_day: Few, good_through: Day)
   | closing_date(Day?)
+  | sellers(SellerCount)
 
 fn Desk.enter(edit self, entry: Entry, turn: Int) -> Text {
   keys = match entry {
@@ -197,6 +204,7 @@ fn Desk.enter(edit self, entry: Entry, turn: Int) -> Text {
     }
     :closing_date(some(day)) => "t2028-02-{day.zero_pad(2)}\r"
     :closing_date(none) => "t\r"
+    :sellers(count) => "n{count}\r"
   }
 
   _ = @press(keys)
@@ -204,7 +212,8 @@ fn Desk.enter(edit self, entry: Entry, turn: Int) -> Text {
 }
 
 // A slow model: the closing that an officer would enter after working out the interest and the
-// costs by hand, and the cents that those costs receive. Every date for interest is in one month.
+// costs by hand, and the cents that those costs receive. It has one seller, whose remainder the
+// officer would divide. Every date for interest is in one month.
 fn by_hand(closing: Closing) -> (Closing, List<Int>) {
   liens = closing.liens.map(lien => {
     var amount = lien.amount
@@ -234,11 +243,15 @@ fn by_hand(closing: Closing) -> (Closing, List<Int>) {
   (plain, received)
 }
 
-test "with costs and interest, every figure is what working them out by hand would give" (
+test "with costs, interest and sellers, every figure is what working them out by hand would give" (
   entries: [Entry; 10],
+  has_remainder: Bool,
 ) {
   var desk = Desk.on_elm_street(), earlier = List<Closing>()
   _ = desk.press("e\r\r\t1000\r2028-02-10\rt2028-02-20\rl{up}\r")
+
+  // At the second price, there's a remainder to share.
+  _ = desk.press("p{if has_remainder { "500,000.01" } else { "320,000" }}\r")
   for turn, entry in entries.filter(each => each is not :work(:undo)) {
     before = copy desk.app.closing
     _ = desk.enter(entry, turn)
@@ -253,7 +266,15 @@ test "with costs and interest, every figure is what working them out by hand wou
     expect after.ladder() == plain.ladder() and after.standings() == plain.standings()
     (paid, expected) = (after.expected_payouts(), plain.expected_payouts())
     expect paid?.creditors == expected?.creditors and paid?.remainder == expected?.remainder
-    if paid is some(payouts) { expect payouts.costs.map(one => one.units) == to_costs }
+    payouts = paid else continue
+    expect payouts.costs.map(one => one.units) == to_costs
+
+    // Each seller in turn takes an equal part of what's still there, rounded up.
+    var left = payouts.remainder.units
+    for at in 0..after.seller_count {
+      expect payouts.sellers[at].units == left.ceil_div(after.seller_count - at)
+      left -= payouts.sellers[at].units
+    }
   }
 
   for closing in reverse earlier {

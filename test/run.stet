@@ -72,6 +72,15 @@ fn one_house() {
   expect_in_list("Credit Union         60,000.00   30,000.00   30,000.00")
 }
 
+// The largest price, which leaves three cents over among four sellers.
+fn four_sellers() {
+  io.remove("closing.json")
+  sit([Step { keys: "p92,233,720,368,547,758.07\rn4\r", shows: "This closing has 4 sellers" }])
+  sit([Step { keys: "c", shows: "Seller 4 of 4" }, Step { keys: "s", shows: "Saved the list" }])
+  expect_in_list("Seller 3 of 4        23,058,430,092,136,939.52  23,058,430,092,136,939.52")
+  expect_in_list("Seller 4 of 4        23,058,430,092,136,939.51  23,058,430,092,136,939.51")
+}
+
 // Far more than any house has: a thousand claims, of which this many give up their place to the
 // next. `extra` is more JSON for the closing, and `each_claim` for its claims.
 fn save_a_thousand_claims(yielders: Size, extra: Str = "", each_claim: Str = "") {
@@ -108,12 +117,14 @@ fn a_thousand_costs_and_interest() {
   sit([
     Step { keys: "oX\r1%\r", shows: "may not pass 50%" },
     Step { keys: "\x7f\rc", shows: "340,000.00" },
+    Step { keys: "n4\r", shows: "Seller 4 of 4" },
     Step { keys: "t2028-03-16\rc\x1b[F", shows: "$1,098.00 and 30 days at $0.01, or $0.30" },
     Step { keys: "s", shows: "Saved the list" },
   ])
 
   expect_in_list("L999: $1,099.00 and 30 days at $0.01, or $0.30")
   expect_in_list("C999 (cost, 0.05%)")
+  expect_in_list("Seller 4 of 4")
   expect_in_list("Overtaken: L997 can be paid while L998 is still short.")
 }
 
@@ -142,6 +153,7 @@ fn a_named_pipe() {
 fn main() {
   a_named_pipe()
   one_house()
+  four_sellers()
   a_thousand_claims()
   a_thousand_costs_and_interest()
   a_circle_of_a_thousand()
