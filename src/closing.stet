@@ -273,6 +273,32 @@ pub proof fn the_rungs_share_out_the_payouts(
   ladder.shares_are_poured(shown.rungs, shown.rungs.size, paid, left.units)
 }
 
+// **Only the sellers.** Their number changes no other payout, no rung and nobody's signature.
+pub proof fn the_number_of_sellers_reaches_nobody_else(
+  one: Closing,
+  other: Closing,
+  price: Amount,
+) {
+  require identical(other, Closing { ..one, seller_count: other.seller_count })
+
+  claim (one.payouts(price) is none) == (other.payouts(price) is none)
+  claim if one.payouts(price) is some(had) and other.payouts(price) is some(has) {
+    has.costs == had.costs and has.creditors == had.creditors and has.remainder == had.remainder
+  }
+
+  claim if one.ladder() returns had and other.ladder() returns has { has == had }
+  claim if one.standings() returns had and other.standings() returns has { has == had }
+}
+
+// No agreement changes a seller's share, down to who has the odd cents.
+pub proof fn no_agreement_reaches_a_seller(one: Closing, other: Closing, price: Amount) {
+  require is_same_sale(one, other), one.liens == other.liens
+
+  claim if one.payouts(price) is some(had) and other.payouts(price) is some(has) {
+    has.sellers == had.sellers
+  }
+}
+
 // Agreements name their creditors, so two names have to differ by more than their case.
 pub fn Closing.find_creditor(self, name: Str) -> Size? {
   key = unicode.name_key(name)
