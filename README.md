@@ -20,6 +20,7 @@ edit made in the very instant of a save can be missed.
 | `o` | Add a cost, as an amount or a percentage of the price, such as 2.5% |
 | `e`, `d` | Edit or delete the selected claim or cost. Ctrl-U empties a field |
 | `p`, `t` | Enter the expected price, and the closing date. An empty answer clears the date |
+| `n` | Enter the number of sellers, from 1 to 4 |
 | `l` | Lift the selected claim above another, wholly or up to a limit, which drafts an agreement |
 | Tab | Go to the agreements, where `e` changes a limit and `d` withdraws one |
 | `c` | Compare payouts across prices. Left and Right slide the range, and `r` sets it |
@@ -62,14 +63,27 @@ for 6%, give First Bank 41.10 a day good through 2028-02-15, and close on 2028-0
 First Bank is now owed $250,000.00 and 30 days at $41.10, or $1,233.00. With no closing date nothing
 accrues, and the screen and the list say so.
 
+## Several sellers
+Up to four sellers own equal parts of the remainder, and each has a row on the ladder, in the
+comparison and in the list. Cents that don't divide evenly go to the first sellers, one each, so
+that the checks add up to the price. Set the price above to 400000, press `n` and answer 4, and each
+gets $8,691.75. At a cent more:
+
+       Seller 1 of 4                                       8,691.76
+       Seller 2 of 4                                       8,691.75
+       Seller 3 of 4                                       8,691.75
+       Seller 4 of 4                                       8,691.75
+       Total                                             400,000.01
+
 ## What's proved
-These hold for any costs, claims, agreements, closing date and price. They're about the figures that
-are worked out, and stop before those are drawn or written. They don't rule out a panic.
+These hold for any costs, claims, agreements, closing date, price and number of sellers. They're
+about the figures that are worked out, and stop before those are drawn or written. They don't rule
+out a panic.
 
 **Costs**
 - Costs are paid in order until the money runs out, and a percentage is of the whole price, rounded
   by itself with halves up. What a cost receives depends on no claim and no agreement.
-- No creditor gets anything while a cost is short, and nor does the seller.
+- No creditor gets anything while a cost is short, and nor does a seller.
 - The percentages never come to more than 50%. A new cost goes last, an edited one keeps its place,
   and neither changes a claim or an agreement.
 
@@ -80,15 +94,22 @@ are worked out, and stop before those are drawn or written. They don't rule out 
 - No claim is ever owed more than the largest amount, and a date is refused just when one would be.
 
 **Payouts**
-- The costs paid, the payouts and the seller's remainder add up to the price, to the cent.
-- Nobody is paid more than they're owed, and the seller gets nothing while a creditor is short.
+- The costs paid, the payouts and the sellers' shares add up to the price, to the cent.
+- Nobody is paid more than they're owed, and no seller gets anything while a creditor is short.
 - Claims stay in order of date, and a new one goes last on its day. A creditor that's in no
   agreement is paid by that order alone.
 
+**Sellers**
+- Each seller has a share, and together those are the remainder. They're equal if it divides evenly,
+  and otherwise the first sellers get one cent more than the rest. A lone seller gets all of it.
+- The number of sellers changes nothing that a cost or a creditor receives, no rung, and no
+  agreement's being needed or overtaken.
+- No agreement changes what any seller receives.
+
 **The ladder**
 - A creditor's rungs add up to its claim, and their shares to its payout. The costs paid, all the
-  shares and the seller's remainder add up to the price, and no rung gets anything until those above
-  it are full.
+  shares and the remainder add up to the price, and no rung gets anything until those above it are
+  full.
 - A claim is paid in full at the price that's said to clear it and at every higher one, and not at a
   cent less. If no price is given, even the largest leaves it short.
 
@@ -105,7 +126,8 @@ are worked out, and stop before those are drawn or written. They don't rule out 
 - A needed agreement is found to be overtaken exactly when some price pays its signer while the
   lifted claim gets less than the agreement covers. None is under a contradiction.
 - Adding, editing or deleting a claim never moves an agreement to another creditor.
-- No change to a claim or an agreement alters the expected price, the closing date or a cost.
+- No change to a claim or an agreement alters the expected price, the closing date, the number of
+  sellers or a cost.
 
 **Contradictions**
 - An agreement is found to be contradictory if it's part of a circle, or puts a different limit on
@@ -131,6 +153,8 @@ call.
 - That editing a claim or reopening the closing doesn't count its interest again, and what the
   screens and the list say of interest. Random sittings are compared with a model that works out
   costs and interest by hand.
+- That a closing with one seller is saved and listed as it was before there could be several, and
+  that four sellers fit on a crowded screen of 80 by 24.
 - The keys, reading what's typed, undo, and that no two claims or costs have one name.
 - Saving and loading, including after a kill or a power cut, on a full or failing disk and with a
   second copy running. That an outside edit is kept, and that a closing.json that can't be read is
@@ -142,8 +166,9 @@ call.
 | waterfall, contradictions, ladder | The payouts, the agreements that can't all be meant, and the rungs |
 | proofs/ | The lemmas behind those three |
 | costs, interest | What comes off the price first, and what a claim has grown to |
+| sellers | Each owner's share of the remainder |
 | closing, closing_file | One sale with the changes that it allows, and its JSON |
 | app, forms, money, price_range | The state of the interface, and reading what's typed |
 | view, *_view, dialogs, key_help, styles | The screens and keys |
-| wording, agreement_list | Sentences about agreements, costs and interest, and the saved list |
+| wording, agreement_list | Sentences about agreements, costs, interest and sellers, and the saved list |
 | main | The terminal and the files |
