@@ -77,8 +77,8 @@ gets $8,691.75. At a cent more:
 
 ## What's proved
 These hold for any costs, claims, agreements, closing date, price and number of sellers. They're
-about the figures that are worked out, and stop before those are drawn or written. They don't rule
-out a panic.
+about the figures that are worked out. The keys, the screens and the files are only tested, and the
+proofs don't rule out a crash.
 
 **Costs**
 - Costs are paid in order until the money runs out, and a percentage is of the whole price, rounded
@@ -110,22 +110,24 @@ out a panic.
 - A creditor's rungs add up to its claim, and their shares to its payout. The costs paid, all the
   shares and the remainder add up to the price, and no rung gets anything until those above it are
   full.
-- A claim is paid in full at the price that's said to clear it and at every higher one, and not at a
-  cent less. If no price is given, even the largest leaves it short.
+- A claim is paid in full at its "in full from" price and at every higher one, and is short at one
+  cent below it. If the program finds no such price, even the largest leaves the claim short.
 
 **Agreements**
 - Drafting an agreement, withdrawing it or changing its limit changes no payout but its two
-  creditors'. That holds while a contradiction keeps the payouts back too, so a creditor whose
-  agreements weren't touched gets the same after it as before, unless a claim, a cost or the date
-  was changed meanwhile.
+  creditors'. That's so even if it's done while a contradiction holds the payouts back.
+- An agreement can't be withdrawn or given another limit while a later one is between one of its
+  creditors and a third. The later one builds on it, so if the earlier one is never signed, that
+  third creditor's payout can change.
 - Drafting an agreement never costs the lifted claim anything.
-- The signer never gets less, by more than the limit, than it would with that agreement struck out.
-  That's so after the limit is changed, and whatever is agreed later. It's for each agreement by
-  itself, so a creditor that signs two can lose both limits.
+- An agreement with a limit never costs its signer more than that limit, whatever is agreed later.
+  A creditor that signs two can lose both limits.
 - The agreements that are marked as needed give, by themselves, the same payouts as all of them.
+  They may not be the fewest that would do.
 - A needed agreement is found to be overtaken exactly when some price pays its signer while the
   lifted claim gets less than the agreement covers. None is under a contradiction.
-- Adding, editing or deleting a claim never moves an agreement to another creditor.
+- Adding, editing or deleting a claim never moves an agreement to another claim. A claim that's
+  renamed keeps its agreements, and one that's deleted takes them with it.
 - No change to a claim or an agreement alters the expected price, the closing date, the number of
   sellers or a cost.
 
@@ -154,7 +156,7 @@ call.
   screens and the list say of interest. Random sittings are compared with a model that works out
   costs and interest by hand.
 - That a closing with one seller is saved and listed as it was before there could be several, and
-  that four sellers fit on a crowded screen of 80 by 24.
+  that four sellers fit on a crowded screen of 80 by 24 if the creditors' names are short.
 - The keys, reading what's typed, undo, and that no two claims or costs have one name.
 - Saving and loading, including after a kill or a power cut, on a full or failing disk and with a
   second copy running. That an outside edit is kept, and that a closing.json that can't be read is
