@@ -1,4 +1,6 @@
 // These tests run the program on a simulated machine, where it can be killed or started twice.
+import file_details
+import io
 import tasks
 import extra/tui
 import server/scenarios { HostProcess, becomes_true, main_host, start_command }
@@ -400,5 +402,70 @@ test "whatever fails during a save, an outside edit survives, and is named if it
     expect closing_file.decode(contents("closing.json")).price == 200
     expect contents("closing.other-1.json") == "oops"
     if exit_code is some(0 | 1) { expect said(program).contains("closing.other-") }
+  })
+}
+
+// README.md's first example, with Roofer lifted above First Bank.
+const elm_street = "aFirst Bank\r250000\r2015-03-02\raCredit Union\r60000\r2018-09-14\r"
+  + "aRoofer\r30000\r2023-06-30\rp280000\rl\x1b[A\r"
+
+fn quit(program: HostProcess) {
+  program.type_text("q")
+  expect program.wait_for_exit(1s) == 0
+}
+
+fn other_list(number: Int) -> Text { "agreements.other-{number}.txt" }
+
+fn has_file(name: Str) -> Bool { scenarios.read_file_bytes("elm/{name}") is not none }
+
+test "a note that was added to the list by hand is kept and named before s replaces it"
+    with scenarios {
+  scenarios.run(main.main, autostart: false, () => {
+    first = start()
+    first.type_text("{elm_street}s")
+    quit(first)
+    plain = contents("agreements.txt")
+    noted = "{plain}Call the bank by Friday.\n"
+    scenarios.write_file("elm/agreements.txt", noted)
+
+    second = start()
+    second.type_text("s")
+    expect shows(second, other_list(1)) and contents(other_list(1)) == noted
+    expect contents("agreements.txt") == plain
+    second.type_text("p300000\rs")
+    quit(second)
+
+    third = start()
+    third.type_text("p310000\rs")
+    expect shows(third, "Saved the list") and not has_file(other_list(2))
+
+    noted_again = "{contents("agreements.txt")}And the roofer.\n"
+    scenarios.write_file("elm/agreements.txt", noted_again)
+    third.type_text("s")
+    expect shows(third, other_list(2)) and contents(other_list(2)) == noted_again
+    expect contents(other_list(1)) == noted
+  })
+}
+
+test "s is refused where the list and the closing are linked, either way round" with scenarios {
+  scenarios.run(main.main, autostart: false, () => {
+    first = start()
+    first.type_text(elm_street)
+    quit(first)
+    saved = contents("closing.json")
+    is_stored_as_list = each(false, true)
+    main_host().run_function(() => if is_stored_as_list {
+      io.rename("elm/closing.json", "elm/agreements.txt")
+      file_details.make_symlink("agreements.txt", "elm/closing.json")
+    } else {
+      file_details.make_symlink("closing.json", "elm/agreements.txt")
+    })
+
+    second = start()
+    second.type_text("s")
+    expect shows(second, "The list wasn't saved: that would write over the closing")
+    quit(second)
+    expect contents("closing.json") == saved and not has_file(other_list(1))
+    expect shows(start(), "Roofer: $30,000.00 of $30,000.00")
   })
 }
