@@ -156,6 +156,16 @@ test "a list that can't be read isn't taken to be up to date" {
   expect main() == 0 and Stdout.out.contains("Can't tell whether the saved list is up to date")
 }
 
+test "s is refused where the list isn't a file, and leaves that alone" {
+  run_as_written()
+  plant(each(Oddity.all), "agreements.txt")
+  before = (io.list_names("elm"), io.stat_no_follow("elm/agreements.txt"))
+  Stdin.after(1s, "s")
+  Stdin.after(2s, "q")
+  expect main() == 0 and Stdout.out.contains("The list wasn't saved")
+  expect (io.list_names("elm"), io.stat_no_follow("elm/agreements.txt")) == before
+}
+
 test "a link to a closing is opened and saved through" {
   run_as_written()
   io.make_folders("elm")
