@@ -23,6 +23,7 @@
     reopened, the same entries give the same figures.
 11. The number of sellers never changes what a cost or a creditor receives, or who has to sign.
 12. A closing with one seller is paid, saved and listed exactly as before there could be several.
+13. Saving the list never loses the closing, or anything written into agreements.txt by hand.
 
 ## Other rules
 - Rank is by recording date alone, and within a day by which claim was listed first. What comes
@@ -92,6 +93,10 @@
   earlier version counts too. Nothing is merged. The latest such file is named on the screen for the
   rest of the sitting, and all of them on leaving. If the contents can't be read or kept, the save
   fails. A closing.json that was deleted is just saved again.
+- `s` is refused if agreements.txt can't be read, which includes a named pipe or a link to a missing
+  file, or if it's missing while closing.json links to a missing file. A link to any good file but
+  the closing is saved through. A copy of the list is named until the next key, even if the save
+  then fails.
 - An outside edit or deletion that no save comes after is left as it is. If anything was entered on
   the screen, the program warns of that on leaving.
 - A failed save is shown and tried again. If it still fails at the end, the closing is printed, and

@@ -14,6 +14,12 @@ If closing.json is changed from outside while the closing is open, the next save
 version as closing.other-1.json, or under the first free number, and says so. Nothing is merged. An
 edit made in the very instant of a save can be missed.
 
+Before `s` replaces agreements.txt, it keeps that file as agreements.other-1.txt, or under the first
+free number, and names the copy. No copy is kept of a file that's exactly what this sitting last
+saved, the list of the closing as it was opened, or the new list. So a stale list from an earlier
+sitting is kept even if nobody touched it. `s` is refused if the copy can't be made, or if
+agreements.txt and closing.json are linked.
+
 | Key | What it does |
 |-|-|
 | `a` | Add a claim. If it has interest, Tab goes on to its daily sum and good-through date |
@@ -161,6 +167,7 @@ call.
 - Saving and loading, including after a kill or a power cut, on a full or failing disk and with a
   second copy running. That an outside edit is kept, and that a closing.json that can't be read is
   left alone.
+- That saving the list loses neither the closing nor anything written in agreements.txt by hand.
 
 ## The code
 | In src/ | What it has |

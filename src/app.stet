@@ -53,6 +53,11 @@ pub fn App.undo(edit self) {
   @notice = :done("Undid the last change.")
 }
 
+// The closing as it was when the sitting began, which is as far back as undo goes.
+pub fn App.as_opened(self) -> Closing {
+  if @earlier.first() is some(first) { first.value } else { @closing }
+}
+
 pub fn App.selected_cost(self) -> Size? {
   if @rung < @closing.costs.size { @rung } else { none }
 }

@@ -30,6 +30,8 @@ type State {
   saved: Closing,
   // What closing.json may hold that a save can replace with no loss.
   replaceable: List<List<u8>>,
+  // The list of agreements that this sitting last saved.
+  saved_list: Text? = none,
 }
 
 // Two copies on one folder would each overwrite the other's changes.
@@ -71,13 +73,13 @@ fn load(folder: Path) -> State {
   State { app: App { closing: saved }, saved, replaceable: [bytes] }
 }
 
-// Copies closing.json to the first free number, and returns the copy's name.
-fn keep_a_copy(folder: Path) -> Text {
+// Copies a file to the first free number, and returns the copy's name.
+fn keep_a_copy(folder: Path, stem: Str, extension: Str) -> Text {
   var number = 1
   loop {
-    name = "closing.other-{number}.json"
+    name = "{stem}.other-{number}.{extension}"
     if not io.exists("{folder}/{name}") {
-      file_details.copy_new("{folder}/closing.json", "{folder}/{name}")
+      file_details.copy_new("{folder}/{stem}.{extension}", "{folder}/{name}")
       return name
     }
 
@@ -92,7 +94,10 @@ fn save_changes(folder: Path, edit state: State) {
   path: Path = "{folder}/closing.json"
   ours = closing_file.encode(state.app.closing).into_bytes()
   if read_if_there(path) is some(found) {
-    if not state.replaceable.has(found) { state.app.kept_copies.push(keep_a_copy(folder)) }
+    if not state.replaceable.has(found) {
+      state.app.kept_copies.push(keep_a_copy(folder, "closing", "json"))
+    }
+
     state.replaceable = [found, ours]
   } else {
     state.replaceable = [ours]
@@ -112,12 +117,51 @@ fn autosave(folder: Path, edit state: State, is_changed: Bool) {
   }
 }
 
-fn save_requested_list(folder: Path, edit app: App) {
-  list = app.list_to_save.take() else return
+// Why saving the list could put it in the closing's place, if it could.
+fn threat_to_closing(folder: Path) -> Text? {
+  list: Path = "{folder}/agreements.txt"
+  closing: Path = "{folder}/closing.json"
+  if io.is_same_file(list, closing) {
+    return "that would write over the closing, since agreements.txt and closing.json are linked."
+  }
+
+  if not io.exists(list) and io.exists(closing) and io.stat(closing) is none {
+    return "closing.json links to a missing file, which may be agreements.txt."
+  }
+
+  none
+}
+
+// Whether `list` can replace what was found in agreements.txt with no loss.
+fn is_replaceable_list(found: [u8], list: Str, state: State) -> Bool {
+  if found == list.bytes { return true }
+  if state.saved_list is some(last) and found == last.bytes { return true }
+  as_opened = agreement_list.write(state.app.as_opened()) catch _ { return false }
+  found == as_opened.bytes
+}
+
+fn save_requested_list(folder: Path, edit state: State) {
+  list = state.app.list_to_save.take() else return
   path: Path = "{folder}/agreements.txt"
-  io.save(path, list) catch e { return app.refuse("The list wasn't saved: {e}") }
-  app.notice = :done("Saved the list of agreements in {path.display()}.")
-  app.list_warning = none
+  var kept = ""
+  {
+    if threat_to_closing(folder) is some(why) {
+      return state.app.refuse("The list wasn't saved: {why}")
+    }
+
+    if read_if_there(path) is some(found) and not is_replaceable_list(found, list, state) {
+      name = keep_a_copy(folder, "agreements", "txt")
+      kept = "What agreements.txt held is kept in {name}.\n"
+    }
+
+    io.save(path, list)
+  } catch e {
+    return state.app.refuse("{kept}The list wasn't saved: {e}")
+  }
+
+  state.app.notice = :done("{kept}Saved the list of agreements in {path.display()}.")
+  state.app.list_warning = none
+  state.saved_list = list
 }
 
 // The list is saved only when it's asked for, so a change can leave it behind.
@@ -140,7 +184,7 @@ fn keep_files(folder: Path, edit state: State) {
     state.app.list_warning = list_warning(folder, state.app.closing)
   }
 
-  save_requested_list(folder, edit state.app)
+  save_requested_list(folder, edit state)
 }
 
 // Takes over the terminal, runs the view until it ends, and then puts the terminal back.

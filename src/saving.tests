@@ -418,6 +418,13 @@ fn other_list(number: Int) -> Text { "agreements.other-{number}.txt" }
 
 fn has_file(name: Str) -> Bool { scenarios.read_file_bytes("elm/{name}") is not none }
 
+// What closing.json leads to. `scenarios.read_file` follows no link.
+fn linked_closing() -> Text? {
+  main_host().run_function(() => {
+    io.read_text("elm/closing.json") catch io.Error { reason: :missing, .. } { none }
+  })
+}
+
 test "a note that was added to the list by hand is kept and named before s replaces it"
     with scenarios {
   scenarios.run(main.main, autostart: false, () => {
@@ -465,7 +472,7 @@ test "s is refused where the list and the closing are linked, either way round" 
     second.type_text("s")
     expect shows(second, "The list wasn't saved: that would write over the closing")
     quit(second)
-    expect contents("closing.json") == saved and not has_file(other_list(1))
+    expect linked_closing() == saved and not has_file(other_list(1))
     expect shows(start(), "Roofer: $30,000.00 of $30,000.00")
   })
 }
@@ -577,10 +584,10 @@ test "however the names are linked, s never puts the list where the closing belo
     // With the file gone, the links that are left still say where the closing would be saved.
     removed = each("nothing", "closing.json", "agreements.txt", "third")
     main_host().run_function(() => io.remove("elm/{removed}"))
-    before = scenarios.read_file("elm/closing.json")
+    before = linked_closing()
     program.type_text("s")
     expect shows(program, if removed == "nothing" { "The list wasn't saved: " } else { "he list" })
-    expect scenarios.read_file("elm/closing.json") == before
+    expect linked_closing() == before
   })
 }
 
