@@ -1,5 +1,6 @@
 // Runs the view with no terminal.
 import extra/term_ui as ui
+import extra/tui
 import ./app { App }
 import ./money
 import ./styles
@@ -39,8 +40,22 @@ pub fn Desk.on_elm_street() -> Desk {
 // Returns the screen after these keys are typed, with one space between the words of each row.
 pub fn Desk.press(edit self, keys: Str) -> Text {
   @session.send_keys(keys)
-  frame = @session.render((edit provider) => with ui.View = edit provider { view.show(edit @app) })
-  frame.text().lines().map(line => line.replace("│", " ").words().list().join(" ")).join("\n")
+  @draw().lines().map(line => line.replace("│", " ").words().list().join(" ")).join("\n")
+}
+
+fn Desk.draw(edit self) -> Text {
+  @session.render((edit provider) => with ui.View = edit provider { view.show(edit @app) }).text()
+}
+
+// Uses the mouse on the first row that has `label`, from the row that has `heading` down.
+pub fn Desk.point(edit self, act: tui.MouseAction, heading: Str, label: Str) -> Text {
+  screen = @draw()
+  lines = screen.lines()
+  top = lines.find_where(line => line.contains(heading)) else panic("{heading} isn't shown")
+  below = lines[top..].find_where(line => line.contains(label)) else panic("{label} isn't shown")
+  column = tui.display_width(lines[top + below].cut_text(label).0)
+  @session.send_event(:mouse(tui.MouseEvent { act, column, row: top + below, mods: :plain }))
+  @press("")
 }
 
 pub fn Desk.list(edit self) -> Text {

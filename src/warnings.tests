@@ -1,6 +1,7 @@
 // What the officer is told of agreements that don't do what they seem to say.
+import extra/tui
 import ./closing { Closing }
-import ./desk { Desk, clear, end, escape, up }
+import ./desk { Desk, clear, down, end, escape, up }
 import ./money { Debt, Usd }
 import ./samples {
   Few, Lift, agreements_of, at_every_price, closing_of, consistent_agreements_of, liens_of,
@@ -179,6 +180,26 @@ test "a dialog names just the agreements that Enter would newly leave overtaken"
     newly = overtaken(desk.app.closing).filter(number => not before.has(number))
     expect numbers_before(dialog, "would be overtaken") == newly
   }
+}
+
+const not_needed = "That much is ahead already, so no agreement is needed."
+
+test "after a refusal, a creditor that's chosen by mouse is warned of as one chosen by key is" {
+  var desk = Desk.with_house()
+  expect desk.press("l{up}\r{end}l10000\r").contains(not_needed)
+  act: tui.MouseAction = each(:press(:left), :scroll_up)
+  dialog = desk.point(act, "Above", "Roofer")
+  expect dialog.contains("Agreements 1 and 2 go in a circle") and not dialog.contains(not_needed)
+  expect desk.press("{down}\r{up}") == dialog
+}
+
+test "after a refusal, a click on another creditor says who signs and what's overtaken" {
+  var desk = Desk()
+  _ = desk.press("aAlder\r100\r2020-01-01\raBirch\r100\r2020-01-02\r")
+  _ = desk.press("aCedar\r50\r2020-01-03\raDogwood\r50\r2020-01-04\rp200\r")
+  expect desk.press("l{up}\r{end}l10\r").contains(not_needed)
+  dialog = desk.point(:press(:left), "Above", "Alder")
+  expect dialog.contains("Alder has to sign") and dialog.contains("Agreement 1 would be overtaken")
 }
 
 const sixty_thousand = "Agreements 1 and 3 are separate, and their limits add up to $60,000.00."
