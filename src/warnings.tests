@@ -202,6 +202,64 @@ test "after a refusal, a click on another creditor says who signs and what's ove
   expect dialog.contains("Alder has to sign") and dialog.contains("Agreement 1 would be overtaken")
 }
 
+// Presses Enter, and checks that what the dialog said is true of what that did.
+fn Desk.check_enter(edit self, dialog: Str) {
+  before = copy @app.closing
+  _ = @press("\r")
+  after = @app.closing
+  if @app.notice is some(:refused(why)) {
+    expect after == before and dialog.contains(why)
+    return
+  }
+
+  drafted = after.agreements[before.agreements.size]
+  is_settled = after.contradictions().is_empty()
+  expect dialog.contains("{after.name(drafted.yielder)} has to sign") == is_settled
+  expect (dialog.contains("go in a circle") or dialog.contains("different limits")) != is_settled
+  earlier = overtaken(before)
+  newly = overtaken(after).filter(number => not earlier.has(number))
+  expect numbers_before(dialog, "would be overtaken") == newly
+  expect not dialog.contains(not_needed)
+}
+
+// `any` is one of the keys, clicks and turns of the wheel that the dialog listens for.
+type Gesture = any(u8) | click(Steps) | wheel(is_up: Bool) | type_in(Few) | paste(Few) | erase
+
+fn Desk.make(edit self, gesture: Gesture) -> Text {
+  some(:lift(form)) = copy @app.prompt else panic("the dialog is open")
+  match gesture {
+    :any(choice) => {
+      events = @session.active_events().filter(event => event is not :key(:enter | :escape, _))
+      @session.send_event(events[choice % events.size])
+      @press("")
+    }
+    :click(at) =>
+      @point(:press(:left), "Above", "{@app.closing.name(form.above[at % form.above.size])} ")
+    :wheel(is_up) => {
+      act: tui.MouseAction = if is_up { :scroll_up } else { :scroll_down }
+      @point(act, "Above", "{@app.closing.name(form.above[0])} ")
+    }
+    :type_in(cents) => @press(clear + money.figure(Usd.units(cents)))
+    :paste(digits) => @press("\x1b[200~{digits}\x1b[201~")
+    :erase => @press(clear)
+  }
+}
+
+// Each round starts from a refusal: the rest of B is behind C, but its first cent isn't.
+test "whatever keys or mouse do in the lift dialog, what it says is true of Enter" (
+  rounds: [[Gesture; 3]; 3],
+) {
+  closing = closing_of(small_liens(10, [10, 5, 5]), [Agreement { yielder: 1, lifted: 3 }])
+  for gestures in rounds {
+    var desk = Desk.showing(closing)
+    expect desk.press("{end}l0.01\r").contains(not_needed)
+    for gesture in gestures {
+      if desk.app.prompt is none { break }
+      desk.check_enter(desk.make(gesture))
+    }
+  }
+}
+
 const sixty_thousand = "Agreements 1 and 3 are separate, and their limits add up to $60,000.00."
 
 test "a limit that's signed for twice is said to add up, before Enter and in the list" {
