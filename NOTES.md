@@ -24,6 +24,7 @@
 11. The number of sellers never changes what a cost or a creditor receives, or who has to sign.
 12. A closing with one seller is paid, saved and listed exactly as before there could be several.
 13. Saving the list never loses the closing, or anything written into agreements.txt by hand.
+14. What a dialog says before Enter is true of what Enter then does.
 
 ## Other rules
 - Rank is by recording date alone, and within a day by which claim was listed first. What comes
@@ -78,6 +79,7 @@
   that's settled, the claims stand in recording order, nothing can be lifted and no list is saved.
 - A lift that would change nothing at any price is refused. An agreement that a later edit leaves
   with no effect is kept, and marked as not needed on the screen and in the list.
+- A refusal is shown until the next key, or until the mouse chooses something else.
 - Amounts are entered in dollars and whole cents, and aren't rounded. A claim or a limit is above
   zero. An amount with a comma can't begin with 0. Dates are written as 2019-03-28, and may be in
   the future.

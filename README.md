@@ -153,6 +153,7 @@ call.
   some payout when its turn comes.
 - That the screen, the list and the dialogs name just the overtaken agreements. They're compared
   with a model that tries every price.
+- That what the lift dialog says is true of Enter, whether keys or the mouse made the choice.
 - That the list and the dialogs add up the limits of just the needed agreements on one lift.
 - How contradictory agreements are grouped and worded.
 - That the rule for an agreement is the one that's meant. Rungs and payouts are compared with a

@@ -20,6 +20,7 @@ pub fn show(edit app: App) {
     false
   })
 
+  chosen = (app.rung, app.agreement, copy app.prompt)
   title_bar(app)
   if app.save_failure is some(why) { ui.text("Not saved: {why}", style: styles.bad) }
   if app.kept_copies.last() is some(name) {
@@ -44,6 +45,11 @@ pub fn show(edit app: App) {
   notice_line(app)
   key_help.show(app)
   dialogs.show(edit app)
+
+  // A refusal is about what was chosen and typed, which the mouse can change with no key.
+  if app.notice is some(:refused(_)) and chosen != (app.rung, app.agreement, app.prompt) {
+    app.notice = none
+  }
 }
 
 fn ladder_screen(edit app: App) {

@@ -83,6 +83,12 @@ test "a lift that would change nothing drafts nothing" {
   expect desk.app.closing.agreements.size == 1
 }
 
+test "a refusal to lift one rung isn't left standing when another is clicked" {
+  var desk = Desk.with_house()
+  expect desk.press("{home}l").contains("No other creditor is above")
+  expect not desk.point(:press(:left), "Ladder", "Roofer").contains("No other creditor is above")
+}
+
 test "a circle is named, and no payout is shown" {
   var desk = Desk.with_house()
   screen = desk.press("l\r{down}l\r")
