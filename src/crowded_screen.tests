@@ -1,5 +1,9 @@
 // What can still be read on a small screen, under long names and warnings.
 import ./desk { Desk, down, end, home, up }
+import ./money { Debt, Usd }
+import ./samples { closing_of, liens_of, with_interest }
+import ./sellers { SellerCount }
+import ./waterfall { Agreement, Lien, Name }
 
 const list_is_behind = "agreements.txt is out of date. Press s to replace it."
 
@@ -26,4 +30,109 @@ test "at 80 by 24 with four sellers, the selected agreement is shown whole" {
     "2 Acme Roofing and Siding Company gives up its place to up to $20,000.00",
     "County Water and Sewer District",
   ]
+}
+
+type Count = Int where 1 <= it <= 100
+type Spare = Int where 0 <= it <= 6
+
+// A name of `101 - short_of` characters, so that the small numbers which are drawn most often give
+// the longest names.
+data Shape { short_of: Count, word_size: Count, is_wide: Bool }
+
+// No character comes twice among the three creditors, so each can be looked for by itself.
+fn name_of(shape: Shape, who: Size) -> Name {
+  first = (if shape.is_wide { 0x4e00 } else { 0x100 }) + 100 * who
+  size = 101 - shape.short_of
+  var name = ""
+  for at in 0..size {
+    is_space = at % (shape.word_size + 1) == shape.word_size and at < size - 1
+    name.push_char(
+      if is_space { ' ' } else { Char.of(u32(first + at)) else panic("it's a letter") }
+    )
+  }
+
+  name
+}
+
+// A screen of 80 by 24 or a little more, and all that can take room on it.
+data Crowd {
+  names: [Shape; 3],
+  is_huge: Bool,
+  seller_count: SellerCount,
+  // Two of the warnings give the path of a file.
+  folder_depth: Count?,
+  is_calm: Bool,
+  spare: (Spare, Spare)?,
+}
+
+// Each claim is for this much, which sets how wide the figures are.
+fn Crowd.amount(self) -> Debt {
+  if @is_huge { 30_000_000_000_000_000 } else { 30_000 }
+}
+
+fn Desk.in_crowd(crowd: Crowd, agreements: [Agreement]) -> Desk {
+  var liens = liens_of([crowd.amount(), crowd.amount(), crowd.amount()])
+  for who, edit lien in liens {
+    lien.creditor = name_of(crowd.names[who], who)
+    if not crowd.is_calm { lien = with_interest(lien, 4.10, "2028-02-15") }
+  }
+
+  var desk = Desk()
+  desk.app.closing = closing_of(liens, agreements)
+  desk.app.closing.seller_count = crowd.seller_count
+  (columns, rows) = crowd.spare else (0, 0)
+  desk.session.resize((80 + columns, 24 + rows))
+  if crowd.is_calm { return desk }
+
+  folder = "closings/".repeat(crowd.folder_depth else 0)
+  desk.app.kept_copies = ["closing.other-1.json"]
+  desk.app.save_failure = "{folder}closing.json: the disk is full"
+  desk.app.list_warning =
+    "Can't tell whether the saved list is up to date: {folder}agreements.txt: permission denied"
+  desk
+}
+
+test "going down the agreements shows both creditors, the limit and the mark of each" (
+  crowd: Crowd,
+  is_contradicted: Bool,
+) {
+  limit = crowd.amount()
+  var agreements: List<Agreement> = [
+    Agreement { yielder: 1, lifted: 2, limit },
+    Agreement { yielder: 0, lifted: 1 },
+    Agreement { yielder: 0, lifted: 1 },
+  ]
+  var endings: List<Text> = [
+    "up to {money.dollars(limit)} overtaken",
+    "wholly",
+    "wholly not needed",
+  ]
+  if is_contradicted {
+    agreements[2] = Agreement { yielder: 2, lifted: 0 }
+    endings =
+      ["up to {money.dollars(limit)}", "wholly", "wholly"].map(text => "{text} contradicted")
+  }
+
+  var desk = Desk.in_crowd(crowd, agreements)
+  _ = desk.press("p45000\r")
+  _ = desk.press("\t{home}")
+  for at, agreement in agreements {
+    expect desk.app.agreement == at
+    rows = agreement_rows(desk.press(""))
+    expect rows.any(row => row.starts_with("{at + 1} ") and row.ends_with(endings[at]))
+
+    // Only the selected agreement is highlighted, and it takes far fewer than 40 lines.
+    var unread = Set<Char>()
+    for who in [agreement.yielder, agreement.lifted] {
+      unread.extend(desk.app.closing.name(who).replace(" ", "").char_list())
+    }
+
+    for _ in 0..40 {
+      if desk.app.agreement != at or (unread.is_empty() and at == agreements.size - 1) { break }
+      for char in desk.highlighted().chars { _ = unread.swap_remove(char) }
+      _ = desk.press(down)
+    }
+
+    expect unread.is_empty()
+  }
 }

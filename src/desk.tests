@@ -40,16 +40,18 @@ pub fn Desk.on_elm_street() -> Desk {
 // Returns the screen after these keys are typed, with one space between the words of each row.
 pub fn Desk.press(edit self, keys: Str) -> Text {
   @session.send_keys(keys)
-  @draw().lines().map(line => line.replace("│", " ").words().list().join(" ")).join("\n")
+  @draw().text().lines().map(line => line.replace("│", " ").words().list().join(" ")).join("\n")
 }
 
-fn Desk.draw(edit self) -> Text {
-  @session.render((edit provider) => with ui.View = edit provider { view.show(edit @app) }).text()
+fn Desk.draw(edit self) -> tui.Frame {
+  @session.render((edit provider) => with ui.View = edit provider { view.show(edit @app) })
 }
+
+pub fn Desk.highlighted(edit self) -> Text { ui.highlighted_text(@draw()) }
 
 // Uses the mouse on the first row that has `label`, from the row that has `heading` down.
 pub fn Desk.point(edit self, act: tui.MouseAction, heading: Str, label: Str) -> Text {
-  screen = @draw()
+  screen = @draw().text()
   lines = screen.lines()
   top = lines.find_where(line => line.contains(heading)) else panic("{heading} isn't shown")
   below = lines[top..].find_where(line => line.contains(label)) else panic("{label} isn't shown")
