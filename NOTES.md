@@ -85,6 +85,9 @@
   the future.
 - The screen lists up to five agreements at a time, and fewer if the ladder needs the room. If
   several sellers still leave it short, the ladder drops its dividing line, and then its heading.
+- While the agreements have the keys, their panel grows at the ladder's expense to show the selected
+  one whole. If that isn't enough, Up and Down go through its lines before they select another.
+- A warning that a long path would take past three lines loses its middle.
 - Undo goes back as far as the start of the sitting.
 - A folder can be open in one copy of the program at a time.
 - A closing.json that can't be read, which includes a named pipe or a link to a missing file, is

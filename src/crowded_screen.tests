@@ -136,3 +136,27 @@ test "going down the agreements shows both creditors, the limit and the mark of 
     expect unread.is_empty()
   }
 }
+
+// The longest and widest names, under the longest warnings.
+fn Crowd.worst() -> Crowd {
+  longest = Shape { short_of: 1, word_size: 100, is_wide: true }
+  names = [longest, longest, longest]
+  Crowd { names, is_huge: true, seller_count: 4, folder_depth: 100, is_calm: false, spare: none }
+}
+
+test "an agreement that's taller than the panel can grow scrolls both ways, and stays selected" {
+  both_ways = [Agreement { yielder: 0, lifted: 1 }, Agreement { yielder: 1, lifted: 0 }]
+  var desk = Desk.in_crowd(Crowd.worst(), both_ways)
+  first = desk.press("\t{end}")
+  expect first.contains("(↑↓ scroll this one)") and agreement_rows(first).size == 1
+  expect desk.press(down.repeat(3)) != first and desk.press(up.repeat(3)) == first
+  expect desk.app.agreement == 1
+  expect desk.press("{up}{down}{down}d").contains("Withdrew agreement 1")
+}
+
+test "a warning with a long path still gives its reason" {
+  var desk = Desk.in_crowd(Crowd.worst(), [])
+  screen = desk.press("").replace("\n", " ")
+  expect screen.contains("Not saved: closings/") and screen.contains("the disk is full")
+  expect screen.contains("Can't tell whether") and screen.contains("permission denied")
+}

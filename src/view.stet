@@ -1,5 +1,6 @@
 // What the screen shows, and what each key does.
 import extra/term_ui as ui
+import extra/tui { Style }
 import ./agreements_view
 import ./app { App }
 import ./comparison_view
@@ -11,6 +12,10 @@ import ./money
 import ./price_range { PriceRange }
 import ./styles
 import ./wording
+import ./wrapping
+
+// What the ladder keeps, however much the selected agreement needs.
+const one_rung_height = wrapping.border_rows + 1
 
 // This runs again after every key, so change the state only inside a handler.
 pub fn show(edit app: App) {
@@ -22,12 +27,12 @@ pub fn show(edit app: App) {
 
   chosen = (app.rung, app.agreement, copy app.prompt)
   title_bar(app)
-  if app.save_failure is some(why) { ui.text("Not saved: {why}", style: styles.bad) }
+  if app.save_failure is some(why) { file_warning("Not saved: {why}", styles.bad) }
   if app.kept_copies.last() is some(name) {
     ui.text("An outside edit to closing.json is kept in {name}.", style: styles.warning)
   }
 
-  if app.list_warning is some(warning) { ui.text(warning, style: styles.warning) }
+  if app.list_warning is some(warning) { file_warning(warning, styles.warning) }
   if wording.missing_date(app.closing) is some(warning) { ui.text(warning, style: styles.warning) }
   agreements_view.show_contradictions(app.closing)
   if app.range is some(range) {
@@ -52,11 +57,21 @@ pub fn show(edit app: App) {
   }
 }
 
+// A long path could crowd out the rest of the screen, so past three lines it loses its middle.
+fn file_warning(text: Str, style: Style) {
+  ui.with_size(height: :fit, (columns, _) => {
+    lines = wrapping.lines(text, columns)
+    if lines.size <= 3 { return ui.text(text, style: style) }
+    ui.label("{lines[0]}…", style: style)
+    for line in lines.last_items(2) { ui.label(line, style: style) }
+  })
+}
+
 fn ladder_screen(edit app: App) {
-  ui.with_size((_, rows) => {
+  ui.with_size((columns, rows) => {
     spare = rows - ladder_view.min_height(app.closing)
     ladder_view.show(edit app, lacking: agreements_view.min_height(app.closing) - spare)
-    agreements_view.show(edit app, room: spare)
+    agreements_view.show(edit app, columns, room: spare, max_height: rows - one_rung_height)
   })
 
   ui.autofocus("ladder")
