@@ -32,6 +32,48 @@ test "at 80 by 24 with four sellers, the selected agreement is shown whole" {
   ]
 }
 
+const wilmington =
+  "Wilmington Savings Fund Society, FSB, as Trustee for Residential Credit Opportunities Trust V-D"
+
+// Goes down the ladder from the top, and returns the first screen that has this text.
+fn Desk.go_down_to(edit self, text: Str) -> Text {
+  var screen = @press(home)
+  for _ in 0..@app.closing.costs.size + @app.closing.ladder().rungs.size {
+    if screen.contains(text) { return screen }
+    screen = @press(down)
+  }
+
+  panic("it never showed {text}, and ended at\n{screen}")
+}
+
+test "with four sellers, the money is seen to run out under a long name" {
+  var desk = Desk()
+  _ = desk.press("aFirst Bank\r250000\r2015-03-02\t41.10\r2028-02-15\r")
+  _ = desk.press("aCredit Union\r60000\r2018-09-14\t11.10\r2028-02-15\r")
+  _ = desk.press("a{wilmington}\r30000\r2023-06-30\t4.10\r2028-02-15\r")
+  _ = desk.press("p330000\r{up}l\rp320000\rn4\r")
+  desk.app.list_warning = list_is_behind
+  line = "The money runs out here, $20,000.00 short of that rung"
+  screen = desk.go_down_to(line).replace("┃", "").replace(" \n", "\n")
+  expect screen.contains(" Wilmington Savings Fund 2023-06-30 30,000.00 10,000.00")
+  expect screen.contains("Trust V-D\n── {line}")
+}
+
+test "with one seller and two agreements, the money is seen to run out under a long name" {
+  var desk = Desk()
+  _ = desk.press("aFirst National Bank mortgage\r250000\r2015-03-02\r")
+  _ = desk.press("aAcme Roofing and Siding Company\r60000\r2018-09-14\r")
+  _ = desk.press("aCounty Water and Sewer District\r5000\r2019-01-05\r")
+  _ = desk.press("a{wilmington}\r30000\r2023-06-30\t4.10\r2028-02-15\r")
+  _ = desk.press("p335000\r{up}{up}l\r{end}{up}l{up}\r")
+  expect desk.app.closing.agreements
+    == [Agreement { yielder: 0, lifted: 1 }, Agreement { yielder: 1, lifted: 2 }]
+  line = "The money runs out here, $10,000.00 short of that rung"
+  screen = desk.go_down_to(line).replace("┃", "").replace(" \n", "\n")
+  expect screen.contains(" Wilmington Savings Fund 2023-06-30 30,000.00 20,000.00")
+  expect screen.contains("Trust V-D\n── {line}")
+}
+
 type Count = Int where 1 <= it <= 100
 type Spare = Int where 0 <= it <= 6
 
