@@ -1,7 +1,7 @@
 // What can still be read on a small screen, under long names and warnings.
 import ./desk { Desk, down, end, home, up }
 import ./money { Debt, Usd }
-import ./samples { closing_of, liens_of, with_interest }
+import ./samples { closing_of, fixed_cost, liens_of, with_interest }
 import ./sellers { SellerCount }
 import ./waterfall { Agreement, Lien, Name }
 
@@ -81,7 +81,7 @@ type Spare = Int where 0 <= it <= 6
 // the longest names.
 data Shape { short_of: Count, word_size: Count, is_wide: Bool }
 
-// No character comes twice among the three creditors, so each can be looked for by itself.
+// No character comes twice among the creditors and a cost, so each can be looked for by itself.
 fn name_of(shape: Shape, who: Size) -> Name {
   first = (if shape.is_wide { 0x4e00 } else { 0x100 }) + 100 * who
   size = 101 - shape.short_of
@@ -179,6 +179,46 @@ test "going down the agreements shows both creditors, the limit and the mark of 
   }
 }
 
+// The price is in eighths of a claim, so it can end within a rung or between two. It's always
+// short of the three claims.
+type Eighths = Int where 0 <= it < 24
+
+fn check_where_it_runs_out(crowd: Crowd, eighths: Eighths, lifts: Spare, cost: Shape?) {
+  half = Debt(Usd.units(crowd.amount().units / 2))
+  agreements = List.filled_by(lifts, at => Agreement { yielder: at % 2, lifted: 2, limit: half })
+  var desk = Desk.in_crowd(crowd, agreements)
+  if cost is some(shape) {
+    desk.app.closing.add_cost(fixed_cost(name_of(shape, 3), half))
+  }
+
+  price = Usd.units(crowd.amount().units / 8 * eighths)
+  desk.app.closing.price = price
+
+  closing = copy desk.app.closing
+  owed = closing.costs.map(_ => half.units) + closing.ladder().rungs.map(rung => rung.amount.units)
+  var left = price.units, at = 0
+  while left >= owed[at] { (left, at) = (left - owed[at], at + 1) }
+  short = money.dollars(Usd.units(owed[at] - left))
+  _ = desk.go_down_to("The money runs out here{if left > 0 { ", {short} short of" } else { " ─" }}")
+
+  // The line's row and the total are shown with it, unless the figures leave no width for a name.
+  desk.app.rung = at
+  screen = desk.press("")
+  expect screen.contains("The money runs out here")
+  if not crowd.is_huge {
+    expect not desk.highlighted().is_blank() and screen.contains("\nTotal {money.figure(price)}\n")
+  }
+}
+
+test "going down the ladder shows where the money runs out" (
+  crowd: Crowd,
+  eighths: Eighths,
+  lifts: Spare,
+  cost: Shape?,
+) {
+  check_where_it_runs_out(crowd, eighths, lifts, cost)
+}
+
 // The longest and widest names, under the longest warnings.
 fn Crowd.worst() -> Crowd {
   longest = Shape { short_of: 1, word_size: 100, is_wide: true }
@@ -194,6 +234,11 @@ test "an agreement that's taller than the panel can grow scrolls both ways, and 
   expect desk.press(down.repeat(3)) != first and desk.press(up.repeat(3)) == first
   expect desk.app.agreement == 1
   expect desk.press("{up}{down}{down}d").contains("Withdrew agreement 1")
+}
+
+test "the money is seen to run out in the worst of crowds" {
+  crowd = Crowd { ..Crowd.worst(), is_huge: each(false, true) }
+  check_where_it_runs_out(crowd, each(0, 1, 12, 23), 6, crowd.names[0])
 }
 
 test "a warning with a long path still gives its reason" {
