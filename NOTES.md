@@ -84,7 +84,9 @@
   zero. An amount with a comma can't begin with 0. Dates are written as 2019-03-28, and may be in
   the future.
 - The screen lists up to five agreements at a time, and fewer if the ladder needs the room. If
-  several sellers still leave it short, the ladder drops its dividing line, and then its heading.
+  several sellers or a long name still leave it short, the ladder drops its dividing line, and then
+  its heading. Next it cuts short the name on the rung where the money runs out, and last the
+  summary below.
 - While the agreements have the keys, their panel grows at the ladder's expense to show the selected
   one whole. If that isn't enough, Up and Down go through its lines before they select another.
 - A warning that a long path would take past three lines loses its middle.

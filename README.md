@@ -8,7 +8,13 @@ runs out, and says who would have to sign for each change of rank.
 
 Each closing has a folder, which is the current one if you name none. Every change is saved there
 at once, in closing.json. The list of agreements is saved when you ask, and the screen says when
-that copy is out of date. The screen is best at 80 by 24 or larger.
+that copy is out of date.
+
+At 80 by 24 or larger, whatever warnings show, going down the ladder brings the line where the money
+runs out into view, and the selected agreement can be read whole, by scrolling with Up and Down if
+need be. That's tested for names of up to 100 characters. A name that's too tall for the ladder is
+cut short there, and amounts of trillions of dollars can leave it little or no width. A smaller
+screen may hide any of this.
 
 If closing.json is changed from outside while the closing is open, the next save first keeps that
 version as closing.other-1.json, or under the first free number, and says so. Nothing is merged. An
@@ -162,8 +168,9 @@ call.
 - That editing a claim or reopening the closing doesn't count its interest again, and what the
   screens and the list say of interest. Random sittings are compared with a model that works out
   costs and interest by hand.
-- That a closing with one seller is saved and listed as it was before there could be several, and
-  that four sellers fit on a crowded screen of 80 by 24 if the creditors' names are short.
+- That a closing with one seller is saved and listed as it was before there could be several.
+- That a crowded screen of 80 by 24 shows four sellers, where the money runs out and all of the
+  selected agreement.
 - The keys, reading what's typed, undo, and that no two claims or costs have one name.
 - Saving and loading, including after a kill or a power cut, on a full or failing disk and with a
   second copy running. That an outside edit is kept, and that a closing.json that can't be read is
@@ -179,6 +186,6 @@ call.
 | sellers | Each owner's share of the remainder |
 | closing, closing_file | One sale with the changes that it allows, and its JSON |
 | app, forms, money, price_range | The state of the interface, and reading what's typed |
-| view, *_view, dialogs, key_help, styles | The screens and keys |
+| view, *_view, dialogs, key_help, styles, wrapping | The screens and keys |
 | wording, agreement_list | Sentences about agreements, costs, interest and sellers, and the saved list |
 | main | The terminal and the files |

@@ -17,10 +17,6 @@ type Scroll { top: Size = 0 }
 
 Scroll is Bytes
 
-pub fn min_height(closing: Closing) -> Size {
-  if closing.agreements.is_empty() { 0 } else { border_rows + 1 }
-}
-
 // `room` is the height that the ladder can spare, though one row is shown even if there's none.
 // While the panel has the keys, it grows up to `max_height` to show the selected agreement whole.
 pub fn show(edit app: App, columns: Size, room: Int, max_height: Int) {
@@ -29,9 +25,9 @@ pub fn show(edit app: App, columns: Size, room: Int, max_height: Int) {
   if count == 0 { return }
 
   (found, standings) = (closing.contradictions(), closing.standings())
-  selected = app.agreement
+  selected = min(app.agreement, count - 1)  // The last one may just have been withdrawn.
   has_focus = ui.has_focus("agreements")
-  lines = if has_focus and selected < count {
+  lines = if has_focus {
     wrapped_parties(closing, selected, labels(closing, selected, found, standings), columns)
   } else {
     []

@@ -9,8 +9,11 @@ import ./money { Amount }
 import ./styles
 import ./waterfall { Lien, Payouts }
 import ./wording
+import ./wrapping
 
 const bar_width = 10
+const date_width = 10
+const gap = 2
 
 // A narrower screen leaves out the dates and the bars, to keep the figures whole.
 const wide_columns = 72
@@ -27,86 +30,149 @@ data Line {
   bar: Text = "",
 }
 
+const heading = Line {
+  rank: "#",
+  creditor: "Creditor",
+  recorded: "Recorded",
+  owed: "Owed",
+  paid: "Paid",
+}
+
 // What one row is owed and paid at the expected price.
 data Share { owed: Amount, paid: Amount }
 
-// Enough for a few rungs and all that's around them. A contradiction leaves out the totals and the
-// summary.
-pub fn min_height(closing: Closing) -> Size {
-  if closing.contradictions().is_empty() { 12 + closing.seller_count } else { 8 }
+// What the ladder has to show. It's worked out before it's drawn, since the agreements get only the
+// room that it leaves.
+pub type Plan {
+  liens: List<Lien>,
+  rungs: List<Rung>,
+  payouts: Payouts?,
+  shares: List<Share>,
+  layout: Layout,
+  // The heights are in lines, inside the panel's border.
+  usual_height: Size,
+  totals_height: Size,
+  selected_height: Size = 0,
+  details_height: Size = 0,
+  details: List<Text> = [],
 }
 
-// `lacking` is how far the screen falls short of `min_height`. To make up for the rows of further
-// sellers, the separator then gives way, and next the heading.
-pub fn show(edit app: App, lacking: Int) {
-  rows_to_free = min(lacking, app.closing.seller_count - 1)
+pub fn Plan.new(app: App, columns: Size) -> Plan {
+  closing = app.closing
+  (liens, rungs) = (closing.liens_at_closing(), closing.ladder().rungs)
+  payouts = closing.expected_payouts()
+  largest = max(
+    max(liens.map(lien => lien.amount).max() else 0, closing.price else 0),
+    closing.costs.filter_map(cost => known_amount(cost, closing.price)).max() else 0,
+  )
+  width = columns - wrapping.border_columns
+  var plan = Plan {
+    liens,
+    rungs,
+    payouts,
+    shares: if payouts is some(paid) { shares_of(closing.costs, rungs, paid) } else { [] },
+    layout: Layout {
+      rank: "{rungs.size}".size,
+      figure: money.figure(largest).size,
+      is_wide: width >= wide_columns,
+    },
+    // Enough for a few rungs and all that's around them. A contradiction leaves out the totals and
+    // the summary.
+    usual_height: if closing.contradictions().is_empty() { 10 + closing.seller_count } else { 6 },
+    totals_height: if payouts is some(paid) { paid.sellers.size + 1 } else { 0 },
+  }
+
+  count = closing.costs.size + rungs.size
+  if count == 0 { return plan }
+
+  // The last row may just have been deleted.
+  selected = min(app.rung, count - 1)
+  name = wrapping.lines(plan.line(closing, selected).creditor, plan.layout.name_width(width))
+  plan.selected_height = name.size + (if plan.first_short() == some(selected) { 1 } else { 0 })
+  plan.details = if selected < closing.costs.size {
+    [cost_summary(closing.costs[selected])]
+  } else {
+    claim_details(closing, rungs[selected - closing.costs.size].who)
+  }
+
+  plan.details_height = plan.details.sum(detail => wrapping.lines(detail, width).size)
+  plan
+}
+
+fn Plan.first_short(self) -> Size? { @shares.find_where(share => share.paid < share.owed) }
+
+fn Plan.line(self, closing: Closing, at: Size) -> Line {
+  if at < closing.costs.size { return cost_line(closing.costs[at], closing.price) }
+  rung = @rungs[at - closing.costs.size]
+  rung_line(at - closing.costs.size, rung, @liens[rung.who])
+}
+
+// The height at which the selected row is whole, with the heading, the separator and all below it.
+fn Plan.whole_height(self) -> Size { 2 + @selected_height + @totals_height + @details_height }
+
+pub fn Plan.min_height(self) -> Size { wrapping.border_rows + max(@usual_height, @whole_height()) }
+
+pub fn show(edit app: App, plan: Plan) {
   ui.panel("Ladder", height: :fill, padding: (1, 0), () => {
     if app.closing.liens.is_empty() {
       ui.text("No claims yet. Press a to add one, and p to enter the expected price.")
     }
 
-    ui.with_size((columns, _) => rungs(edit app, columns, has_heading: rows_to_free < 2))
+    ui.with_size((_, height) => contents(edit app, plan, height))
     if app.closing.costs.is_empty() and app.closing.liens.is_empty() { return }
-    details = details_of_selected(app)
-    if not details.is_empty() and rows_to_free < 1 { ui.separator() }
-    for detail in details { ui.text(detail) }
-
     if ui.is_pressed(:char('l')) { app.start_lifting() }
     if ui.is_pressed(:char('e')) or ui.is_pressed(:enter) { app.start_correcting() }
     if ui.is_pressed(:char('d')) { app.remove_selected() }
   })
 }
 
-fn rungs(edit app: App, columns: Size, has_heading: Bool) {
-  listed = app.closing.costs
-  liens = app.closing.liens_at_closing()
-  price = app.closing.price
-  all = app.closing.ladder().rungs
-  payouts = app.closing.expected_payouts()
-  largest = max(
-    max(liens.map(lien => lien.amount).max() else 0, price else 0),
-    listed.filter_map(cost => known_amount(cost, price)).max() else 0,
-  )
-  layout = Layout {
-    rank: "{all.size}".size,
-    figure: money.figure(largest).size,
-    is_wide: columns >= wide_columns,
+// To make up for further sellers or a tall selected row, the separator gives way, and next the
+// heading. The details are cut only to leave two lines for that row, which are enough for its
+// figures and the line where the money runs out.
+fn contents(edit app: App, plan: Plan, height: Size) {
+  for_sellers = min(plan.usual_height - height, app.closing.seller_count - 1)
+  rows_to_free = max(for_sellers, plan.whole_height() - height)
+  var room = height - plan.totals_height
+  if plan.selected_height > 0 and rows_to_free < 2 {
+    fixed_row(heading, plan.layout, styles.dim)
+    room -= 1
   }
 
-  shares = if payouts is some(paid) { shares_of(listed, all, paid) } else { [] }
-  first_short = shares.find_where(share => share.paid < share.owed)
-  heading = Line {
-    rank: "#",
-    creditor: "Creditor",
-    recorded: "Recorded",
-    owed: "Owed",
-    paid: "Paid",
-  }
+  has_separator = not plan.details.is_empty() and rows_to_free < 1
+  if has_separator { room -= 1 }
+  details_height = (room - min(plan.selected_height, 2)).clamp(0, plan.details_height)
+  rungs(edit app, plan, room - details_height)
+  if plan.payouts is some(paid) { totals(paid, plan.layout) }
+  if has_separator { ui.separator() }
+  ui.column(height: :fixed(details_height), () => {
+    for detail in plan.details { ui.text(detail) }
+  })
+}
 
-  count = listed.size + all.size
-  if count > 0 and has_heading { fixed_row(heading, layout, styles.dim) }
+fn rungs(edit app: App, plan: Plan, height: Int) {
+  (layout, first_short) = (plan.layout, plan.first_short())
   selected = app.rung
   has_focus = ui.has_focus("ladder")
-  app.rung = ui.list("ladder", count, selected, at => {
-    line = if at < listed.size {
-      cost_line(listed[at], price)
-    } else {
-      rung = all[at - listed.size]
-      rung_line(at - listed.size, rung, liens[rung.who])
+  app.rung = ui.list("ladder", app.closing.costs.size + plan.rungs.size, selected, at => {
+    line = plan.line(app.closing, at)
+    name_style = styles.highlight(has_focus and at == selected)
+    Share { owed, paid } =
+      plan.shares.get(at) else return row(line, layout, name_style, styles.plain)
+    filled = Line { ..line, paid: money.figure(paid), bar: bar(paid, owed) }
+    if first_short != some(at) {
+      return row(filled, layout, name_style, styles.paid(paid, owed))
     }
 
-    name_style = styles.highlight(has_focus and at == selected)
-    Share { owed, paid } = shares.get(at) else return row(line, layout, name_style, styles.plain)
-    is_first_short = first_short == some(at)
-    if is_first_short and paid == 0 { dry_line("The money runs out here") }
-    filled = Line { ..line, paid: money.figure(paid), bar: bar(paid, owed) }
-    row(filled, layout, name_style, styles.paid(paid, owed))
-    if is_first_short and paid > 0 {
+    // A list can't scroll within an item, so the name is cut short where it would hide the line.
+    if paid == 0 { dry_line("The money runs out here") }
+    ui.column(height: :at_most(max(height - 1, 1)), () => {
+      row(filled, layout, name_style, styles.paid(paid, owed))
+    })
+
+    if paid > 0 {
       dry_line("The money runs out here, {money.dollars(owed - paid)} short of that rung")
     }
   })
-
-  if payouts is some(paid) { totals(paid, layout) }
 }
 
 fn shares_of(listed: [Cost], rungs: [Rung], payouts: Payouts) -> List<Share> {
@@ -122,11 +188,7 @@ fn known_amount(cost: Cost, price: Amount?) -> Amount? {
   if cost.charge is :fixed(amount) { amount } else { cost.amount_at(try price) }
 }
 
-fn details_of_selected(app: App) -> List<Text> {
-  closing = app.closing
-  if app.selected_cost() is some(at) { return [cost_summary(closing.costs[at])] }
-
-  who = app.selected_creditor() else return []
+fn claim_details(closing: Closing, who: Size) -> List<Text> {
   var details = List<Text>()
   if closing.contradictions().is_empty() { details.push(summary(closing, who)) }
   if wording.with_interest(closing, who) is some(parts) { details.push("Owed {parts}.") }
@@ -221,12 +283,18 @@ fn fixed_row(line: Line, layout: Layout, style: Style) {
   })
 }
 
+// What `row` leaves for the name, in a list that's this wide.
+fn Layout.name_width(self, width: Int) -> Int {
+  if_wide = if @is_wide { date_width + bar_width + 2 * gap } else { 0 }
+  width - wrapping.scrollbar_columns - (@rank + 2 * @figure + 3 * gap + if_wide)
+}
+
 fn row(line: Line, layout: Layout, name_style: Style, paid_style: Style) {
-  ui.row(gap: 2, () => {
+  ui.row(gap: gap, () => {
     ui.label(line.rank, style: styles.dim, align: :right, width: :fixed(layout.rank))
     ui.text(line.creditor, style: name_style, width: :fill)
     if layout.is_wide {
-      ui.label(line.recorded, style: styles.dim, width: :fixed(10))
+      ui.label(line.recorded, style: styles.dim, width: :fixed(date_width))
     }
 
     ui.label(line.owed, align: :right, width: :fixed(layout.figure))

@@ -15,7 +15,7 @@ import ./wording
 import ./wrapping
 
 // What the ladder keeps, however much the selected agreement needs.
-const one_rung_height = wrapping.border_rows + 1
+const least_ladder_height = wrapping.border_rows + 1
 
 // This runs again after every key, so change the state only inside a handler.
 pub fn show(edit app: App) {
@@ -69,9 +69,10 @@ fn file_warning(text: Str, style: Style) {
 
 fn ladder_screen(edit app: App) {
   ui.with_size((columns, rows) => {
-    spare = rows - ladder_view.min_height(app.closing)
-    ladder_view.show(edit app, lacking: agreements_view.min_height(app.closing) - spare)
-    agreements_view.show(edit app, columns, room: spare, max_height: rows - one_rung_height)
+    plan = ladder_view.Plan(app, columns)
+    ladder_view.show(edit app, plan)
+    spare = rows - plan.min_height()
+    agreements_view.show(edit app, columns, room: spare, max_height: rows - least_ladder_height)
   })
 
   ui.autofocus("ladder")
