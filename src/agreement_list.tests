@@ -1,3 +1,4 @@
+import ./desk { Desk, clear, home }
 import ./samples {
   Few, Lift, at_every_price, closing_of, consistent_agreements_of, liens_of, small_liens,
 }
@@ -85,4 +86,33 @@ test "each signature that's asked for changes a payout, and no other is needed" 
   }
 
   expect at_every_price(liens, signed) == at_every_price(liens, drafted)
+}
+
+const how_entered = "This order comes from how the claims were entered, so check it."
+
+test "the list tells of a tie, in the order that a mended date has left it" {
+  var desk = Desk()
+  _ = desk.press("aFirst\r100\r2020-01-01\raSecond\r100\r2020-01-01\r")
+  expect desk.list() == """
+    AGREEMENTS NEEDED
+
+    None. The claims are paid in recording order.
+
+    TIES IN RECORDING DATE
+
+    Recorded on 2020-01-01: First, then Second.
+    {how_entered}
+
+    """
+
+  _ = desk.press("p100\r")
+  expect desk.list().contains("2020-01-01: First, then Second.\n{how_entered}\n\nPAYOUTS AT")
+  expect desk.list().contains("\nFirst               100.00     100.00     100.00\n")
+
+  _ = desk.press("{home}e\r\r{clear}2020-01-02\r")
+  expect not desk.list().contains("TIES") and not desk.list().contains("entered")
+
+  _ = desk.press("e\r\r{clear}2020-01-01\r")
+  expect desk.list().contains("2020-01-01: Second, then First.\n{how_entered}\n")
+  expect desk.list().contains("\nSecond              100.00     100.00     100.00\n")
 }
