@@ -1,6 +1,7 @@
 import ./desk { Desk, clear, home }
+import ./money { Debt }
 import ./samples {
-  Few, Lift, at_every_price, closing_of, consistent_agreements_of, liens_of, small_liens,
+  Few, Lift, at_every_price, closing_of, consistent_agreements_of, date, liens_of, small_liens,
 }
 
 test "the list says who signs what, and what everyone is then paid" {
@@ -115,4 +116,31 @@ test "the list tells of a tie, in the order that a mended date has left it" {
   _ = desk.press("e\r\r{clear}2020-01-01\r")
   expect desk.list().contains("2020-01-01: Second, then First.\n{how_entered}\n")
   expect desk.list().contains("\nSecond              100.00     100.00     100.00\n")
+}
+
+type Day = Int where 1 <= it <= 4
+
+test "the list names the claims of each shared date as they were entered, and no others" (
+  days: [Day; 6],
+  count: Few,
+  lifts: List<Lift>,
+  price: Amount?,
+) {
+  var entered = liens_of(List<Debt>.filled(min(count, days.size), 100))
+  for at, edit lien in entered { lien.recorded = date("2020-01-0{days[at]}") }
+  var closing = closing_of(entered, consistent_agreements_of(lifts, entered))
+  closing.price = price
+
+  var expected = List<Text>()
+  for day in 1..=4 {
+    names = entered.filter(lien => lien.recorded.day == day).map(lien => Text(lien.creditor))
+    if names.size > 1 {
+      expected.push("Recorded on 2020-01-0{day}: {names.join(", then ")}.\n{how_entered}")
+    }
+  }
+
+  list = write(closing)
+  told = list.split_text("\n\n").map(part => Text(part.trim()))
+  expect told.filter(part => part.contains("entered")) == expected
+  expect list.contains("TIES") == (expected.size > 0)
 }
