@@ -22,7 +22,8 @@
 10. Interest is counted once: however often the date is changed, a claim edited or the closing
     reopened, the same entries give the same figures.
 11. The number of sellers never changes what a cost or a creditor receives, or who has to sign.
-12. A closing with one seller is paid, saved and listed exactly as before there could be several.
+12. A closing with one seller is paid, saved and listed exactly as before there could be several,
+    except that its list tells of any claims that share a date.
 13. Saving the list never loses the closing, or anything written into agreements.txt by hand.
 14. What a dialog says before Enter is true of what Enter then does.
 

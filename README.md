@@ -59,6 +59,10 @@ above Alder, Birch can be paid while Cedar is still short. The first agreement i
 "overtaken" on the screen and in the list, and the dialog says so before Enter. If a creditor is
 asked to sign for the same limit twice, the dialog and the list say what those add up to.
 
+Claims with one recording date rank in the order that they were entered, and a claim whose date is
+corrected goes last on its new day. So for each date that claims share, the saved list names them in
+their order by record, and tells the reader to check it.
+
 ## Costs and interest
 Costs are paid before any claim, in the order entered, and a percentage is worked out afresh at each
 price. A claim with a daily sum grows from its good-through date to the closing date. Add Commission
@@ -164,11 +168,13 @@ call.
 - How contradictory agreements are grouped and worded.
 - That the rule for an agreement is the one that's meant. Rungs and payouts are compared with a
   model that moves single cents.
+- That the list tells of each date that claims share, and of no other.
 - That the screen says when the saved list is out of date.
 - That editing a claim or reopening the closing doesn't count its interest again, and what the
   screens and the list say of interest. Random sittings are compared with a model that works out
   costs and interest by hand.
-- That a closing with one seller is saved and listed as it was before there could be several.
+- That a closing with one seller and no shared date is saved and listed as it was before there could
+  be several.
 - That a crowded screen of 80 by 24 shows four sellers, where the money runs out and all of the
   selected agreement.
 - The keys, reading what's typed, undo, and that no two claims or costs have one name.

@@ -43,6 +43,11 @@ pub fn write(closing: Closing) -> Text {
   }
 
   if not idle.is_empty() { sections.append(["DRAFTED BUT NOT NEEDED\n", idle.join("")]) }
+  tied = ties(closing)
+  if not tied.is_empty() {
+    sections.append(["TIES IN RECORDING DATE\n", tied.join("\n")])
+  }
+
   growing = interest_lines(closing)
   if not growing.is_empty() { sections.append(["INTEREST\n", growing]) }
   if closing.price is some(price) {
@@ -65,6 +70,19 @@ fn entry(closing: Closing, agreement: Agreement) -> Text {
 fn described(closing: Closing, who: Size) -> Text {
   lien = closing.liens[who]
   "{lien.creditor} ({money.dollars(closing.owed(who))}, recorded {lien.recorded})"
+}
+
+// A paragraph for each date that claims share. They're kept in order of date, and then of entry.
+fn ties(closing: Closing) -> List<Text> {
+  var paragraphs = List<Text>()
+  for day in closing.liens.chunks_by(lien => lien.recorded) {
+    if day.size < 2 { continue }
+    names = day.map(lien => Text(lien.creditor)).join(", then ")
+    advice = "This order comes from how the claims were entered, so check it."
+    paragraphs.push("Recorded on {day[0].recorded}: {names}.\n{advice}\n")
+  }
+
+  paragraphs
 }
 
 fn interest_lines(closing: Closing) -> Text {

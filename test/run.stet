@@ -72,6 +72,20 @@ fn one_house() {
   expect_in_list("Credit Union         60,000.00   30,000.00   30,000.00")
 }
 
+// A note in the list is kept, and a list that's linked to the closing is refused.
+fn a_note_and_a_link() {
+  noted = io.read_text("agreements.txt") + "Call the bank by Friday.\n"
+  io.save("agreements.txt", noted)
+  sit([Step { keys: "s", shows: "agreements.other-1.txt" }])
+  if io.read_text("agreements.other-1.txt") != noted { panic("the note wasn't kept") }
+
+  io.remove("agreements.txt")
+  file_details.make_symlink("closing.json", "agreements.txt")
+  sit([Step { keys: "s", shows: "would write over the closing" }])
+  sit([Step { keys: "", shows: "Roofer: $30,000.00 of $30,000.00" }])
+  io.remove("agreements.txt")
+}
+
 // The largest price, which leaves three cents over among four sellers.
 fn four_sellers() {
   io.remove("closing.json")
@@ -106,6 +120,8 @@ fn a_thousand_claims() {
   save_a_thousand_claims(999)
   sit([Step { keys: "c", shows: "340,000.00" }, Step { keys: "s", shows: "Saved the list" }])
   expect_in_list("999. To be signed by L998")
+  expect_in_list("Recorded on 2020-01-01: L0, then L1, then L2,")
+  expect_in_list("then L998, then L999.\n")
   expect_in_list("Overtaken: L997 can be paid while L998 is still short.")
 }
 
@@ -153,6 +169,7 @@ fn a_named_pipe() {
 fn main() {
   a_named_pipe()
   one_house()
+  a_note_and_a_link()
   four_sellers()
   a_thousand_claims()
   a_thousand_costs_and_interest()
