@@ -1,5 +1,5 @@
 // The list of agreements, and the contradictions among them.
-import bytes { Bytes, encode_to, try_decode }
+import bytes { encode_to, try_decode }
 import extra/term_ui as ui
 import extra/tui { Run }
 import ./app { App }
@@ -11,11 +11,6 @@ import ./wrapping { border_rows }
 
 const max_rows = 5
 const gap = 2
-
-// The first line in view of an agreement that's taller than the panel.
-type Scroll { top: Size = 0 }
-
-Scroll is Bytes
 
 // `room` is the height that the ladder can spare, though one row is shown even if there's none.
 // While the panel has the keys, it grows up to `max_height` to show the selected agreement whole.
@@ -85,13 +80,13 @@ fn wrapped_parties(closing: Closing, at: Size, beside: [Run], columns: Size) -> 
 // A list can't scroll within an item, so Up and Down go through these lines before they reach it.
 fn scrolled(lines: [Text], rows: Size) {
   name = lines.join(" ")
-  ui.with_state("scroll", name, Scroll {}, try_decode<Scroll>, encode_to<Scroll>, (edit scroll) => {
+  ui.with_state("scroll", name, 0, try_decode<Int>, encode_to<Int>, (edit first_line) => {
     last = lines.size - rows
-    top = min(scroll.top, last)
+    top = min(first_line, last)
     ui.intercept_keys(event => {
       match event {
-        :key(:up, :plain) if top > 0 => scroll.top = top - 1
-        :key(:down, :plain) if top < last => scroll.top = top + 1
+        :key(:up, :plain) if top > 0 => first_line = top - 1
+        :key(:down, :plain) if top < last => first_line = top + 1
         else => return false
       }
 
