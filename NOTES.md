@@ -1,11 +1,7 @@
 # Notes
 
 ## Open questions about the spec
-- Who gets the odd cents when the remainder doesn't divide evenly among the sellers? The ticket gives
-  each "the remainder divided by their number, to the nearest cent", but those checks wouldn't add
-  up: $100.00 among three would pay out $99.99, and $0.01 between two would pay out $0.02. Rule 1
-  outranks that, so for now the first sellers get a cent more than the rest, as in $33.34, $33.33
-  and $33.33. A remainder that divides evenly is paid just as the ticket says.
+None.
 
 ## Rules that must always hold
 1. The costs paid, the payouts and the sellers' shares of the remainder add up to the price, to the
@@ -48,7 +44,8 @@
   that or a rule about costs is refused, and a closing.json that does can't be read.
 - A closing has 1 to 4 sellers, who own equal parts, and a new one has one. Any other number is
   refused, and a closing.json with one can't be read. With two or more, each has a row, such as
-  "Seller 1 of 2", wherever the remainder would be shown, even if they get nothing.
+  "Seller 1 of 2", wherever the remainder would be shown, even if they get nothing. The odd cents go
+  to the first sellers, one each.
 - Costs, the closing date and the number of sellers can be changed whatever agreements stand. `t`
   and `n` start empty, as `p` does.
 - In a claim's form, Enter on the recording date accepts the claim. Tab or Down goes on to the two
