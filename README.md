@@ -1,48 +1,27 @@
 # Who Gets Paid First
-A full-screen terminal program for a closing officer. It pours a sale price down the costs of the
-sale and the claims against a house, with their interest to closing day. It shows where the money
-runs out, and says who would have to sign for each change of rank.
+This is a full-screen terminal program for a closing officer who has to pay out the sale of a house.
+You list the claims against the house and enter the price. The program shows who gets paid and where
+the money runs out. If a claim is to be paid ahead of its turn, it says which creditor has to agree,
+and saves the list of agreements to be signed.
+
+Claims are paid in the order that they were recorded. The screen shows that order as a *ladder*, and
+pours the price down it. A *rung* is one step of the ladder. It's a whole claim, or a part of one
+that an agreement has split.
+
+## From an empty folder to the list of agreements
+Build the program, and start it with the name of a folder for this closing. It makes the folder if
+there's none, and uses the current one if you name none.
 
     stet build
     tmp/main 12-elm-street
 
-Each closing has a folder, which is the current one if you name none. Every change is saved there
-at once, in closing.json. The list of agreements is saved when you ask, and the screen says when
-that copy is out of date.
+1. Press `a` to add a claim. Type `First Bank`, `250000` and `2015-03-02`, with Enter after each.
+2. Press `a`, and enter `Credit Union`, `60000` and `2018-09-14` in the same way.
+3. Press `a`, and enter `Roofer`, `30000` and `2023-06-30`.
+4. Press `p`, type `280000` and press Enter. At that price, the money runs out before Roofer.
+5. Roofer is still selected. Press `l` to lift it, Up to choose First Bank, and Enter.
 
-At 80 by 24 or larger, whatever warnings show, going down the ladder brings the line where the money
-runs out into view, and the selected agreement can be read whole, by scrolling with Up and Down if
-need be. That's tested for names of up to 100 characters. A name that's too tall for the ladder is
-cut short there, and amounts of trillions of dollars can leave it little or no width. A smaller
-screen may hide any of this.
-
-If closing.json is changed from outside while the closing is open, the next save first keeps that
-version as closing.other-1.json, or under the first free number, and says so. Nothing is merged. An
-edit made in the very instant of a save can be missed.
-
-Before `s` replaces agreements.txt, it keeps that file as agreements.other-1.txt, or under the first
-free number, and names the copy. No copy is kept of a file that's exactly what this sitting last
-saved, the list of the closing as it was opened, or the new list. So a stale list from an earlier
-sitting is kept even if nobody touched it. `s` is refused if the copy can't be made, or if
-agreements.txt and closing.json are linked.
-
-| Key | What it does |
-|-|-|
-| `a` | Add a claim. If it has interest, Tab goes on to its daily sum and good-through date |
-| `o` | Add a cost, as an amount or a percentage of the price, such as 2.5% |
-| `e`, `d` | Edit or delete the selected claim or cost. Ctrl-U empties a field |
-| `p`, `t` | Enter the expected price, and the closing date. An empty answer clears the date |
-| `n` | Enter the number of sellers, from 1 to 4 |
-| `l` | Lift the selected claim above another, wholly or up to a limit, which drafts an agreement |
-| Tab | Go to the agreements, where `e` changes a limit and `d` withdraws one |
-| `c` | Compare payouts across prices. Left and Right slide the range, and `r` sets it |
-| `s` | Save the list of agreements needed, as it now stands, in agreements.txt |
-| `u`, `q` | Undo, and quit |
-
-## An example
-Add First Bank for 250000 on 2015-03-02, Credit Union for 60000 on 2018-09-14 and Roofer for 30000
-on 2023-06-30, and set the price to 280000. Then press `l`, Up and Enter, to lift Roofer above First
-Bank:
+The ladder now reads:
 
     #  Creditor                  Recorded          Owed        Paid
     1  Roofer                    2023-06-30   30,000.00   30,000.00  ██████████
@@ -51,22 +30,65 @@ Bank:
     ── The money runs out here, $30,000.00 short of that rung ─────────────────
     4  rest of First Bank        2015-03-02   30,000.00        0.00  ░░░░░░░░░░
 
-Only First Bank has to sign. The two trade places between themselves, so Credit Union still has
-$250,000 ahead of it, and gets what it got before. NOTES.md has the finer rules.
+Only First Bank has to sign. It trades places with Roofer, so Credit Union still has $250,000 ahead
+of it, and gets what it got before.
 
-A later agreement can undo an earlier one. If Birch gives up its place to Cedar and is then lifted
-above Alder, Birch can be paid while Cedar is still short. The first agreement is then marked
-"overtaken" on the screen and in the list, and the dialog says so before Enter. If a creditor is
-asked to sign for the same limit twice, the dialog and the list say what those add up to.
+Press `s` to save the list, and `q` to quit. The file 12-elm-street/agreements.txt now holds:
 
-Claims with one recording date rank in the order that they were entered, and a claim whose date is
-corrected goes last on its new day. So for each date that claims share, the saved list names them in
-their order by record, and tells the reader to check it.
+    AGREEMENTS NEEDED
 
-## Costs and interest
+    They take effect in this order.
+
+    1. To be signed by First Bank
+       First Bank ($250,000.00, recorded 2015-03-02)
+       gives up its place, wholly, to
+       Roofer ($30,000.00, recorded 2023-06-30).
+
+    PAYOUTS AT $280,000.00
+
+    Creditor                  Owed   By record   As agreed
+    First Bank          250,000.00  250,000.00  220,000.00
+    Credit Union         60,000.00   30,000.00   30,000.00
+    Roofer               30,000.00        0.00   30,000.00
+    Seller's remainder                    0.00        0.00
+    Total                           280,000.00  280,000.00
+
+Every change is saved at once in closing.json, in the same folder, so the same command opens the
+closing again. One run of the program, from starting it to quitting, is called a *sitting*.
+
+## The keys
+| Key | What it does |
+|-|-|
+| Up, Down | Select a row of the ladder, or an agreement. |
+| `a` | Add a claim. If it has interest, press Tab or Down instead of Enter after its recording date. |
+| `o` | Add a cost, as an amount or as a percentage of the price, such as 2.5%. |
+| `e` or Enter | Edit the selected claim or cost. Ctrl-U empties a field, and Esc cancels. |
+| `d` | Delete the selected claim or cost. |
+| `p` | Enter the expected price. |
+| `t` | Enter the closing date. An empty answer clears it. |
+| `n` | Enter the number of sellers, from 1 to 4. |
+| `l` | Lift the selected claim above another, wholly or up to a limit, which drafts an agreement. |
+| Tab | Go to the agreements or back. There, `e` or Enter changes a limit and `d` withdraws one. |
+| `c` | Compare payouts across prices. Left and Right slide the range, and `r` sets it. |
+| `s` | Save the list of agreements needed, as it now stands, in agreements.txt. |
+| `u` | Undo a change, as far back as the start of the sitting. |
+| `q` | Quit. |
+
+## The finer points
+NOTES.md has the rules that must always hold, and the small ones that aren't given here.
+
+### Costs and interest
 Costs are paid before any claim, in the order entered, and a percentage is worked out afresh at each
-price. A claim with a daily sum grows from its good-through date to the closing date. Add Commission
-for 6%, give First Bank 41.10 a day good through 2028-02-15, and close on 2028-03-16:
+price. Claims rank by date alone, so enter what comes first by law, such as property tax, as a cost.
+A claim with a daily sum grows from its good-through date to the closing date. To try both, open the
+example again:
+
+1. Press `o`, and enter `Commission` and `6%`.
+2. Press Down twice to select First Bank, and `e` to edit it. Press Tab three times, and enter
+   `41.10` and `2028-02-15`.
+3. Press `t`, and enter `2028-03-16`.
+
+The ladder now reads:
 
     #  Creditor                  Recorded          Owed        Paid
        Commission (cost, 6%)                  16,800.00   16,800.00  ██████████
@@ -77,19 +99,66 @@ for 6%, give First Bank 41.10 a day good through 2028-02-15, and close on 2028-0
     4  rest of First Bank        2015-03-02   30,000.00        0.00  ░░░░░░░░░░
 
 First Bank is now owed $250,000.00 and 30 days at $41.10, or $1,233.00. With no closing date nothing
-accrues, and the screen and the list say so.
+accrues, and the ladder, the comparison and the list say so.
 
-## Several sellers
-Up to four sellers own equal parts of the remainder, and each has a row on the ladder, in the
-comparison and in the list. Cents that don't divide evenly go to the first sellers, one each, so
-that the checks add up to the price. Set the price above to 400000, press `n` and answer 4, and each
-gets $8,691.75. At a cent more:
+### Several sellers
+A new closing has one seller, who gets the remainder that the costs and the claims leave. Up to four
+can own equal parts of it, and each has a row on the ladder, in the comparison and in the list.
+Cents that don't divide evenly go to the first sellers, one each, so that the checks add up to the
+price. To go on with the example, press `p` and enter `400000.01`, and press `n` and enter `4`:
 
        Seller 1 of 4                                       8,691.76
        Seller 2 of 4                                       8,691.75
        Seller 3 of 4                                       8,691.75
        Seller 4 of 4                                       8,691.75
        Total                                             400,000.01
+
+### Agreements
+A limit of $30,000 means that the first $30,000 of the lifted claim goes ahead of the creditor who
+signs. It isn't a further $30,000 on top of what that claim receives anyway. If two or more needed
+agreements put a limit on the same lift, their dialogs and the list say what those add up to.
+
+An agreement is *needed* if it changes a payout at some price when its turn comes. So the list can
+ask for a signature that later agreements could spare. The program doesn't choose who signs.
+
+A later agreement can undo an earlier one. If Birch gives up its place to Cedar and is then lifted
+above Alder, Birch can be paid while Cedar is still short of what the first agreement covers, which
+is its whole claim, or the limit if that's smaller. That agreement is then marked *overtaken* on the
+screen and in the list. The dialog for a lift or a limit names each one that Enter would newly mark.
+
+Agreements *contradict* each other if who yields to whom goes in a circle, or if they put different
+limits on the same lift. The screen names them, and shows no payouts until that's settled.
+
+### Claims that share a date
+Claims with one recording date rank in the order that they were entered, and a claim whose date is
+corrected goes last on its new day. So for each date that claims share, the saved list names them in
+their order by record, and tells the reader to check it.
+
+### The files and their spare copies
+The list is saved only when you press `s`, and the screen says when that copy is out of date.
+
+Before `s` replaces agreements.txt, it keeps that file as agreements.other-1.txt, or under the first
+free number, and names the copy. No copy is kept of a file that's exactly what this sitting last
+saved, the list of the closing as it was opened, or the new list. So a stale list from an earlier
+sitting is kept even if nobody touched it. `s` is refused if the copy can't be made, or if
+agreements.txt and closing.json are linked.
+
+If closing.json is changed from outside while the closing is open, the next save first keeps that
+version as closing.other-1.json, or under the first free number, and says so. Nothing is merged.
+
+### Limits
+- Use a screen of 80 by 24 or larger. There, whatever warnings show, going down the ladder brings
+  the line where the money runs out into view, and the selected agreement can be read whole, by
+  scrolling with Up and Down if need be. That's tested for names of up to 100 characters. A smaller
+  screen may hide any of this.
+- A name that's too tall for the ladder is cut short there, and amounts of trillions of dollars can
+  leave it little or no width.
+- An outside edit that's made in the very instant of a save can be missed.
+- After the only agreement is withdrawn, the keys go back to the ladder, so a second `d` deletes the
+  selected claim. `u` brings it back, until you quit.
+- Each claim and each cost needs its own name, so a creditor with two claims needs two, such as
+  "First Bank" and "First Bank credit line". A name with an unseen joiner (U+200D) in it counts as
+  another name, so a pasted name can be listed beside one that looks the same.
 
 ## What's proved
 These hold for any costs, claims, agreements, closing date, price and number of sellers. They're
@@ -152,36 +221,36 @@ proofs don't rule out a crash.
   the same lift as another, and never otherwise. There are payouts just when none is found.
 
 ## What's checked as it runs
-That no circle is missed rests on a library's numbering of the creditors, which is checked on every
-call.
+Finding every circle rests on a library's numbering of the creditors, which is checked on every call.
 
 ## What's only tested
-- That the screens and the saved list show those figures. Tests read the rows of the ladder, the
+- The screens and the saved list show those figures. Tests read the rows of the ladder, the
   comparison and the list, and add them up, for random closings and after each change in random
   sittings. The same tests check that none of them shows a payout under a contradiction.
-- That the list asks for a signature on just the needed agreements, and that each of those changes
-  some payout when its turn comes.
-- That the screen, the list and the dialogs name just the overtaken agreements. They're compared
-  with a model that tries every price.
-- That what the lift dialog says is true of Enter, whether keys or the mouse made the choice.
-- That the list and the dialogs add up the limits of just the needed agreements on one lift.
-- How contradictory agreements are grouped and worded.
-- That the rule for an agreement is the one that's meant. Rungs and payouts are compared with a
-  model that moves single cents.
-- That the list tells of each date that claims share, and of no other.
-- That the screen says when the saved list is out of date.
-- That editing a claim or reopening the closing doesn't count its interest again, and what the
-  screens and the list say of interest. Random sittings are compared with a model that works out
-  costs and interest by hand.
-- That a closing with one seller and no shared date is saved and listed as it was before there could
-  be several.
-- That a crowded screen of 80 by 24 shows four sellers, where the money runs out and all of the
-  selected agreement.
-- The keys, reading what's typed, undo, and that no two claims or costs have one name.
-- Saving and loading, including after a kill or a power cut, on a full or failing disk and with a
-  second copy running. That an outside edit is kept, and that a closing.json that can't be read is
+- The list asks for a signature on just the needed agreements, and each of those changes some payout
+  when its turn comes.
+- The screen, the list and the dialogs name just the overtaken agreements. They're compared with a
+  model that tries every price.
+- What the lift dialog says is true of Enter, whether keys or the mouse made the choice.
+- The list and the dialogs add up the limits of just the needed agreements on one lift.
+- Contradictory agreements are grouped by their cause, and named in a sentence.
+- The rule for an agreement is the one that's meant. Rungs and payouts are compared with a model
+  that moves single cents.
+- The list tells of each date that claims share, and of no other.
+- The screen says when the saved list is out of date.
+- Editing a claim or reopening the closing doesn't count its interest again, and the screens and the
+  list say what the interest is. Random sittings are compared with a model that works out costs and
+  interest by hand.
+- Files from before there were costs, interest or several sellers are paid, saved and listed as they
+  were.
+- A crowded screen of 80 by 24 shows four sellers, where the money runs out and all of the selected
+  agreement.
+- The keys and undo work as described, what's typed is read as it's meant, and no two claims or
+  costs have one name.
+- The closing is saved and loaded, including after a kill or a power cut, on a full or failing disk
+  and with a second copy running. An outside edit is kept, and a closing.json that can't be read is
   left alone.
-- That saving the list loses neither the closing nor anything written in agreements.txt by hand.
+- Saving the list loses neither the closing nor anything written in agreements.txt by hand.
 
 ## The code
 | In src/ | What it has |
