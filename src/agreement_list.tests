@@ -1,8 +1,9 @@
-import ./desk { Desk, clear, home }
+import ./desk { Desk }
 import ./money { Debt }
 import ./samples {
   Few, Lift, at_every_price, closing_of, consistent_agreements_of, date, liens_of, small_liens,
 }
+import ./typing { clear, home }
 
 test "the list says who signs what, and what everyone is then paid" {
   agreements = [

@@ -1,12 +1,13 @@
 // Reads the figures off the screens and the list, and adds them up as an officer would.
 import ./closing { Closing }
-import ./desk { Desk, down }
+import ./desk { Desk }
 import ./money { Usd }
 import ./samples {
   Few, Levy, Lift, agreements_of, closing_of, consistent_agreements_of, liens_of, small_costs,
   small_liens,
 }
 import ./sellers { SellerCount }
+import ./typing { down }
 import ./waterfall { Agreement, Payouts }
 
 data Row { creditor: Text, owed: Int, paid: Int }
@@ -102,10 +103,8 @@ fn audit_column(text: Str, column: Int, lone_label: Str, closing: Closing, price
 // Checks all that's shown of a closing, on a screen that's tall enough for nothing to scroll.
 pub fn check(closing: Closing) {
   price = closing.price?.units else return
-  var desk = Desk()
-  desk.app.closing = closing
   rows = closing.ladder().rungs.size + closing.liens.size + 3 * closing.costs.size
-  desk.session.resize((80, 23 + closing.seller_count + rows))
+  var desk = Desk.showing(closing, (80, 23 + closing.seller_count + rows))
   ladder = desk.press("")
   comparison = desk.press("cs")
   if not closing.contradictions().is_empty() {
@@ -200,8 +199,7 @@ test "an agreement's dialog asks for a signature just when the list does" (
   for at, agreement in consistent_agreements_of(lifts, liens) {
     // Each is opened while it's the last, since one that another rests on has no dialog.
     closing.draft(agreement)
-    var desk = Desk()
-    desk.app.closing = closing
+    var desk = Desk.showing(closing, (80, 24))
     dialog = desk.press("s\t{down.repeat(at)}e")
     list = desk.app.list_to_save else panic("nothing contradicts")
 

@@ -1,8 +1,9 @@
-import ./desk { Desk, clear, down, escape, up }
+import ./desk { Desk, rows_of }
+import ./typing { clear, down, escape, up }
 
 test "each price has a column that adds up, and agreements show what they change" {
   var desk = Desk.with_house()
-  rows = desk.press("l{up}\rc").lines().map(row => Text(row))
+  rows = rows_of(desk.press("l{up}\rc"))
   expect rows[2] == "Sale price 240,000.00 260,000.00 280,000.00 300,000.00 320,000.00"
   expect rows[4..9] == [
     "First Bank 210,000.00 220,000.00 220,000.00 220,000.00 230,000.00",

@@ -22,7 +22,7 @@ test "costs whose total is too large to hold are still paid exactly" {
   expect pay(huge, most) == Deductions { paid: [half, most - half, 0], left: 0 }
 }
 
-// A slow model, in the ticket's words.
+// A slow model: each percentage is of the whole price, and is rounded by itself, halves up.
 fn cents_left(costs: [Cost], price: Int) -> Int {
   var left = price
   for cost in costs {

@@ -1,9 +1,6 @@
 // Costs, as the officer enters and sees them.
-import ./desk { Desk, clear, down, end, home, up }
-
-fn rows_of(screen: Str) -> List<Text> {
-  screen.lines().map(row => Text(row.replace("─", "").trim()))
-}
+import ./desk { Desk, rows_of }
+import ./typing { clear, down, end, home, up }
 
 test "costs head the ladder, and the claims get what's left" {
   var desk = Desk.on_elm_street()

@@ -1,8 +1,9 @@
 // What can still be read on a small screen, under long names and warnings.
-import ./desk { Desk, down, end, home, up }
+import ./desk { Desk }
 import ./money { Debt, Usd }
 import ./samples { closing_of, fixed_cost, liens_of, with_interest }
 import ./sellers { SellerCount }
+import ./typing { down, end, home, up }
 import ./waterfall { Agreement, Lien, Name }
 
 const list_is_behind = "agreements.txt is out of date. Press s to replace it."
@@ -119,11 +120,9 @@ fn Desk.in_crowd(crowd: Crowd, agreements: [Agreement]) -> Desk {
     if not crowd.is_calm { lien = with_interest(lien, 4.10, "2028-02-15") }
   }
 
-  var desk = Desk()
-  desk.app.closing = closing_of(liens, agreements)
-  desk.app.closing.seller_count = crowd.seller_count
   (columns, rows) = crowd.spare else (0, 0)
-  desk.session.resize((80 + columns, 24 + rows))
+  var desk = Desk.showing(closing_of(liens, agreements), (80 + columns, 24 + rows))
+  desk.app.closing.seller_count = crowd.seller_count
   if crowd.is_calm { return desk }
 
   folder = "closings/".repeat(crowd.folder_depth else 0)

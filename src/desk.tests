@@ -2,45 +2,49 @@
 import extra/term_ui as ui
 import extra/tui
 import ./app { App }
+import ./closing { Closing }
 import ./money
 import ./styles
+import ./typing { elm_street, the_house, trees }
 import ./view
 
 pub data Desk { app: App, session: ui.Session }
-
-pub const up = "\x1b[A"
-pub const down = "\x1b[B"
-pub const home = "\x1b[H"
-pub const end = "\x1b[F"
-pub const escape = "\x1b"
-pub const clear = "\x15"
 
 pub fn Desk.new() -> Desk {
   Desk { app: App {}, session: ui.Session.new((80, 24), styles.theme) }
 }
 
-// Three claims that the price doesn't cover, with the last of them selected.
-pub fn Desk.with_house() -> Desk {
+fn Desk.after(keys: Str) -> Desk {
   var desk = Desk()
-  _ = desk.press("aCredit Union\r60000\r2018-09-14\r")
-  _ = desk.press("aFirst Bank\r250000\r2015-03-02\r")
-  _ = desk.press("aRoofer\r30000\r2023-06-30\r")
-  _ = desk.press("p280000\r")
+  _ = desk.press(keys)
   desk
 }
 
-// The same claims, with three costs and a price of $320,000.
-pub fn Desk.on_elm_street() -> Desk {
-  var desk = Desk.with_house()
-  _ = desk.press("oProperty tax\r4200\roCommission\r6%\roTitle fee\r1,800\r")
-  _ = desk.press("p320000\r{end}")
-  desk
+pub fn Desk.with_house() -> Desk { Desk.after(the_house) }
+
+pub fn Desk.on_elm_street() -> Desk { Desk.after(elm_street) }
+
+pub fn Desk.with_trees(price: Str) -> Desk { Desk.after("{trees}p{price}\r") }
+
+// A closing that wasn't typed in. At the usual size, no dialog has to scroll.
+pub fn Desk.showing(closing: Closing, size: (Size, Size) = (80, 50)) -> Desk {
+  Desk { app: App { closing }, session: ui.Session.new(size, styles.theme) }
 }
 
-// Returns the screen after these keys are typed, with one space between the words of each row.
+// Takes out the sides of the panels, and leaves one space between the words of each row.
+pub fn squeezed(text: Str) -> Text {
+  text.lines().map(line => line.replace("│", " ").words().list().join(" ")).join("\n")
+}
+
+// The rows of a screen or a list, squeezed, and without the lines that are ruled across them.
+pub fn rows_of(text: Str) -> List<Text> {
+  squeezed(text).lines().map(row => Text(row.replace("─", "").trim()))
+}
+
+// Returns the screen after these keys are typed, squeezed.
 pub fn Desk.press(edit self, keys: Str) -> Text {
   @session.send_keys(keys)
-  @draw().text().lines().map(line => line.replace("│", " ").words().list().join(" ")).join("\n")
+  squeezed(@draw().text())
 }
 
 fn Desk.draw(edit self) -> tui.Frame {

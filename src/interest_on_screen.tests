@@ -1,5 +1,6 @@
 // Interest and the closing date, as the officer enters and sees them.
-import ./desk { Desk, clear, down, end, up }
+import ./desk { Desk }
+import ./typing { clear, down, end, up }
 
 // Elm Street, with First Bank selected, whose claim grows by $41.10 a day.
 fn Desk.with_interest() -> Desk {

@@ -1,4 +1,5 @@
-import ./desk { Desk, down }
+import ./desk { Desk }
+import ./typing { down }
 
 const anywhere = "p price, t date, n sellers, s save list, u undo, q quit"
 

@@ -4,6 +4,7 @@ import sockets { FakeSignals }
 import system { FakeDisk, FakeEnv, FakeLog, FakeStdin, FakeStdout }
 import tasks
 import unix { FakeTerminal }
+import ./typing { one_lift, two_claims }
 
 with Env = FakeEnv { vars: Map(), arguments: ["elm"] },
   Fs, Disk, FileInfo, FileControl = FakeDisk.new(),
@@ -13,12 +14,10 @@ with Env = FakeEnv { vars: Map(), arguments: ["elm"] },
   Stdout, Console = FakeStdout.new(),
   Terminal = FakeTerminal.new()
 
-const two_claims = "aBank\r100\r2015-03-02\raRoofer\r50\r2023-06-30\rp120\r"
-
 test "q quits, the terminal is put back, and the next run carries on" {
   // If the q were lost, the program would rightly keep running.
   run_as_written()
-  Stdin.after(1s, "{two_claims}l\rq")
+  Stdin.after(1s, "{one_lift}q")
   expect main() == 0 and Terminal.mode is :normal
   expect load("elm").saved.expected_payouts()?.creditors == [70, 50]
 
@@ -85,7 +84,7 @@ test "it says so if there's no terminal" {
 
 test "s saves the list of agreements, and a contradiction leaves the last one as it was" {
   run_as_written()
-  Stdin.after(1s, "{two_claims}l\rs")
+  Stdin.after(1s, "{one_lift}s")
   Stdin.after(2s, "\x1b[Bl\rs")
   Stdin.after(3s, "q")
   expect main() == 0
@@ -115,7 +114,7 @@ test "no key with Alt closes a dialog or reaches the screen behind it" {
   opening = each("a", "o", "e", "p", "t", "n", "\x1b[Bl", "\te", "cr")
   keys = "abcdefghijklmnopqrstuvwxyz.\x7f"
   key = Char(keys[each(0..keys.size)])
-  Stdin.after(1s, "{two_claims}l\r{opening}\x1b{key}")
+  Stdin.after(1s, "{one_lift}{opening}\x1b{key}")
 
   // While the dialog is open, this q is only typed into it, so the Ctrl-C ends the program.
   Stdin.after(2s, "q\x03")

@@ -6,8 +6,10 @@ import extra/tui
 import server/scenarios { HostProcess, becomes_true, main_host, start_command }
 import ./agreement_list
 import ./closing_file
+import ./desk { rows_of }
 import ./main
 import ./money
+import ./typing { elm_street, lifted_house, one_lift, trees }
 
 fn screen(program: HostProcess) -> Text {
   var pane = tui.Pane.new(80, 24, 0)
@@ -89,7 +91,6 @@ test "whatever fails during a save, the file holds the old closing or the new" w
   })
 }
 
-const one_lift = "aBank\r100\r2015-03-02\raRoofer\r50\r2023-06-30\rp120\rl\r"
 const out_of_date = "agreements.txt is out of date"
 
 test "a saved list whose agreement was withdrawn is said to be out of date" with scenarios {
@@ -186,9 +187,7 @@ test "the number of sellers is saved at once, and leaves the list behind until i
     with scenarios {
   scenarios.run(main.main, autostart: false, () => {
     first = start()
-    first.type_text("aFirst Bank\r250000\r2015-03-02\raCredit Union\r60000\r2018-09-14\r")
-    first.type_text("aRoofer\r30000\r2023-06-30\r")
-    first.type_text("oProperty tax\r4200\roCommission\r6%\roTitle fee\r1800\rp400001\rs")
+    first.type_text("{elm_street}p400001\rs")
     expect shows(first, "Saved the list") and seller_rows(first) == ["Seller's remainder 30,000.94"]
     alone = contents("closing.json")
 
@@ -219,16 +218,13 @@ test "a list with no payouts reads the same for any number of sellers" with scen
 }
 
 fn seller_rows(program: HostProcess) -> List<Text> {
-  rows = screen(program).lines().map(row => row.replace("│", " ").words().list().join(" "))
-  rows.filter(row => row.starts_with("Seller"))
+  rows_of(screen(program)).filter(row => row.starts_with("Seller"))
 }
 
 fn saved_payouts() -> List<money.Amount> {
   closing = closing_file.decode(contents("closing.json"))
   closing.expected_payouts()?.creditors else panic("nothing contradicts")
 }
-
-const trees = "aAlder\r100000\r2015-01-01\raBirch\r100000\r2016-01-01\raCedar\r100000\r2017-01-01\r"
 
 fn contents(name: Str) -> Text {
   scenarios.read_file("elm/{name}") else panic("{name} is missing")
@@ -405,10 +401,6 @@ test "whatever fails during a save, an outside edit survives, and is named if it
   })
 }
 
-// README.md's first example, with Roofer lifted above First Bank.
-const elm_street = "aFirst Bank\r250000\r2015-03-02\raCredit Union\r60000\r2018-09-14\r"
-  + "aRoofer\r30000\r2023-06-30\rp280000\rl\x1b[A\r"
-
 fn quit(program: HostProcess) {
   program.type_text("q")
   expect program.wait_for_exit(1s) == 0
@@ -429,7 +421,7 @@ test "a note that was added to the list by hand is kept and named before s repla
     with scenarios {
   scenarios.run(main.main, autostart: false, () => {
     first = start()
-    first.type_text("{elm_street}s")
+    first.type_text("{lifted_house}s")
     quit(first)
     plain = contents("agreements.txt")
     noted = "{plain}Call the bank by Friday.\n"
@@ -457,7 +449,7 @@ test "a note that was added to the list by hand is kept and named before s repla
 test "s is refused where the list and the closing are linked, either way round" with scenarios {
   scenarios.run(main.main, autostart: false, () => {
     first = start()
-    first.type_text(elm_street)
+    first.type_text(lifted_house)
     quit(first)
     saved = contents("closing.json")
     is_stored_as_list = each(false, true)

@@ -1,10 +1,11 @@
 // The sellers and their shares, as the officer enters and sees them.
-import ./desk { Desk, down, end, escape, home, up }
+import ./desk { Desk, rows_of }
 import ./money
+import ./typing { down, end, escape, home, up }
 
 // The rows from the first seller's to the total, with one space between their words.
 fn foot(text: Str) -> List<Text> {
-  rows = text.lines().map(row => row.words().list().join(" "))
+  rows = rows_of(text)
   first = rows.find_where(row => row.starts_with("Seller")) else panic("no seller is shown")
   total = rows.find_where(row => row.starts_with("Total")) else panic("no total is shown")
   copy rows[first..total + 1]

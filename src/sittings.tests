@@ -3,13 +3,12 @@ import ./audit
 import ./closing { Closing }
 import ./closing_file
 import ./costs { Percent }
-import ./desk { Desk, clear, down, end, escape, home, up }
+import ./desk { Desk }
 import ./money { Usd }
 import ./samples { Few, Thousandths, closing_of }
 import ./sellers { SellerCount }
+import ./typing { Steps, clear, down, end, escape, home, up }
 import ./waterfall { Agreement, Lien }
-
-type Steps = Int where 0 <= it <= 4
 
 type Action =
   | add(Few, year: Steps)

@@ -1,5 +1,6 @@
-import ./desk { Desk, clear, down, escape, home, up }
+import ./desk { Desk, rows_of }
 import ./samples { closing_of, liens_of }
+import ./typing { clear, down, escape, home, up }
 import ./waterfall { Agreement }
 
 test "p sets the price" {
@@ -16,7 +17,7 @@ test "a price that can't be read is explained, and Esc keeps the old one" {
 
 test "the ladder shows where the money runs out" {
   var desk = Desk.with_house()
-  rows = desk.press("").lines().map(row => Text(row.replace("─", "").trim()))
+  rows = rows_of(desk.press(""))
   expect rows[3..7] == [
     "1 First Bank 2015-03-02 250,000.00 250,000.00 ██████████",
     "2 Credit Union 2018-09-14 60,000.00 30,000.00 █████░░░░░",
@@ -200,7 +201,7 @@ test "the largest amounts can be entered, lifted, compared and listed" {
 
 test "money that ends with a rung runs out above the next one" {
   var desk = Desk.with_house()
-  rows = desk.press("p250000\r").lines().map(row => Text(row.replace("─", "").trim()))
+  rows = rows_of(desk.press("p250000\r"))
   expect rows[4] == "The money runs out here" and rows[5].starts_with("2 Credit Union")
 }
 
@@ -243,8 +244,7 @@ test "an agreement that isn't needed asks for no signature in its dialog" {
 
 test "a limit's dialog shows no payout while two other creditors contradict each other" {
   lifts = [(0, 1), (2, 3), (3, 2)].map(((yielder, lifted)) => Agreement { yielder, lifted })
-  var desk = Desk()
-  desk.app.closing = closing_of(liens_of([10, 10, 10, 10]), lifts)
+  var desk = Desk.showing(closing_of(liens_of([10, 10, 10, 10]), lifts), (80, 24))
   screen = desk.press("p15\r\te")
   expect screen.contains("A has to sign") and not screen.contains("→")
 }

@@ -1,22 +1,15 @@
 // What the officer is told of agreements that don't do what they seem to say.
 import extra/tui
 import ./closing { Closing }
-import ./desk { Desk, clear, down, end, escape, up }
+import ./desk { Desk }
 import ./money { Debt, Usd }
 import ./samples {
   Few, Lift, agreements_of, at_every_price, closing_of, consistent_agreements_of, liens_of,
   small_liens,
 }
+import ./typing { Steps, clear, down, end, escape, up }
 import ./waterfall { Agreement }
 import ./wording
-
-// Alder, Birch and Cedar, in that order, who are owed $100,000 each.
-fn Desk.with_trees(price: Str) -> Desk {
-  var desk = Desk()
-  _ = desk.press("aAlder\r100000\r2015-01-01\raBirch\r100000\r2016-01-01\r")
-  _ = desk.press("aCedar\r100000\r2017-01-01\rp{price}\r")
-  desk
-}
 
 // The numbers of the agreements on this screen that are marked as overtaken.
 fn marked(screen: Str) -> List<Int> {
@@ -63,14 +56,14 @@ test "a contradiction clears the marks, and a limit that would settle it names t
 
 test "at 80 by 24, a dialog names each of many agreements that it would leave overtaken" {
   lifts = List.filled_by(12, at => Agreement { yielder: 1, lifted: at + 2 })
-  var desk = Desk()
-  desk.app.closing = closing_of(liens_of([1, 100] + List<Debt>.filled(12, 1)), lifts)
+  closing = closing_of(liens_of([1, 100] + List<Debt>.filled(12, 1)), lifts)
+  var desk = Desk.showing(closing, (80, 24))
   screen = desk.press("p5\r{end}l{up.repeat(12)}")
   expect screen.contains("Agreements 1, 2, 3, 4, 5, 6, 7, 8, 9, 10, 11 and 12 would be")
   expect screen.contains("overtaken.") and screen.contains("Enter accepts")
 }
 
-// A slow model, in the ticket's words, which tries every price.
+// A slow model, which tries every price: an agreement is needed if it changes a payout in its turn.
 fn is_needed(closing: Closing, at: Size) -> Bool {
   (liens, drafted) = (closing.liens, closing.agreements)
   at_every_price(liens, drafted[..at]) != at_every_price(liens, drafted[..at + 1])
@@ -91,14 +84,6 @@ fn overtaken(closing: Closing) -> List<Int> {
   }
 
   numbers
-}
-
-// The screen is tall enough for no dialog to scroll.
-fn Desk.showing(closing: Closing) -> Desk {
-  var desk = Desk()
-  desk.app.closing = closing
-  desk.session.resize((80, 50))
-  desk
 }
 
 // The marks on both ends of the panel, which has room for five agreements.
@@ -147,7 +132,6 @@ fn numbers_before(dialog: Str, ending: Str) -> List<Int> {
 }
 
 // What's done at the screen: a rung is lifted, or the last agreement is given a limit.
-type Steps = Int where 0 <= it <= 4
 type Change = lift(rung: Steps, over: Steps, limit: Few?) | limit(Few?)
 
 // Opens the dialog for this change and fills it in. Returns the screen before Enter.
@@ -288,7 +272,7 @@ test "limits are added up even if no price could be as large" {
   expect desk.list().contains("their limits add up to $184,467,440,737,095,516.14.\n")
 }
 
-// What has to be said of this agreement's limit, in the ticket's words, if anything does.
+// A slow model of what has to be said of this agreement's limit, if anything does.
 fn sum_of_limits(closing: Closing, at: Size) -> Text? {
   one = closing.agreements[at]
   var numbers = List<Text>(), total: money.Amount = 0
