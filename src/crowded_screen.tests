@@ -1,10 +1,89 @@
-// What can still be read on a small screen, under long names and warnings.
-import ./desk { Desk }
+// What can still be read on a small screen, under several sellers, long names and warnings.
+import ./desk { Desk, equal_rows, foot }
 import ./money { Debt, Usd }
 import ./samples { closing_of, fixed_cost, liens_of, with_interest }
 import ./sellers { SellerCount }
 import ./typing { down, end, home, up }
 import ./waterfall { Agreement, Lien, Name }
+
+// Elm Street with every warning up, and six more claims that each take three lines to sum up.
+fn Desk.crowded(seller_count: SellerCount) -> Desk {
+  var desk = Desk.on_elm_street()
+  for n in 1..=6 {
+    _ = desk.press("aX{n}\r1000\r2023-06-30\t1\r2028-02-15\rl\r")
+  }
+
+  _ = desk.press("n{seller_count}\r")
+  desk.app.kept_copies = ["closing.other-1.json"]
+  desk.app.list_warning = "agreements.txt is out of date."
+  desk.app.save_failure = "the disk is full"
+  desk
+}
+
+test "at 80 by 24, with every warning up, each row of the ladder and each agreement can be seen" {
+  is_contradicted = each(false, true)
+  var desk = Desk.crowded(each(1, 4))
+  if is_contradicted {
+    // Each of these lifts Roofer back over a claim that it has yielded to.
+    for n in 0..3 {
+      desk.app.closing.draft(Agreement { yielder: 3 + n, lifted: 2 })
+    }
+  }
+
+  _ = desk.press(home)
+  for name in ["Property tax (cost)", "Commission (cost, 6%)", "Title fee (cost)"] {
+    expect desk.press("").contains("\n{name} ")
+    _ = desk.press(down)
+  }
+
+  for at, rung in desk.app.closing.ladder().rungs {
+    screen = desk.press("s")  // Under a contradiction, this adds a notice.
+    expect screen.contains("\n{at + 1} {desk.app.closing.name(rung.who)} 20")
+    expect screen.contains("Interest isn't counted") and screen.contains("q quit")
+    expect screen.contains("0 days at $1.00") == (rung.who > 2)
+    expect screen.contains("Total 320,000.00") != is_contradicted
+    _ = desk.press(down)
+  }
+
+  _ = desk.press("\t{home}")
+  for at, one in copy desk.app.closing.agreements {
+    expect desk.press("").contains("\n{at + 1} {desk.app.closing.name(one.yielder)} gives up")
+    _ = desk.press(down)
+  }
+}
+
+test "at 80 by 24, four sellers leave room for the rung where the money runs out" {
+  var desk = Desk.crowded(4)
+
+  // The costs and the first two claims take all of the first price, and the second leaves $470.
+  price = each("336,170.21", "336,670.21")
+  _ = desk.press("p{price}\r{home}{down.repeat(5)}")
+
+  // The second of these is refused, in two lines.
+  screen = desk.press(each("s", "\t{home}d"))
+  expect screen.contains("\n3 X1 2023-06-30 1,000.00") and screen.contains("The money runs out")
+  expect foot(screen) == equal_rows(4, "0.00", price)
+  expect screen.contains("0 days at $1.00") and screen.contains("Roofer gives up its place")
+  expect screen.contains("n sellers") and screen.contains("q quit") and not screen.contains("…")
+}
+
+test "at 80 by 24, the agreements give way to four sellers before the ladder does" {
+  var desk = Desk.crowded(4)
+  (desk.app.kept_copies, desk.app.save_failure) = ([], none)
+  screen = desk.press("{end}{up}")
+  expect screen.contains("# Creditor Recorded Owed Paid") and screen.count(" 2023-06-30 ") == 4
+  expect foot(screen) == equal_rows(4, "0.00", "320,000.00") and screen.count("gives up") == 1
+}
+
+test "at 80 by 24, the comparison scrolls above four sellers" {
+  var desk = Desk.crowded(4)
+  prices = "280,000.00 300,000.00 320,000.00 340,000.00 360,000.00"
+  (key, name) = each((home, "Property tax"), (end, "X6"))
+  screen = desk.press("c{key}")
+  expect screen.contains("Sale price {prices}") and screen.contains("\n{name} ")
+  expect foot(screen) == equal_rows(4, "0.00 0.00 0.00 0.00 0.00", prices)
+  expect screen.contains("n sellers") and screen.contains("q quit")
+}
 
 const list_is_behind = "agreements.txt is out of date. Press s to replace it."
 

@@ -72,3 +72,16 @@ pub fn Desk.list(edit self) -> Text {
 pub fn Desk.paid(self) -> List<money.Amount> {
   @app.closing.expected_payouts()?.creditors else panic("nothing contradicts")
 }
+
+// The rows from the first seller's to the total.
+pub fn foot(text: Str) -> List<Text> {
+  rows = rows_of(text)
+  first = rows.find_where(row => row.starts_with("Seller")) else panic("no seller is shown")
+  total = rows.find_where(row => row.starts_with("Total")) else panic("no total is shown")
+  copy rows[first..total + 1]
+}
+
+// The foot of a table in which each of several sellers has the same figures.
+pub fn equal_rows(count: Size, figures: Str, totals: Str) -> List<Text> {
+  List.filled_by(count, at => "Seller {at + 1} of {count} {figures}") + ["Total {totals}"]
+}

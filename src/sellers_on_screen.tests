@@ -1,20 +1,7 @@
 // The sellers and their shares, as the officer enters and sees them.
-import ./desk { Desk, rows_of }
+import ./desk { Desk, equal_rows, foot }
 import ./money
-import ./typing { down, end, escape, home, up }
-
-// The rows from the first seller's to the total, with one space between their words.
-fn foot(text: Str) -> List<Text> {
-  rows = rows_of(text)
-  first = rows.find_where(row => row.starts_with("Seller")) else panic("no seller is shown")
-  total = rows.find_where(row => row.starts_with("Total")) else panic("no total is shown")
-  copy rows[first..total + 1]
-}
-
-// The foot of a table in which each of several sellers has the same figures.
-fn equal_rows(count: Size, figures: Str, totals: Str) -> List<Text> {
-  List.filled_by(count, at => "Seller {at + 1} of {count} {figures}") + ["Total {totals}"]
-}
+import ./typing { down, end, escape, up }
 
 test "n gives each seller a row in place of the remainder" {
   var desk = Desk.on_elm_street()
@@ -90,51 +77,4 @@ test "under a contradiction, the number can be changed but no share is shown" {
   var desk = Desk.on_elm_street()
   expect not desk.press("l\r{down}l\rn2\r{each("", "c")}").contains("Seller")
   expect desk.app.closing.seller_count == 2 and desk.app.closing.agreements.size == 2
-}
-
-// Four sellers, with every warning up, and claims that each take three lines to sum up.
-fn Desk.crowded() -> Desk {
-  var desk = Desk.on_elm_street()
-  for n in 1..=6 {
-    _ = desk.press("aX{n}\r1000\r2023-06-30\t1\r2028-02-15\rl\r")
-  }
-
-  _ = desk.press("n4\r")
-  desk.app.kept_copies = ["closing.other-1.json"]
-  desk.app.list_warning = "agreements.txt is out of date."
-  desk.app.save_failure = "the disk is full"
-  desk
-}
-
-test "at 80 by 24, four sellers leave room for the rung where the money runs out" {
-  var desk = Desk.crowded()
-
-  // The costs and the first two claims take all of the first price, and the second leaves $470.
-  price = each("336,170.21", "336,670.21")
-  _ = desk.press("p{price}\r{home}{down.repeat(5)}")
-
-  // The second of these is refused, in two lines.
-  screen = desk.press(each("s", "\t{home}d"))
-  expect screen.contains("\n3 X1 2023-06-30 1,000.00") and screen.contains("The money runs out")
-  expect foot(screen) == equal_rows(4, "0.00", price)
-  expect screen.contains("0 days at $1.00") and screen.contains("Roofer gives up its place")
-  expect screen.contains("n sellers") and screen.contains("q quit") and not screen.contains("…")
-}
-
-test "at 80 by 24, the agreements give way to four sellers before the ladder does" {
-  var desk = Desk.crowded()
-  (desk.app.kept_copies, desk.app.save_failure) = ([], none)
-  screen = desk.press("{end}{up}")
-  expect screen.contains("# Creditor Recorded Owed Paid") and screen.count(" 2023-06-30 ") == 4
-  expect foot(screen) == equal_rows(4, "0.00", "320,000.00") and screen.count("gives up") == 1
-}
-
-test "at 80 by 24, the comparison scrolls above four sellers" {
-  var desk = Desk.crowded()
-  prices = "280,000.00 300,000.00 320,000.00 340,000.00 360,000.00"
-  (key, name) = each((home, "Property tax"), (end, "X6"))
-  screen = desk.press("c{key}")
-  expect screen.contains("Sale price {prices}") and screen.contains("\n{name} ")
-  expect foot(screen) == equal_rows(4, "0.00 0.00 0.00 0.00 0.00", prices)
-  expect screen.contains("n sellers") and screen.contains("q quit")
 }

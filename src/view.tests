@@ -263,43 +263,3 @@ test "0,500 is refused as a price, a claim's amount and a limit" {
   house = copy desk.app.closing
   expect desk.press(keys).contains("Write the {what} in dollars") and desk.app.closing == house
 }
-
-test "at 80 by 24, with every warning up, each row of the ladder and each agreement can be seen" {
-  is_contradicted = each(false, true)
-  var desk = Desk.on_elm_street()
-  _ = desk.press("n{each(1, 4)}\r")
-  for n in 1..=6 {
-    _ = desk.press("aX{n}\r1000\r2023-06-30\t1\r2028-02-15\rl\r")
-  }
-
-  if is_contradicted {
-    // Each of these lifts Roofer back over a claim that it has yielded to.
-    for n in 0..3 {
-      desk.app.closing.draft(Agreement { yielder: 3 + n, lifted: 2 })
-    }
-  }
-
-  desk.app.kept_copies = ["closing.other-1.json"]
-  desk.app.list_warning = "agreements.txt is out of date."
-  desk.app.save_failure = "the disk is full"
-  _ = desk.press(home)
-  for name in ["Property tax (cost)", "Commission (cost, 6%)", "Title fee (cost)"] {
-    expect desk.press("").contains("\n{name} ")
-    _ = desk.press(down)
-  }
-
-  for at, rung in desk.app.closing.ladder().rungs {
-    screen = desk.press("s")  // Under a contradiction, this adds a notice.
-    expect screen.contains("\n{at + 1} {desk.app.closing.name(rung.who)} 20")
-    expect screen.contains("Interest isn't counted") and screen.contains("q quit")
-    expect screen.contains("0 days at $1.00") == (rung.who > 2)
-    expect screen.contains("Total 320,000.00") != is_contradicted
-    _ = desk.press(down)
-  }
-
-  _ = desk.press("\t{home}")
-  for at, one in copy desk.app.closing.agreements {
-    expect desk.press("").contains("\n{at + 1} {desk.app.closing.name(one.yielder)} gives up")
-    _ = desk.press(down)
-  }
-}
