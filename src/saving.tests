@@ -2,26 +2,14 @@
 import file_details
 import io
 import tasks
-import extra/tui
-import server/scenarios { HostProcess, becomes_true, main_host, start_command }
+import server/scenarios { HostProcess, becomes_true, main_host }
 import ./agreement_list
 import ./closing_file
 import ./desk { rows_of }
+import ./machine { contents, has_file, quit, screen, shows, start }
 import ./main
 import ./money
 import ./typing { elm_street, lifted_house, one_lift, trees }
-
-fn screen(program: HostProcess) -> Text {
-  var pane = tui.Pane.new(80, 24, 0)
-  _ = pane.push(program.terminal_output().bytes)
-  pane.frame(0).text()
-}
-
-fn shows(program: HostProcess, expected: Str) -> Bool {
-  becomes_true(5s, () => screen(program).contains(expected))
-}
-
-fn start() -> HostProcess { start_command("elm", has_terminal: true) }
 
 test "a change that's on the screen survives a kill" with scenarios {
   scenarios.run(main.main, autostart: false, () => {
@@ -40,8 +28,8 @@ test "a second copy on the same folder is turned away" with scenarios {
     expect shows(first, "not set")
     second = start()
     second.type_text("p5\r")
-    first.type_text("p100\rq")
-    expect first.wait_for_exit(1s) == 0
+    first.type_text("p100\r")
+    quit(first)
     expect second.wait_for_exit(1s) == 1
     expect shows(start(), "$100.00")
   })
@@ -147,8 +135,8 @@ test "interest is counted once, after the closing is reopened and the claim edit
   scenarios.run(main.main, autostart: false, () => {
     first = start()
     first.type_text("aFirst Bank\r250000\r2015-03-02\t41.10\r2028-02-15\roAgent\r6%\r")
-    first.type_text("p320000\rt2028-03-16\rsq")
-    expect first.wait_for_exit(1s) == 0
+    first.type_text("p320000\rt2028-03-16\rs")
+    quit(first)
     saved = contents("closing.json")
 
     second = start()
@@ -200,8 +188,8 @@ test "the number of sellers is saved at once, and leaves the list behind until i
     expect shows(first, "Undid") and seller_rows(first) == ["Seller's remainder 30,000.94"]
     expect not screen(first).contains(out_of_date) and contents("closing.json") == alone
 
-    first.type_text("n2\rq")
-    expect first.wait_for_exit(1s) == 0
+    first.type_text("n2\r")
+    quit(first)
     second = start()
     expect shows(second, out_of_date) and seller_rows(second) == halves
   })
@@ -226,10 +214,6 @@ fn saved_payouts() -> List<money.Amount> {
   closing.expected_payouts()?.creditors else panic("nothing contradicts")
 }
 
-fn contents(name: Str) -> Text {
-  scenarios.read_file("elm/{name}") else panic("{name} is missing")
-}
-
 test "an outside edit is kept and named before a change replaces it" with scenarios {
   scenarios.run(main.main, autostart: false, () => {
     program = start()
@@ -246,7 +230,7 @@ test "an outside edit is kept and named before a change replaces it" with scenar
     expect saved.liens.size == 3 and saved.price == 150_000
 
     program.type_text("p160000\r")
-    expect shows(program, "$160,000.00") and scenarios.read_file("elm/closing.other-2.json") is none
+    expect shows(program, "$160,000.00") and not has_file("closing.other-2.json")
 
     scenarios.write_file("elm/closing.json", "oops")
     program.type_text("p170000\r")
@@ -277,8 +261,7 @@ test "an outside edit that can't be read or kept stays where it is, until it can
 
     // The next try is the one on leaving.
     main_host().edit_disk(disk => disk.denied = [])
-    program.type_text("q")
-    expect program.wait_for_exit(1s) == 0
+    quit(program)
     expect said(program).contains("paid-first: an outside edit to closing.json is kept in")
     expect said(program).contains("closing.other-1.json")
     expect contents("closing.other-1.json") == "oops" and contents("closing.json").contains("200")
@@ -295,7 +278,7 @@ test "an outside edit is kept once, however often the save after it fails" with 
     program.type_text("q")
     expect program.wait_for_exit(1s) == 1 and said(program).contains("paid-first: an outside edit")
     expect contents("closing.other-1.json") == "oops" and contents("closing.json") == "oops"
-    expect scenarios.read_file("elm/closing.other-2.json") is none
+    expect not has_file("closing.other-2.json")
   })
 }
 
@@ -304,10 +287,10 @@ test "an outside edit after the last save is left in place, with a word on leavi
     program = start_and_overwrite()
     if each(true, false) { scenarios.remove_file("elm/closing.json") }
     left = scenarios.read_file("elm/closing.json")
-    program.type_text("q")
-    expect program.wait_for_exit(1s) == 0 and said(program).contains("after the last save")
+    quit(program)
+    expect said(program).contains("after the last save")
     expect scenarios.read_file("elm/closing.json") == left
-    expect scenarios.read_file("elm/closing.other-1.json") is none
+    expect not has_file("closing.other-1.json")
   })
 }
 
@@ -315,9 +298,10 @@ test "a closing that was written by hand before the start isn't an outside edit"
   scenarios.run(main.main, autostart: false, () => {
     scenarios.write_file("elm/closing.json", `{ "claims": [], "agreements": [] }`)
     program = start()
-    program.type_text("p100\rq")
-    expect program.wait_for_exit(1s) == 0 and not said(program).contains("outside")
-    expect scenarios.read_file("elm/closing.other-1.json") is none
+    program.type_text("p100\r")
+    quit(program)
+    expect not said(program).contains("outside")
+    expect not has_file("closing.other-1.json")
   })
 }
 
@@ -401,14 +385,7 @@ test "whatever fails during a save, an outside edit survives, and is named if it
   })
 }
 
-fn quit(program: HostProcess) {
-  program.type_text("q")
-  expect program.wait_for_exit(1s) == 0
-}
-
 fn other_list(number: Int) -> Text { "agreements.other-{number}.txt" }
-
-fn has_file(name: Str) -> Bool { scenarios.read_file_bytes("elm/{name}") is not none }
 
 // What closing.json leads to. `scenarios.read_file` follows no link.
 fn linked_closing() -> Text? {
@@ -452,13 +429,8 @@ test "s is refused where the list and the closing are linked, either way round" 
     first.type_text(lifted_house)
     quit(first)
     saved = contents("closing.json")
-    is_stored_as_list = each(false, true)
-    main_host().run_function(() => if is_stored_as_list {
-      io.rename("elm/closing.json", "elm/agreements.txt")
-      file_details.make_symlink("agreements.txt", "elm/closing.json")
-    } else {
-      file_details.make_symlink("closing.json", "elm/agreements.txt")
-    })
+    link = each(Link.list_to_closing, Link.closing_to_list)
+    main_host().run_function(() => make_link(link))
 
     second = start()
     second.type_text("s")
@@ -489,8 +461,8 @@ test "s keeps just the files that the program didn't make, under the first free 
 ) with scenarios {
   scenarios.run(main.main, autostart: false, () => {
     var program = start()
-    program.type_text("{one_lift}q")
-    expect program.wait_for_exit(1s) == 0
+    program.type_text(one_lift)
+    quit(program)
     program = start()
 
     var as_opened = current_list(), last_saved: Text? = none, kept = Map<Int, List<u8>>()
