@@ -3,6 +3,8 @@
 import extra/tui
 import server/scenarios { HostProcess, becomes_true, start_command }
 
+pub const out_of_date = "agreements.txt is out of date"
+
 pub fn start() -> HostProcess { start_command("elm", has_terminal: true) }
 
 pub fn quit(program: HostProcess) {
@@ -25,3 +27,6 @@ pub fn contents(name: Str) -> Text {
 }
 
 pub fn has_file(name: Str) -> Bool { scenarios.read_file_bytes("elm/{name}") is not none }
+
+// Small, so that random events often choose the same copy, price or version.
+pub type Number = Int where 1 <= it <= 3
