@@ -1,3 +1,4 @@
+import ./closing_file
 import ./desk { Desk }
 import ./money { Debt }
 import ./samples {
@@ -57,6 +58,62 @@ test "each seller has a row in both columns, and the odd cents go to the first" 
     Total                     1,100.00   1,100.00
 
     """)
+}
+
+test "a list with every section has them in order" {
+  saved = """
+    \{
+      "price": 160, "closing_date": "2028-02-25", "sellers": 2,
+      "costs": [\{"name": "Fee", "percent": 10}],
+      "claims": [
+        \{"creditor": "Alder", "amount": 100, "recorded": "2020-01-01",
+          "per_day": 1, "good_through": "2028-02-15"},
+        \{"creditor": "Birch", "amount": 100, "recorded": "2020-01-01"},
+        \{"creditor": "Cedar", "amount": 50, "recorded": "2021-01-01"}
+      ],
+      "agreements": [
+        \{"yielder": "Cedar", "lifted": "Alder"},
+        \{"yielder": "Birch", "lifted": "Cedar", "limit": 20}
+      ]
+    }
+    """
+  expect write(closing_file.decode(saved)) == """
+    AGREEMENTS NEEDED
+
+    Closing date 2028-02-25
+
+    They take effect in this order.
+
+    2. To be signed by Birch
+       Birch ($100.00, recorded 2020-01-01)
+       gives up its place, up to $20.00, to
+       Cedar ($50.00, recorded 2021-01-01).
+
+    DRAFTED BUT NOT NEEDED
+
+    1. Cedar gives up its place to Alder, wholly.
+
+    TIES IN RECORDING DATE
+
+    Recorded on 2020-01-01: Alder, then Birch.
+    This order comes from how the claims were entered, so check it.
+
+    INTEREST
+
+    Alder: $100.00 and 10 days at $1.00, or $10.00, after 2028-02-15.
+
+    PAYOUTS AT $160.00
+
+    Creditor           Owed  By record  As agreed
+    Fee (cost, 10%)   16.00      16.00      16.00
+    Alder            110.00     110.00     110.00
+    Birch            100.00      34.00      14.00
+    Cedar             50.00       0.00      20.00
+    Seller 1 of 2                 0.00       0.00
+    Seller 2 of 2                 0.00       0.00
+    Total                       160.00     160.00
+
+    """
 }
 
 test "with no agreements and no price, it says that none is needed" {

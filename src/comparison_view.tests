@@ -24,10 +24,32 @@ test "the arrows slide the range, and r sets it" {
   expect desk.press(escape).contains("Ladder") and desk.session.focused_name() == "ladder"
 }
 
+test "a new price moves the columns, and undoing it leaves them there" {
+  var desk = Desk.with_lifted_house()
+  prices = "Sale price 400,000.00 450,000.00 500,000.00 550,000.00 600,000.00"
+  rows = rows_of(desk.press("cp500000\r"))
+  expect rows.has(prices)
+  expect rows.has("Seller 60,000.00 110,000.00 160,000.00 210,000.00 260,000.00")
+
+  undone = desk.press("u")
+  expect undone.contains("Expected price $280,000.00") and rows_of(undone).has(prices)
+}
+
 test "a narrow screen has fewer columns, and cuts no figure" {
   var desk = Desk.with_house()
   desk.session.resize((56, 24))
   expect desk.press("c").contains("Sale price 240,000.00 280,000.00 320,000.00\n")
+}
+
+test "a wide screen has nine prices" {
+  var desk = Desk.with_lifted_house()
+  desk.session.resize((130, 24))
+  rows = rows_of(desk.press("c"))
+  prices = List.filled_by(9, at => "{240 + 10 * at},000.00")
+  expect rows.has("Sale price {prices.join(" ")}")
+  expect rows.has(
+    "Credit Union 0.00 0.00 10,000.00 20,000.00 30,000.00 40,000.00 50,000.00 60,000.00 60,000.00"
+  )
 }
 
 test "a contradiction is named here too, and nothing is compared" {

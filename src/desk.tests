@@ -5,7 +5,7 @@ import ./app { App }
 import ./closing { Closing }
 import ./money
 import ./styles
-import ./typing { elm_street, the_house, trees }
+import ./typing { elm_street, lifted_house, the_house, trees }
 import ./view
 
 pub data Desk { app: App, session: ui.Session }
@@ -21,6 +21,8 @@ fn Desk.after(keys: Str) -> Desk {
 }
 
 pub fn Desk.with_house() -> Desk { Desk.after(the_house) }
+
+pub fn Desk.with_lifted_house() -> Desk { Desk.after(lifted_house) }
 
 pub fn Desk.on_elm_street() -> Desk { Desk.after(elm_street) }
 

@@ -58,6 +58,13 @@ test "a file that isn't a closing is left alone" {
   expect main() == 1 and io.read_text("elm/closing.json") == "shopping list"
 }
 
+test "a plain file that's named as the folder is left alone" {
+  run_as_written()
+  io.save("elm", "shopping list")
+  expect main() == 1 and Log.lines.any(line => line.contains("can't use the folder"))
+  expect io.read_text("elm") == "shopping list"
+}
+
 test "a closing with no sellers, or five, is left alone" {
   run_as_written()
   saved = `{"sellers":` + each("0", "5") + `,"claims":[],"agreements":[]}`

@@ -5,7 +5,7 @@ import ./closing_file
 import ./machine { Number, contents, has_file, quit, screen, shows, start }
 import ./main
 import ./money
-import ./typing { trees }
+import ./typing { down, lifted_house, trees }
 
 test "an outside edit is kept and named before a change replaces it" with scenarios {
   scenarios.run(main.main, autostart: false, () => {
@@ -29,6 +29,25 @@ test "an outside edit is kept and named before a change replaces it" with scenar
     program.type_text("p170000\r")
     expect shows(program, "closing.other-2.json") and contents("closing.other-2.json") == "oops"
     expect contents("closing.other-1.json") == outside
+  })
+}
+
+test "edits to both files are kept, and the closing's copy is named for longer" with scenarios {
+  scenarios.run(main.main, autostart: false, () => {
+    program = start()
+    program.type_text(lifted_house)
+    expect shows(program, "Drafted agreement 1")
+    scenarios.write_file("elm/closing.json", "oops")
+    scenarios.write_file("elm/agreements.txt", "note")
+
+    program.type_text("p300000\rs")
+    expect shows(program, "agreements.other-1.txt") and shows(program, "closing.other-1.json")
+    expect contents("closing.other-1.json") == "oops"
+    expect contents("agreements.other-1.txt") == "note"
+
+    program.type_text(down)
+    expect shows(program, "First Bank: $") and screen(program).contains("closing.other-1.json")
+    expect not screen(program).contains("agreements.other")
   })
 }
 

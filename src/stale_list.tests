@@ -4,16 +4,36 @@ import server/scenarios { HostProcess }
 import ./agreement_list
 import ./closing_file
 import ./desk { rows_of }
-import ./machine { contents, out_of_date, quit, screen, shows, start }
+import ./machine { contents, has_file, out_of_date, quit, screen, shows, start }
 import ./main
 import ./money
-import ./typing { elm_street, one_lift, trees }
+import ./typing { elm_street, end, lifted_house, one_lift, trees, up }
 
 test "a saved list whose agreement was withdrawn is said to be out of date" with scenarios {
   scenarios.run(main.main, autostart: false, () => {
     program = start()
     program.type_text("{one_lift}s\td")
     expect shows(program, "Withdrew agreement 1") and shows(program, out_of_date)
+  })
+}
+
+test "under a contradiction, the list is out of date, and s can't replace it" with scenarios {
+  scenarios.run(main.main, autostart: false, () => {
+    program = start()
+    program.type_text("{lifted_house}s")
+    expect shows(program, "Saved the list")
+    saved = contents("agreements.txt")
+
+    program.type_text("{end}l{up}\r")
+    expect shows(program, "go in a circle")
+    expect rows_of(screen(program)).has("agreements.txt is out of date.")
+
+    program.type_text("s")
+    expect shows(program, "Settle the contradiction before you save the list.")
+    expect contents("agreements.txt") == saved and not has_file("agreements.other-1.txt")
+
+    program.type_text("u")
+    expect shows(program, "Undid") and not screen(program).contains(out_of_date)
   })
 }
 

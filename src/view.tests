@@ -1,6 +1,6 @@
 import ./desk { Desk, rows_of }
 import ./samples { closing_of, liens_of }
-import ./typing { clear, down, escape, home, up }
+import ./typing { clear, down, end, escape, home, up }
 import ./waterfall { Agreement }
 
 test "p sets the price" {
@@ -39,6 +39,23 @@ test "a bar doesn't hide a cent" {
   expect desk.press("p249999.99\r").contains("250,000.00 249,999.99 █████████░")
 }
 
+test "below 76 columns, the ladder leaves out its dates and bars" {
+  var desk = Desk.with_lifted_house()
+  desk.session.resize((76, 24))
+  expect rows_of(desk.press(""))
+    .has("2 part of First Bank 2015-03-02 220,000.00 220,000.00 ██████████")
+
+  desk.session.resize((75, 24))
+  expect rows_of(desk.press(""))[2..8] == [
+    "# Creditor Owed Paid",
+    "1 Roofer 30,000.00 30,000.00",
+    "2 part of First Bank 220,000.00 220,000.00",
+    "3 Credit Union 60,000.00 30,000.00",
+    "The money runs out here, $30,000.00 short of that rung",
+    "4 rest of First Bank 30,000.00 0.00",
+  ]
+}
+
 test "a claim that can't be read is explained, and isn't listed" {
   (keys, why) = each(
     ("a \r5\r2020-01-01\r", "Give the creditor a name"),
@@ -56,6 +73,19 @@ test "e corrects the selected claim, and d deletes it" {
   screen = desk.press("{up}d")
   expect screen.contains("Removed Roofer") and screen.contains("1 First Bank")
   expect desk.press("ddd").contains("No claims yet")
+}
+
+test "Enter opens the selected claim or agreement, as e does" {
+  var desk = Desk.with_lifted_house()
+  form = desk.press("\r")
+  expect form.contains("Edit a claim")
+  expect form.contains("Creditor Roofer\nAmount 30,000.00\nRecorded 2023-06-30\n")
+  _ = desk.press(escape)
+  expect desk.press("e") == form
+
+  _ = desk.press(escape)
+  expect desk.press("\t\r").contains("╭ First Bank gives up its place to Roofer ─")
+  expect desk.app.prompt == :limit(0, "")
 }
 
 test "lifting over the top claim drafts one agreement, and the claim between is paid as before" {
@@ -117,6 +147,24 @@ test "an agreement that a corrected date has made idle is marked" {
 test "deleting a claim says that its agreements went with it" {
   var desk = Desk.with_house()
   expect desk.press("l\rd").contains("Removed Roofer, with its 1 agreement.")
+}
+
+test "one undo brings back a deleted claim with both its agreements" {
+  var desk = Desk.with_lifted_house()
+  _ = desk.press("{down}{down}l\r")
+  expect desk.paid() == [190_000, 60_000, 30_000]
+  before = copy desk.app.closing
+
+  screen = desk.press("{end}d")
+  expect screen.contains("Removed First Bank, with its 2 agreements.")
+  expect rows_of(screen)[3..5] == [
+    "1 Credit Union 2018-09-14 60,000.00 60,000.00 ██████████",
+    "2 Roofer 2023-06-30 30,000.00 30,000.00 ██████████",
+  ]
+  expect rows_of(screen).has("Seller's remainder 190,000.00")
+
+  _ = desk.press("u")
+  expect desk.app.closing == before and before.agreements.size == 2
 }
 
 test "before a lift is drafted, it says who signs and what that does at the expected price" {
