@@ -1,5 +1,5 @@
 // Reads the figures off the screens and the list, and adds them up as an officer would.
-import ./closing { Closing }
+import ./closing { Closing, Payouts }
 import ./desk { Desk }
 import ./money { Usd }
 import ./samples {
@@ -8,7 +8,7 @@ import ./samples {
 }
 import ./sellers { SellerCount }
 import ./typing { down }
-import ./waterfall { Agreement, Payouts }
+import ./waterfall { Agreement }
 
 data Row { creditor: Text, owed: Int, paid: Int }
 

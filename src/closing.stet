@@ -8,7 +8,7 @@ import ./interest { accrued, cents_owed, fits }
 import ./ladder { Ladder, holds_the_claims, is_counted, needed, pays_as_agreed, shares_add_up }
 import ./money { Amount, Debt }
 import ./sellers { SellerCount }
-import ./waterfall { Agreement, Lien, Payouts, are_among, due, loss, nothing_rests_on, rests_on }
+import ./waterfall { Agreement, Lien, are_among, due, loss, nothing_rests_on, rests_on }
 
 pub type Closing {
   pub price: Amount? = none,
@@ -54,6 +54,11 @@ pub data RestedOn { later: Size }
 // An agreement that's needed is either sound or overtaken.
 pub type Standing = not_needed | sound | overtaken
 
+// Where a price goes: to each cost, each creditor and each seller.
+pub data Payouts { costs: List<Amount>, creditors: List<Amount>, sellers: List<Amount> }
+
+pub fn Payouts.total(self) -> Amount { @costs.sum() + @creditors.sum() + @sellers.sum() }
+
 pub fn Closing.new() -> Closing { Closing {} }
 
 pub fn Closing.name(self, who: Size) -> Str { @liens[who].creditor }
@@ -88,6 +93,11 @@ pub fn Closing.contradictions(self) -> List<Contradiction> {
   contradictions.find(@agreements, @liens.size)
 }
 
+// What the costs and the claims leave for the sellers, whatever the agreements.
+spec fn remainder(closing: Closing, price: Amount) -> Amount {
+  money.Usd.units(max(0, net(closing.costs, price).units - waterfall.owed(as_owed(closing))))
+}
+
 // The only way for the rest of the program to get a payout.
 pub fn Closing.payouts(self, price: Amount) -> Payouts? {
   // **No payout under a contradiction.**
@@ -111,21 +121,15 @@ pub fn Closing.payouts(self, price: Amount) -> Payouts? {
     paid.costs.size == @costs.size and paid.creditors.size == @liens.size
   }
 
-  claim if result is some(paid) {
-    paid.remainder.units == max(0, net(@costs, price).units - waterfall.owed(as_owed(self)))
-  }
-
   // **To the cent.**
-  claim if result is some(paid) {
-    paid.costs.sum() + paid.creditors.sum() + paid.remainder == price
-  }
-
   claim if result is some(paid) {
     paid.costs.sum() + paid.creditors.sum() + paid.sellers.sum() == price
   }
 
+  // The sellers share the remainder.
   claim if result is some(paid) {
-    paid.sellers == sellers.shares(paid.remainder, @seller_count)
+    paid.sellers.sum() == remainder(self, price)
+      and paid.sellers == sellers.shares(remainder(self, price), @seller_count)
   }
 
   // What a cost receives has nothing to do with the claims or the agreements.
@@ -143,7 +147,7 @@ pub fn Closing.payouts(self, price: Amount) -> Payouts? {
   claim if result is some(paid) {
     every at, cost in @costs {
       paid.costs[at].units == charged(cost, price)
-        or (paid.remainder == 0 and every payout in paid.creditors { payout == 0 })
+        or (paid.sellers.sum() == 0 and every payout in paid.creditors { payout == 0 })
     }
   }
 
@@ -151,7 +155,7 @@ pub fn Closing.payouts(self, price: Amount) -> Payouts? {
   deducted = costs.pay(@costs, price)
   poured = waterfall.pay(@liens_at_closing(), @agreements, deducted.left)
   shares = sellers.shares(poured.remainder, @seller_count)
-  Payouts { ..poured, costs: deducted.paid, sellers: shares }
+  Payouts { costs: deducted.paid, creditors: poured.creditors, sellers: shares }
 }
 
 pub fn Closing.expected_payouts(self) -> Payouts? {
@@ -268,9 +272,10 @@ pub proof fn the_rungs_share_out_the_payouts(
   require closing.ladder() == shown, closing.payouts(price) == some(paid)
 
   spec left = net(closing.costs, price)
-  claim shares_add_up(shown.rungs, paid, left) and paid.costs.sum() + left == price
+  claim shares_add_up(shown.rungs, paid.creditors, paid.sellers.sum(), left)
+    and paid.costs.sum() + left == price
 
-  ladder.shares_are_poured(shown.rungs, shown.rungs.size, paid, left.units)
+  ladder.shares_are_poured(shown.rungs, shown.rungs.size, paid.creditors, left.units)
 }
 
 // **Only the sellers.** Their number changes no other payout, no rung and nobody's signature.
@@ -283,7 +288,9 @@ pub proof fn the_number_of_sellers_reaches_nobody_else(
 
   claim (one.payouts(price) is none) == (other.payouts(price) is none)
   claim if one.payouts(price) is some(had) and other.payouts(price) is some(has) {
-    has.costs == had.costs and has.creditors == had.creditors and has.remainder == had.remainder
+    has.costs == had.costs
+      and has.creditors == had.creditors
+      and has.sellers.sum() == had.sellers.sum()
   }
 
   claim if one.ladder() returns had and other.ladder() returns has { has == had }

@@ -44,7 +44,7 @@ test "agreements follow their creditors as claims come, move and go" {
 
 test "there are no payouts while agreements contradict each other" {
   var closing = three_with_two_agreements()
-  expect closing.payouts(140) == Payouts { creditors: [100, 10, 30], remainder: 0, sellers: [0] }
+  expect closing.payouts(140) == Payouts { costs: [], creditors: [100, 10, 30], sellers: [0] }
   closing.draft(Agreement { yielder: 2, lifted: 0 })
   expect closing.payouts(140) is none and closing.contradictions()[0].agreements == [1, 2]
 }
@@ -137,14 +137,11 @@ test "an agreement is overtaken only at a price that can be entered" {
 test "the claims share what the costs leave, and agreements don't reach the costs" {
   both = [fixed_cost("Tax", 10), percent_cost("Commission", 10)]
   closing = closing_of(liens_of([100, 50]), [Agreement { yielder: 0, lifted: 1 }], both)
-  expect closing.payouts(100)
-    == Payouts { costs: [10, 10], creditors: [30, 50], remainder: 0, sellers: [0] }
-  expect closing.payouts(200)
-    == Payouts { costs: [10, 20], creditors: [100, 50], remainder: 20, sellers: [20] }
-  expect closing.payouts(11)
-    == Payouts { costs: [10, 1], creditors: [0, 0], remainder: 0, sellers: [0] }
+  expect closing.payouts(100) == Payouts { costs: [10, 10], creditors: [30, 50], sellers: [0] }
+  expect closing.payouts(200) == Payouts { costs: [10, 20], creditors: [100, 50], sellers: [20] }
+  expect closing.payouts(11) == Payouts { costs: [10, 1], creditors: [0, 0], sellers: [0] }
   expect closing.without_agreements().payouts(100)
-    == Payouts { costs: [10, 10], creditors: [80, 0], remainder: 0, sellers: [0] }
+    == Payouts { costs: [10, 10], creditors: [80, 0], sellers: [0] }
 }
 
 test "a name is unique across claims and costs" {
@@ -222,7 +219,8 @@ test "the sellers share the remainder, and their number reaches no cost, credito
   price = money.Usd.units(cents)
   expect (several.payouts(price) is none) == (alone.payouts(price) is none)
   (some(had), some(has)) = (alone.payouts(price), several.payouts(price)) else return
-  expect had.sellers == [had.remainder] and has == Payouts { ..had, sellers: has.sellers }
-  expect has.sellers.size == count and has.sellers.sum() == had.remainder
+  left = price - had.costs.sum() - had.creditors.sum()
+  expect had.sellers == [left] and has == Payouts { ..had, sellers: has.sellers }
+  expect has.sellers.size == count and has.sellers.sum() == left
   expect several.without_agreements().payouts(price)?.sellers == has.sellers
 }

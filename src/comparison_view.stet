@@ -2,11 +2,10 @@
 import extra/term_ui as ui
 import extra/tui { Style }
 import ./app { App }
-import ./closing { Closing }
+import ./closing { Closing, Payouts }
 import ./money { Amount, Usd }
 import ./price_range { PriceRange }
 import ./styles
-import ./waterfall { Payouts }
 import ./wording
 
 const min_name_width = 13

@@ -2,7 +2,7 @@
 // of a claim in one place and leave the rest in another, so a claim may have several rungs.
 // The price here is what reaches the claims, once the costs are paid.
 import ./money { Amount, Debt }
-import ./waterfall { Agreement, Lien, Payouts, are_among, due }
+import ./waterfall { Agreement, Lien, are_among, due }
 
 part proofs/ladder
 
@@ -95,35 +95,39 @@ pub fn Ladder.new(liens: [Lien], agreements: [Agreement]) -> Ladder {
 }
 
 // This rung's share of its creditor's payout, which fills that creditor's rungs from the top.
-pub fn Rung.paid(self, payouts: Payouts) -> Amount {
+// `payouts` has one for each creditor.
+pub fn Rung.paid(self, payouts: [Amount]) -> Amount {
   claim result.units == share(self, payouts)
 
-  min(@amount, max(0, payouts.creditors[@who] - @above))
+  min(@amount, max(0, payouts[@who] - @above))
 }
 
 // What `Rung.paid` returns, in a form that claims can add up.
-pub spec fn share(rung: Rung, payouts: Payouts) -> Int {
-  payout = payouts.creditors.get(rung.who) else return 0
+pub spec fn share(rung: Rung, payouts: [Amount]) -> Int {
+  payout = payouts.get(rung.who) else return 0
   min(rung.amount.units, max(0, payout.units - rung.above.units))
 }
 
 // **To the cent, on the rungs.** No rung gets anything until those above it are full. A creditor's
 // shares add up to its payout, and all the shares and the seller's remainder to the price.
-pub spec fn shares_add_up(rungs: [Rung], payouts: Payouts, price: Amount) -> Bool {
+pub spec fn shares_add_up(
+  rungs: [Rung],
+  payouts: [Amount],
+  remainder: Amount,
+  price: Amount,
+) -> Bool {
   fill_in_order = every at, rung in rungs {
     share(rung, payouts) == min(rung.amount.units, max(0, price.units - height(rungs[..at])))
   }
 
-  make_each_payout = every who, payout in payouts.creditors {
-    shares_of(rungs, payouts, who) == payout.units
-  }
+  make_each_payout = every who, payout in payouts { shares_of(rungs, payouts, who) == payout.units }
 
   fill_in_order
     and make_each_payout
-    and rungs.sum(rung => share(rung, payouts)) + payouts.remainder.units == price.units
+    and rungs.sum(rung => share(rung, payouts)) + remainder.units == price.units
 }
 
-spec fn shares_of(rungs: [Rung], payouts: Payouts, who: Int) -> Int {
+spec fn shares_of(rungs: [Rung], payouts: [Amount], who: Int) -> Int {
   rungs.sum(rung => if rung.who == who { share(rung, payouts) } else { 0 })
 }
 

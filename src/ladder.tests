@@ -69,8 +69,8 @@ test "the ladder and the payouts match a queue of single cents" (
   expect rungs.flat_map(rung => List.filled(rung.amount.units, rung.who)) == queue
 
   for cents in 0..=queue.size + 1 {
-    payouts = waterfall.pay(liens, agreements, Usd.units(cents))
-    for who, paid in payouts.creditors {
+    payouts = waterfall.pay(liens, agreements, Usd.units(cents)).creditors
+    for who, paid in payouts {
       expect paid.units == queue.first_items(cents).count(owner => owner == who)
       clears_at = ladder.price_to_clear(who) else panic("these claims are small")
       expect (paid == liens[who].amount) == (cents >= clears_at.units)

@@ -2,12 +2,12 @@
 import extra/term_ui as ui
 import extra/tui { Style }
 import ./app { App }
-import ./closing { Closing }
+import ./closing { Closing, Payouts }
 import ./costs { Cost }
 import ./ladder { Rung }
 import ./money { Amount }
 import ./styles
-import ./waterfall { Lien, Payouts }
+import ./waterfall { Lien }
 import ./wording
 import ./wrapping
 
@@ -180,7 +180,7 @@ fn shares_of(listed: [Cost], rungs: [Rung], payouts: Payouts) -> List<Share> {
   List.filled_by(listed.size, at => Share {
     owed: listed[at].amount_at(price),
     paid: payouts.costs[at],
-  }) + rungs.map(rung => Share { owed: rung.amount, paid: rung.paid(payouts) })
+  }) + rungs.map(rung => Share { owed: rung.amount, paid: rung.paid(payouts.creditors) })
 }
 
 // A percentage has no amount until there's a price.

@@ -1,10 +1,10 @@
 // Claims and costs for the tests to share.
 import time
-import ./closing { Closing }
+import ./closing { Closing, Payouts }
 import ./costs { Cost, Percent, Rate }
 import ./interest { Interest }
 import ./money { Debt, Usd }
-import ./waterfall { Agreement, Lien, Name, Payouts }
+import ./waterfall { Agreement, Lien, Name }
 
 pub fn date(text: Str) -> time.Date { time.Date.parse(text) else panic("{text} isn't a date") }
 

@@ -62,7 +62,7 @@ fn affected(before: Closing, after: Closing) -> Set<Int> {
     price = Usd(step * 10_000)
     (some(had), some(has)) =
       (before.payouts(price), after.payouts(price)) else panic("both are settled")
-    expect had.remainder == has.remainder
+    expect had.sellers == has.sellers
     for who, paid in has.creditors {
       if paid != had.creditors[who] { creditors.add(who) }
     }
@@ -264,12 +264,13 @@ test "with costs, interest and sellers, every figure is what working them out by
     (plain, to_costs) = by_hand(after)
     expect after.ladder() == plain.ladder() and after.standings() == plain.standings()
     (paid, expected) = (after.expected_payouts(), plain.expected_payouts())
-    expect paid?.creditors == expected?.creditors and paid?.remainder == expected?.remainder
-    payouts = paid else continue
+    expect paid?.creditors == expected?.creditors
+    (some(payouts), some(alone)) = (paid, expected) else continue
+    expect alone.sellers == [payouts.sellers.sum()]
     expect payouts.costs.map(one => one.units) == to_costs
 
     // Each seller in turn takes an equal part of what's still there, rounded up.
-    var left = payouts.remainder.units
+    var left = alone.sellers[0].units
     for at in 0..after.seller_count {
       expect payouts.sellers[at].units == left.ceil_div(after.seller_count - at)
       left -= payouts.sellers[at].units

@@ -12,16 +12,8 @@ pub type Name = Text where not it.is_blank() and not it.chars.any(char => char.i
 // and rungs go by `amount` alone, so Closing adds the interest to that first.
 pub data Lien { creditor: Name, amount: Debt, recorded: time.Date, interest: Interest? = none }
 
-// `costs` and `sellers` are filled in by Closing, which takes the costs off before the rest of the
-// price gets here, and afterward shares the remainder among the sellers.
-pub data Payouts {
-  costs: List<Amount> = [],
-  creditors: List<Amount>,
-  remainder: Amount,
-  sellers: List<Amount> = [],
-}
-
-pub fn Payouts.total(self) -> Amount { @costs.sum() + @creditors.sum() + @remainder }
+// What each creditor receives, and what that leaves for the sellers.
+pub data Poured { creditors: List<Amount>, remainder: Amount }
 
 // The cents that a creditor receives by recording order: what the claims before it leave of the
 // price, up to what it's owed.
@@ -34,7 +26,7 @@ pub spec fn owed(liens: [Lien]) -> Int { liens.sum(lien => lien.amount.units) }
 
 // Pours the price down the claims in recording order, as if there were no agreements. It's private
 // so that no screen can get a payout from it under a contradiction.
-fn pay_by_record(liens: [Lien], price: Amount) -> Payouts {
+fn pay_by_record(liens: [Lien], price: Amount) -> Poured {
   claim result.creditors.size == liens.size
   claim result.creditors.sum() + result.remainder == price
   claim result.remainder.units == max(0, price.units - owed(liens))
@@ -52,7 +44,7 @@ fn pay_by_record(liens: [Lien], price: Amount) -> Payouts {
     left -= paid
   }
 
-  Payouts { creditors, remainder: left }
+  Poured { creditors, remainder: left }
 }
 
 // The yielder gives up its place to the lifted claim: to all of that, or to its first `limit`.
@@ -114,7 +106,7 @@ fn honor(edit paid: List<Amount>, liens: [Lien], agreement: Agreement) {
 }
 
 // Pours the price down the claims, and then honors the agreements in the order they were drafted.
-pub fn pay(liens: [Lien], agreements: [Agreement], price: Amount) -> Payouts {
+pub fn pay(liens: [Lien], agreements: [Agreement], price: Amount) -> Poured {
   proved require are_among(agreements, liens.size)
 
   claim result.creditors.size == liens.size
@@ -134,7 +126,7 @@ pub fn pay(liens: [Lien], agreements: [Agreement], price: Amount) -> Payouts {
     every who in 0..liens.size { result.creditors[who] == liens[who].amount }
   }
 
-  Payouts { creditors, remainder, .. } = pay_by_record(liens, price)
+  Poured { creditors, remainder } = pay_by_record(liens, price)
   var paid = take creditors
   for at, agreement in agreements {
     // An agreement only moves money, so the total stays at the price.
@@ -151,7 +143,7 @@ pub fn pay(liens: [Lien], agreements: [Agreement], price: Amount) -> Payouts {
     honor(edit paid, liens, agreement)
   }
 
-  Payouts { creditors: paid, remainder }
+  Poured { creditors: paid, remainder }
 }
 
 // **Third parties.** One more agreement changes what nobody receives but its own two creditors.

@@ -2,20 +2,20 @@ import ./samples { liens_of }
 
 test "money pours down the list until it runs out" {
   liens = liens_of([100, 50, 80])
-  expect pay_by_record(liens, 0) == Payouts { creditors: [0, 0, 0], remainder: 0 }
-  expect pay_by_record(liens, 100.01) == Payouts { creditors: [100, 0.01, 0], remainder: 0 }
-  expect pay_by_record(liens, 230) == Payouts { creditors: [100, 50, 80], remainder: 0 }
-  expect pay_by_record(liens, 230.01) == Payouts { creditors: [100, 50, 80], remainder: 0.01 }
+  expect pay_by_record(liens, 0) == Poured { creditors: [0, 0, 0], remainder: 0 }
+  expect pay_by_record(liens, 100.01) == Poured { creditors: [100, 0.01, 0], remainder: 0 }
+  expect pay_by_record(liens, 230) == Poured { creditors: [100, 50, 80], remainder: 0 }
+  expect pay_by_record(liens, 230.01) == Poured { creditors: [100, 50, 80], remainder: 0.01 }
 }
 
 test "with no claims, the seller keeps the price" {
-  expect pay_by_record([], 500) == Payouts { creditors: [], remainder: 500 }
+  expect pay_by_record([], 500) == Poured { creditors: [], remainder: 500 }
 }
 
 test "claims whose total is too large to hold are still paid exactly" {
   most: Debt = money.Usd.units(Int.max_value())
   expect pay_by_record(liens_of([most, most]), most)
-    == Payouts { creditors: [most, 0], remainder: 0 }
+    == Poured { creditors: [most, 0], remainder: 0 }
 }
 
 fn paid(amounts: [Debt], agreements: [Agreement], price: Amount) -> List<Amount> {

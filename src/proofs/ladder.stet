@@ -80,10 +80,10 @@ proof fn higher_rungs_fill_first(rungs: [Rung], count: Int, cents: Int, who: Int
 }
 
 // Of the first `count` rungs, each one's share is what the price leaves for it.
-pub proof fn shares_are_poured(rungs: [Rung], count: Int, payouts: Payouts, cents: Int) {
+pub proof fn shares_are_poured(rungs: [Rung], count: Int, payouts: [Amount], cents: Int) {
   require 0 <= count <= rungs.size, cents >= 0, is_counted(rungs)
-  require every who, payout in payouts.creditors { payout.units == poured(rungs, cents, who) }
-  require every who: Size { who < payouts.creditors.size or held(rungs, who) == 0 }
+  require every who, payout in payouts { payout.units == poured(rungs, cents, who) }
+  require every who: Size { who < payouts.size or held(rungs, who) == 0 }
 
   claim every at in 0..count {
     share(rungs[at], payouts) == min(rungs[at].amount.units, max(0, cents - height(rungs[..at])))
