@@ -303,13 +303,8 @@ pub fn Closing.add_lien(edit self, lien: Lien) -> Size {
 
   claim if succeeds { is_last_of_its_day(@liens, result) }
 
-  // **Same creditors.** Each agreement is still between the claims that it was between.
-  claim @agreements.size == (old @agreements).size
-  claim every at, was in old @agreements {
-    @liens[@agreements[at].yielder] == (old @liens)[was.yielder]
-      and @liens[@agreements[at].lifted] == (old @liens)[was.lifted]
-      and @agreements[at].limit == was.limit
-  }
+  // Each agreement is still between the claims that it was between.
+  claim has_same_creditors(self, old @liens, old @agreements)
 
   if @has_name(lien.creditor) { fail NameTaken {} }
   check_fits(lien, @date)
@@ -341,14 +336,9 @@ pub fn Closing.replace_lien(edit self, from: Size, lien: Lien) -> Size {
     }
   }
 
-  // **Same creditors.** The corrected claim keeps its agreements, and so do the others.
-  claim @agreements.size == (old @agreements).size
+  // The corrected claim keeps its agreements, and so do the others.
   claim if succeeds {
-    every at, was in old @agreements {
-      @liens[@agreements[at].yielder] == (old @liens).with_item_at(from, lien)[was.yielder]
-        and @liens[@agreements[at].lifted] == (old @liens).with_item_at(from, lien)[was.lifted]
-        and @agreements[at].limit == was.limit
-    }
+    has_same_creditors(self, (old @liens).with_item_at(from, lien), old @agreements)
   }
 
   if @find_creditor(lien.creditor) is some(holder) and holder != from { fail NameTaken {} }
@@ -375,14 +365,9 @@ pub fn Closing.remove_lien(edit self, who: Size) {
   claim is_same_sale(old self, self)
   claim @liens == (old @liens).without(who)
 
-  // **Same creditors.** The other agreements are still between the claims that they were between.
+  // The other agreements are still between the claims that they were between.
   spec kept = (old @agreements).filter(each => not each.involves(who))
-  claim @agreements.size == kept.size
-  claim every at, was in kept {
-    @liens[@agreements[at].yielder] == (old @liens)[was.yielder]
-      and @liens[@agreements[at].lifted] == (old @liens)[was.lifted]
-      and @agreements[at].limit == was.limit
-  }
+  claim has_same_creditors(self, old @liens, kept)
 
   _ = @liens.remove(who)
   end = @liens.size
@@ -446,24 +431,12 @@ pub fn Closing.set_limit(edit self, at: Size, limit: Debt?) {
 
   claim if fails { identical(self, old self) }
   claim spares_third_parties(old self, self, (old @agreements)[at])
-  claim if succeeds and limit is some(most) {
-    every price: Amount {
-      loss(as_owed(self), @agreements, at, price, @agreements[at].yielder) <= most.units
-    }
-  }
+  claim if succeeds { keeps_to_its_limit(as_owed(self), @agreements, at) }
 
   if @obstacle(at) is some(later) { fail RestedOn { later } }
-  proof if nothing_rests_on(@agreements, at) { can_be_taken_out(as_owed(self), @agreements, at) }
+  spec before = @agreements
   @agreements[at].limit = limit
-  prove every price: Amount {
-    if limit is some(most) {
-      loss(as_owed(self), @agreements, at, price, @agreements[at].yielder) <= most.units
-    }
-  } by {
-    waterfall.nobody_loses_more_than_the_limit(as_owed(self), @agreements, at, price)
-  }
-
-  proof if nothing_rests_on(@agreements, at) { can_be_taken_out(as_owed(self), @agreements, at) }
+  proof a_limit_can_be_changed(as_owed(self), before, @agreements, at)
 }
 
 // A claim goes after those that were recorded on the same day.

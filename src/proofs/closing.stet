@@ -43,6 +43,18 @@ spec fn is_ever_out_of_turn(closing: Closing, one: Agreement) -> Bool {
   }
 }
 
+// **Same creditors.** Wherever its claims now stand, the closing has just these agreements, each
+// with its limit and between the two claims that it names in `liens`.
+spec fn has_same_creditors(closing: Closing, liens: [Lien], agreements: [Agreement]) -> Bool {
+  closing.agreements.size == agreements.size
+    and are_among(agreements, liens.size)
+    and every at, was in agreements {
+      closing.liens[closing.agreements[at].yielder] == liens[was.yielder]
+        and closing.liens[closing.agreements[at].lifted] == liens[was.lifted]
+        and closing.agreements[at].limit == was.limit
+    }
+}
+
 spec fn is_same_sale(before: Closing, after: Closing) -> Bool {
   after.price == before.price
     and after.date == before.date
@@ -63,6 +75,16 @@ spec fn spares_third_parties(before: Closing, after: Closing, changed: Agreement
   }
 }
 
+// Whether the agreement at this position has no limit, or never costs its signer more than that.
+spec fn keeps_to_its_limit(liens: [Lien], agreements: [Agreement], at: Int) -> Bool {
+  one = agreements.get(at) else return false
+  most = one.limit else return true
+  every price: Amount {
+    loss(liens, agreements, at, price, one.yielder) <= most.units
+  }
+}
+
+// If nothing rests on an agreement, third parties are paid as they would be without it.
 proof fn can_be_taken_out(liens: [Lien], agreements: [Agreement], at: Int) {
   require nothing_rests_on(agreements, at)
 
@@ -75,6 +97,31 @@ proof fn can_be_taken_out(liens: [Lien], agreements: [Agreement], at: Int) {
     if not agreements[at].involves(who) {
       waterfall.others_are_paid_as_without_it(liens, agreements, at, price, who)
     }
+  }
+}
+
+// `can_be_taken_out` is used on both lists. Third parties are paid under the old limit as they
+// would be without the agreement, and under the new one too, so they're paid the same under both.
+proof fn a_limit_can_be_changed(liens: [Lien], before: [Agreement], after: [Agreement], at: Int) {
+  require are_among(before, liens.size), nothing_rests_on(before, at), after.size == before.size
+  require after == before.with_item_at(at, Agreement { ..before[at], limit: after[at].limit })
+
+  claim every price: Amount {
+    every who in 0..liens.size {
+      before[at].involves(who) or due(liens, after, price, who) == due(liens, before, price, who)
+    }
+  }
+
+  claim keeps_to_its_limit(liens, after, at)
+
+  can_be_taken_out(liens, before, at)
+  can_be_taken_out(liens, after, at)
+  prove every price: Amount {
+    if after[at].limit is some(most) {
+      loss(liens, after, at, price, after[at].yielder) <= most.units
+    }
+  } by {
+    waterfall.nobody_loses_more_than_the_limit(liens, after, at, price)
   }
 }
 
