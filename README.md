@@ -256,10 +256,10 @@ Finding every circle rests on a library's numbering of the creditors, which is c
 | In src/ | What it has |
 |-|-|
 | waterfall, contradictions, ladder | The payouts, the agreements that can't all be meant, and the rungs |
-| proofs/ | The lemmas behind those three |
+| proofs/ | The lemmas behind those three, and closing's lemmas and spec functions |
 | costs, interest | What comes off the price first, and what a claim has grown to |
 | sellers | Each owner's share of the remainder |
-| closing, closing_file | One sale with the changes that it allows, and its JSON |
+| closing, closing_edits, closing_file | One sale and its figures, the changes that it allows, and its JSON |
 | app, forms, money, price_range | The state of the interface, and reading what's typed |
 | view, *_view, dialogs, key_help, styles, wrapping | The screens and keys |
 | wording, agreement_list | Sentences about agreements, costs, interest and sellers, and the saved list |
