@@ -3,6 +3,7 @@ import time
 import ./agreement_list
 import ./closing { Closing, NameTaken, OverHalf, OwedTooMuch, RestedOn }
 import ./forms { CostForm, LienForm, LiftForm, RangeForm, Refusal }
+import ./ladder_row { Row }
 import ./money { Amount }
 import ./price_range { PriceRange }
 import ./sellers { SellerCount }
@@ -24,8 +25,8 @@ pub data App {
   closing: Closing = Closing(),
   // What the closing was before each change, for undo.
   earlier: List<Frozen<Closing>> = [],
-  // The selected row of each list. The ladder's rows are the costs, and then the rungs.
-  rung: Size = 0,
+  // The selected position in the ladder's rows, and in the agreements.
+  row: Size = 0,
   agreement: Size = 0,
   // The prices that are being compared, or none while the ladder is shown.
   range: PriceRange? = none,
@@ -58,33 +59,34 @@ pub fn App.as_opened(self) -> Closing {
   if @earlier.first() is some(first) { first.value } else { @closing }
 }
 
-pub fn App.selected_cost(self) -> Size? {
-  if @rung < @closing.costs.size { @rung } else { none }
-}
+pub fn App.selected_row(self) -> Row { Row.at(@row, @closing) }
 
-pub fn App.selected_creditor(self) -> Size? {
-  @closing.ladder().rungs.get(@rung - @closing.costs.size)?.who
-}
+fn App.select(edit self, row: Row) { @row = row.position(@closing) }
+
+// None if there's no such rung, as when there are no claims.
+fn App.creditor_on(self, rung: Size) -> Size? { @closing.ladder().rungs.get(rung)?.who }
 
 fn App.select_creditor(edit self, who: Size) {
   first =
     @closing.ladder().rungs.find_where(rung => rung.who == who) else panic("each claim has a rung")
-  @rung = @closing.costs.size + first
+  @select(:rung(first))
 }
 
 pub fn App.start_correcting(edit self) {
-  if @selected_cost() is some(at) {
-    @prompt = :cost(CostForm.correcting(at, @closing.costs[at]))
-    return
+  match @selected_row() {
+    :cost(at) => @prompt = :cost(CostForm.correcting(at, @closing.costs[at]))
+    :rung(at) => {
+      who = @creditor_on(at) else return
+      @prompt = :lien(LienForm.correcting(who, @closing.liens[who]))
+    }
   }
-
-  who = @selected_creditor() else return
-  @prompt = :lien(LienForm.correcting(who, @closing.liens[who]))
 }
 
 pub fn App.remove_selected(edit self) {
-  if @selected_cost() is some(at) { return @remove_cost(at) }
-  if @selected_creditor() is some(who) { @remove_claim(who) }
+  match @selected_row() {
+    :cost(at) => @remove_cost(at)
+    :rung(at) => @remove_claim(@creditor_on(at) else return)
+  }
 }
 
 fn App.remove_cost(edit self, at: Size) {
@@ -106,14 +108,12 @@ fn App.remove_claim(edit self, who: Size) {
 }
 
 pub fn App.start_lifting(edit self) {
-  if @selected_cost() is not none {
-    return @refuse("A cost can't be lifted. Costs are paid first, in the order entered.")
-  }
-
-  lifted = @selected_creditor() else return
+  :rung(rung) = @selected_row()
+    else return @refuse("A cost can't be lifted. Costs are paid first, in the order entered.")
+  lifted = @creditor_on(rung) else return
   if not @closing.contradictions().is_empty() { return @refuse("Settle the contradiction first.") }
 
-  above = @closing.ladder().creditors_above(@rung - @closing.costs.size)
+  above = @closing.ladder().creditors_above(rung)
   if above.is_empty() { return @refuse("No other creditor is above that rung.") }
   @prompt = :lift(LiftForm { lifted, choice: above.size - 1, above })
 }
@@ -235,7 +235,7 @@ fn App.enter_cost(edit self, form: CostForm) {
     }
   }
 
-  @rung = form.replaces else @closing.costs.size
+  @select(:cost(form.replaces else @closing.costs.size))
   @adopt(changed)
 }
 

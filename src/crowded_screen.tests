@@ -280,7 +280,7 @@ fn check_where_it_runs_out(crowd: Crowd, eighths: Eighths, lifts: Spare, cost: S
   _ = desk.go_down_to("The money runs out here{if left > 0 { ", {short} short of" } else { " ─" }}")
 
   // The line's row and the total are shown with it, unless the figures leave no width for a name.
-  desk.app.rung = at
+  desk.app.row = at
   screen = desk.press("")
   expect screen.contains("The money runs out here")
   if not crowd.is_huge {

@@ -36,7 +36,7 @@ fn keys(app: App) -> List<(Text, Text)> {
   } else {
     if ui.has_focus("agreements") { listed.append([("e", "limit"), ("d", "withdraw")]) }
     if ui.has_focus("ladder") {
-      if app.selected_cost() is not none {
+      if app.selected_row() is :cost(_) {
         listed.append([("e", "edit"), ("d", "delete")])
       } else if not app.closing.liens.is_empty() {
         listed.append([("l", "lift"), ("e", "edit"), ("d", "delete")])

@@ -5,6 +5,7 @@ import ./app { App }
 import ./closing { Closing, Payouts }
 import ./costs { Cost }
 import ./ladder { Rung }
+import ./ladder_row { Row }
 import ./money { Amount }
 import ./styles
 import ./waterfall { Lien }
@@ -20,10 +21,10 @@ const wide_columns = 72
 
 data Layout { rank: Size, figure: Size, is_wide: Bool }
 
-// The text of one row.
+// The text of one row, which may be for a cost, a rung, a seller, the total or the heading.
 data Line {
   rank: Text = "",
-  creditor: Text,
+  name: Text,
   recorded: Text = "",
   owed: Text = "",
   paid: Text = "",
@@ -32,7 +33,7 @@ data Line {
 
 const heading = Line {
   rank: "#",
-  creditor: "Creditor",
+  name: "Creditor",
   recorded: "Recorded",
   owed: "Owed",
   paid: "Paid",
@@ -70,7 +71,7 @@ pub fn Plan.new(app: App, columns: Size) -> Plan {
     liens,
     rungs,
     payouts,
-    shares: if payouts is some(paid) { shares_of(closing.costs, rungs, paid) } else { [] },
+    shares: if payouts is some(paid) { shares_of(closing, rungs, paid) } else { [] },
     layout: Layout {
       rank: "{rungs.size}".size,
       figure: money.figure(largest).size,
@@ -82,17 +83,16 @@ pub fn Plan.new(app: App, columns: Size) -> Plan {
     totals_height: if payouts is some(paid) { paid.sellers.size + 1 } else { 0 },
   }
 
-  count = closing.costs.size + rungs.size
+  count = Row.count(closing, rungs)
   if count == 0 { return plan }
 
   // The last row may just have been deleted.
-  selected = min(app.rung, count - 1)
-  name = wrapping.lines(plan.line(closing, selected).creditor, plan.layout.name_width(width))
+  selected = min(app.row, count - 1)
+  name = wrapping.lines(plan.line(closing, selected).name, plan.layout.name_width(width))
   plan.selected_height = name.size + (if plan.first_short() == some(selected) { 1 } else { 0 })
-  plan.details = if selected < closing.costs.size {
-    [cost_summary(closing.costs[selected])]
-  } else {
-    claim_details(closing, rungs[selected - closing.costs.size].who)
+  plan.details = match Row.at(selected, closing) {
+    :cost(at) => [cost_summary(closing.costs[at])]
+    :rung(at) => claim_details(closing, rungs[at].who)
   }
 
   plan.details_height = plan.details.sum(detail => wrapping.lines(detail, width).size)
@@ -101,10 +101,11 @@ pub fn Plan.new(app: App, columns: Size) -> Plan {
 
 fn Plan.first_short(self) -> Size? { @shares.find_where(share => share.paid < share.owed) }
 
-fn Plan.line(self, closing: Closing, at: Size) -> Line {
-  if at < closing.costs.size { return cost_line(closing.costs[at], closing.price) }
-  rung = @rungs[at - closing.costs.size]
-  rung_line(at - closing.costs.size, rung, @liens[rung.who])
+fn Plan.line(self, closing: Closing, position: Size) -> Line {
+  match Row.at(position, closing) {
+    :cost(at) => cost_line(closing.costs[at], closing.price)
+    :rung(at) => rung_line(at, @rungs[at], @liens[@rungs[at].who])
+  }
 }
 
 // The height at which the selected row is whole, with the heading, the separator and all below it.
@@ -141,7 +142,7 @@ fn contents(edit app: App, plan: Plan, height: Size) {
   has_separator = not plan.details.is_empty() and rows_to_free < 1
   if has_separator { room -= 1 }
   details_height = (room - min(plan.selected_height, 2)).clamp(0, plan.details_height)
-  rungs(edit app, plan, room - details_height)
+  rows(edit app, plan, room - details_height)
   if plan.payouts is some(paid) { totals(paid, plan.layout) }
   if has_separator { ui.separator() }
   ui.column(height: :fixed(details_height), () => {
@@ -149,11 +150,11 @@ fn contents(edit app: App, plan: Plan, height: Size) {
   })
 }
 
-fn rungs(edit app: App, plan: Plan, height: Int) {
+fn rows(edit app: App, plan: Plan, height: Int) {
   (layout, first_short) = (plan.layout, plan.first_short())
-  selected = app.rung
+  selected = app.row
   has_focus = ui.has_focus("ladder")
-  app.rung = ui.list("ladder", app.closing.costs.size + plan.rungs.size, selected, at => {
+  app.row = ui.list("ladder", Row.count(app.closing, plan.rungs), selected, at => {
     line = plan.line(app.closing, at)
     name_style = styles.highlight(has_focus and at == selected)
     Share { owed, paid } =
@@ -175,12 +176,12 @@ fn rungs(edit app: App, plan: Plan, height: Int) {
   })
 }
 
-fn shares_of(listed: [Cost], rungs: [Rung], payouts: Payouts) -> List<Share> {
+fn shares_of(closing: Closing, rungs: [Rung], payouts: Payouts) -> List<Share> {
   price = payouts.total()
-  List.filled_by(listed.size, at => Share {
-    owed: listed[at].amount_at(price),
-    paid: payouts.costs[at],
-  }) + rungs.map(rung => Share { owed: rung.amount, paid: rung.paid(payouts.creditors) })
+  List.filled_by(Row.count(closing, rungs), position => match Row.at(position, closing) {
+    :cost(at) => Share { owed: closing.costs[at].amount_at(price), paid: payouts.costs[at] }
+    :rung(at) => Share { owed: rungs[at].amount, paid: rungs[at].paid(payouts.creditors) }
+  })
 }
 
 // A percentage has no amount until there's a price.
@@ -227,7 +228,7 @@ fn summary(closing: Closing, who: Size) -> Text {
 
 fn cost_line(cost: Cost, price: Amount?) -> Line {
   Line {
-    creditor: wording.cost_label(cost),
+    name: wording.cost_label(cost),
     owed: known_amount(cost, price).map(amount => money.figure(amount)) else "",
   }
 }
@@ -235,7 +236,7 @@ fn cost_line(cost: Cost, price: Amount?) -> Line {
 fn rung_line(at: Size, rung: Rung, lien: Lien) -> Line {
   Line {
     rank: "{at + 1}",
-    creditor: if rung.amount < lien.amount {
+    name: if rung.amount < lien.amount {
       "{part_name(rung, lien)} {lien.creditor}"
     } else {
       lien.creditor
@@ -268,10 +269,10 @@ fn dry_line(text: Str) {
 fn totals(payouts: Payouts, layout: Layout) {
   for at, share in payouts.sellers {
     label = wording.seller_label(at, payouts.sellers.size)
-    fixed_row(Line { creditor: label, paid: money.figure(share) }, layout, styles.plain)
+    fixed_row(Line { name: label, paid: money.figure(share) }, layout, styles.plain)
   }
 
-  total = Line { creditor: "Total", paid: money.figure(payouts.total()) }
+  total = Line { name: "Total", paid: money.figure(payouts.total()) }
   fixed_row(total, layout, styles.bold)
 }
 
@@ -292,7 +293,7 @@ fn Layout.name_width(self, width: Int) -> Int {
 fn row(line: Line, layout: Layout, name_style: Style, paid_style: Style) {
   ui.row(gap: gap, () => {
     ui.label(line.rank, style: styles.dim, align: :right, width: :fixed(layout.rank))
-    ui.text(line.creditor, style: name_style, width: :fill)
+    ui.text(line.name, style: name_style, width: :fill)
     if layout.is_wide {
       ui.label(line.recorded, style: styles.dim, width: :fixed(date_width))
     }

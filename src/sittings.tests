@@ -198,7 +198,7 @@ fn Desk.enter(edit self, entry: Entry, turn: Int) -> Text {
     :interest(rung, per_day, day) => {
       @tab_to("ladder")
       _ = @press("{end}{up.repeat(rung)}")
-      if @app.selected_creditor() is none { return @press("") }
+      if @app.selected_row() is :cost(_) or @app.closing.liens.is_empty() { return @press("") }
       "e\r\r\t{clear}{per_day}00.01\r{clear}2028-02-{day.zero_pad(2)}\r"
     }
     :closing_date(some(day)) => "t2028-02-{day.zero_pad(2)}\r"

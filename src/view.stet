@@ -25,7 +25,7 @@ pub fn show(edit app: App) {
     false
   })
 
-  chosen = (app.rung, app.agreement, copy app.prompt)
+  chosen = (app.row, app.agreement, copy app.prompt)
   title_bar(app)
   if app.save_failure is some(why) { file_warning("Not saved: {why}", styles.bad) }
   if app.kept_copies.last() is some(name) {
@@ -52,7 +52,7 @@ pub fn show(edit app: App) {
   dialogs.show(edit app)
 
   // A refusal is about what was chosen and typed, which the mouse can change with no key.
-  if app.notice is some(:refused(_)) and chosen != (app.rung, app.agreement, app.prompt) {
+  if app.notice is some(:refused(_)) and chosen != (app.row, app.agreement, app.prompt) {
     app.notice = none
   }
 }
