@@ -1,16 +1,15 @@
 // The list of agreements, and the contradictions among them.
 import bytes { encode_to, try_decode }
 import extra/term_ui as ui
-import extra/tui { Run }
 import ./app { App }
 import ./closing { Closing, Standing }
 import ./contradictions { Contradiction, is_named }
 import ./styles
+import ./text_row { Cell, TextRow }
 import ./wording
 import ./wrapping { border_rows }
 
 const max_rows = 5
-const gap = 2
 
 // `room` is the height that the ladder can spare, though one row is shown even if there's none.
 // While the panel has the keys, it grows up to `max_height` to show the selected agreement whole.
@@ -23,7 +22,7 @@ pub fn show(edit app: App, columns: Size, room: Int, max_height: Int) {
   selected = min(app.agreement, count - 1)  // The last one may just have been withdrawn.
   has_focus = ui.has_focus("agreements")
   lines = if has_focus {
-    wrapped_parties(closing, selected, labels(closing, selected, found, standings), columns)
+    row_for(closing, selected, found, standings).lines(columns - wrapping.border_columns)
   } else {
     []
   }
@@ -32,19 +31,12 @@ pub fn show(edit app: App, columns: Size, room: Int, max_height: Int) {
   hint = if lines.size > rows { "↑↓ scroll this one" } else { "Tab" }
   ui.panel("Agreements, in the order they take effect ({hint})", padding: (1, 0), () => {
     app.agreement = ui.list("agreements", count, selected, height: :at_most(rows), at => {
-      ui.row(gap: gap, () => {
-        ui.label("{at + 1}", align: :right, width: :fixed("{count}".size))
-        if at == selected and lines.size > rows {
-          scrolled(lines, rows)
-        } else {
-          style = styles.highlight(has_focus and at == selected)
-          ui.text(wording.parties(closing, closing.agreements[at]), style: style, width: :fill)
-        }
-
-        for label in labels(closing, at, found, standings) {
-          ui.label(label.text, style: label.style)
-        }
-      })
+      row = row_for(closing, at, found, standings)
+      if at == selected and lines.size > rows {
+        row.show_around(() => scrolled(lines, rows))
+      } else {
+        row.show(styles.highlight(has_focus and at == selected))
+      }
     })
 
     if ui.is_pressed(:char('e')) or ui.is_pressed(:enter) { app.start_limiting() }
@@ -52,35 +44,34 @@ pub fn show(edit app: App, columns: Size, room: Int, max_height: Int) {
   })
 }
 
-// An agreement's terms, and its mark if it has one.
-fn labels(
+// An agreement's number, its two creditors, its terms and any mark.
+fn row_for(
   closing: Closing,
   at: Size,
   found: [Contradiction],
   standings: List<Standing>?,
-) -> List<Run> {
-  var all: List<Run> = [Run { text: wording.terms(closing.agreements[at]) }]
-  if is_named(found, at) { all.push(Run { text: "contradicted", style: styles.bad }) }
-  match (standings else return all)[at] {
-    :not_needed => all.push(Run { text: "not needed", style: styles.warning })
-    :overtaken => all.push(Run { text: "overtaken", style: styles.warning })
-    :sound => {}
+) -> TextRow {
+  agreement = closing.agreements[at]
+  number = Cell { text: "{at + 1}", width: "{closing.agreements.size}".size, align: :right }
+  var after: List<Cell> = [Cell { text: wording.terms(agreement) }]
+  if is_named(found, at) { after.push(Cell { text: "contradicted", style: styles.bad }) }
+  if standings is some(all) {
+    match all[at] {
+      :not_needed => after.push(Cell { text: "not needed", style: styles.warning })
+      :overtaken => after.push(Cell { text: "overtaken", style: styles.warning })
+      :sound => {}
+    }
   }
 
-  all
-}
-
-// The sentence that names the two creditors, in the width that the number and the labels leave.
-fn wrapped_parties(closing: Closing, at: Size, beside: [Run], columns: Size) -> List<Text> {
-  taken = "{closing.agreements.size}".size + gap + tui.row_width(beside) + gap * beside.size
-  width = columns - wrapping.border_columns - wrapping.scrollbar_columns - taken
-  wrapping.lines(wording.parties(closing, closing.agreements[at]), width)
+  TextRow { before: [number], text: wording.parties(closing, agreement), after }
 }
 
 // A list can't scroll within an item, so Up and Down go through these lines before they reach it.
 fn scrolled(lines: [Text], rows: Size) {
-  name = lines.join(" ")
-  ui.with_state("scroll", name, 0, try_decode<Int>, encode_to<Int>, (edit first_line) => {
+  // A list keeps an item's state by position, and a withdrawal or an undo can put another agreement
+  // there. Keyed by its sentence, that one starts at its first line.
+  sentence = lines.join(" ")
+  ui.with_state("scroll", sentence, 0, try_decode<Int>, encode_to<Int>, (edit first_line) => {
     last = lines.size - rows
     top = min(first_line, last)
     ui.intercept_keys(event => {

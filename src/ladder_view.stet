@@ -8,13 +8,13 @@ import ./ladder { Rung }
 import ./ladder_row { Row }
 import ./money { Amount }
 import ./styles
+import ./text_row { Cell, TextRow }
 import ./waterfall { Lien }
 import ./wording
 import ./wrapping
 
 const bar_width = 10
 const date_width = 10
-const gap = 2
 
 // A narrower screen leaves out the dates and the bars, to keep the figures whole.
 const wide_columns = 72
@@ -88,7 +88,7 @@ pub fn Plan.new(app: App, columns: Size) -> Plan {
 
   // The last row may just have been deleted.
   selected = min(app.row, count - 1)
-  name = wrapping.lines(plan.line(closing, selected).name, plan.layout.name_width(width))
+  name = plan.layout.row(plan.line(closing, selected)).lines(width)
   plan.selected_height = name.size + (if plan.first_short() == some(selected) { 1 } else { 0 })
   plan.details = match Row.at(selected, closing) {
     :cost(at) => [cost_summary(closing.costs[at])]
@@ -157,19 +157,14 @@ fn rows(edit app: App, plan: Plan, height: Int) {
   app.row = ui.list("ladder", Row.count(app.closing, plan.rungs), selected, at => {
     line = plan.line(app.closing, at)
     name_style = styles.highlight(has_focus and at == selected)
-    Share { owed, paid } =
-      plan.shares.get(at) else return row(line, layout, name_style, styles.plain)
+    Share { owed, paid } = plan.shares.get(at) else return layout.row(line).show(name_style)
     filled = Line { ..line, paid: money.figure(paid), bar: bar(paid, owed) }
-    if first_short != some(at) {
-      return row(filled, layout, name_style, styles.paid(paid, owed))
-    }
+    row = layout.row(filled, styles.paid(paid, owed))
+    if first_short != some(at) { return row.show(name_style) }
 
     // A list can't scroll within an item, so the name is cut short where it would hide the line.
     if paid == 0 { dry_line("The money runs out here") }
-    ui.column(height: :at_most(max(height - 1, 1)), () => {
-      row(filled, layout, name_style, styles.paid(paid, owed))
-    })
-
+    ui.column(height: :at_most(max(height - 1, 1)), () => row.show(name_style))
     if paid > 0 {
       dry_line("The money runs out here, {money.dollars(owed - paid)} short of that rung")
     }
@@ -279,29 +274,21 @@ fn totals(payouts: Payouts, layout: Layout) {
 // A row outside the list, which leaves room for the list's scrollbar so that the columns line up.
 fn fixed_row(line: Line, layout: Layout, style: Style) {
   ui.row(height: :fixed(1), style: style, () => {
-    row(line, layout, style, style)
+    layout.row(line, style).show(style)
     ui.label(" ")
   })
 }
 
-// What `row` leaves for the name, in a list that's this wide.
-fn Layout.name_width(self, width: Int) -> Int {
-  if_wide = if @is_wide { date_width + bar_width + 2 * gap } else { 0 }
-  width - wrapping.scrollbar_columns - (@rank + 2 * @figure + 3 * gap + if_wide)
-}
-
-fn row(line: Line, layout: Layout, name_style: Style, paid_style: Style) {
-  ui.row(gap: gap, () => {
-    ui.label(line.rank, style: styles.dim, align: :right, width: :fixed(layout.rank))
-    ui.text(line.name, style: name_style, width: :fill)
-    if layout.is_wide {
-      ui.label(line.recorded, style: styles.dim, width: :fixed(date_width))
-    }
-
-    ui.label(line.owed, align: :right, width: :fixed(layout.figure))
-    ui.label(line.paid, style: paid_style, align: :right, width: :fixed(layout.figure))
-    if layout.is_wide {
-      ui.label(line.bar, style: paid_style, width: :fixed(bar_width))
-    }
-  })
+// The ladder's columns.
+fn Layout.row(self, line: Line, paid_style: Style = styles.plain) -> TextRow {
+  rank = Cell { text: line.rank, width: @rank, align: :right, style: styles.dim }
+  recorded = Cell { text: line.recorded, width: date_width, style: styles.dim }
+  owed = Cell { text: line.owed, width: @figure, align: :right }
+  paid = Cell { text: line.paid, width: @figure, align: :right, style: paid_style }
+  share = Cell { text: line.bar, width: bar_width, style: paid_style }
+  TextRow {
+    before: [rank],
+    text: line.name,
+    after: if @is_wide { [recorded, owed, paid, share] } else { [owed, paid] },
+  }
 }
