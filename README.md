@@ -262,5 +262,6 @@ Finding every circle rests on a library's numbering of the creditors, which is c
 | closing, closing_edits, closing_file | One sale and its figures, the changes that it allows, and its JSON |
 | app, ladder_row, forms, money, price_range | The state of the interface, and reading what's typed |
 | view, *_view, dialogs, key_help, styles, text_row, wrapping | The screens and keys |
+| heights | Which part of the ladder or the agreements gives way when lines run short |
 | wording, agreement_list | Sentences about agreements, costs, interest and sellers, and the saved list |
 | main | The terminal and the files |

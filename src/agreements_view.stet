@@ -4,16 +4,16 @@ import extra/term_ui as ui
 import ./app { App }
 import ./closing { Closing, Standing }
 import ./contradictions { Contradiction, is_named }
+import ./heights { Needs }
 import ./styles
 import ./text_row { Cell, TextRow }
 import ./wording
-import ./wrapping { border_rows }
+import ./wrapping
 
-const max_rows = 5
+const max_contradiction_rows = 5
 
-// `room` is the height that the ladder can spare, though one row is shown even if there's none.
-// While the panel has the keys, it grows up to `max_height` to show the selected agreement whole.
-pub fn show(edit app: App, columns: Size, room: Int, max_height: Int) {
+// `columns` and `height` are the size of the space that this panel shares with the ladder.
+pub fn show(edit app: App, columns: Size, height: Size, ladder: Needs) {
   closing = app.closing
   count = closing.agreements.size
   if count == 0 { return }
@@ -27,7 +27,7 @@ pub fn show(edit app: App, columns: Size, room: Int, max_height: Int) {
     []
   }
 
-  rows = max((room - border_rows).clamp(1, max_rows), min(lines.size, max_height - border_rows))
+  rows = heights.for_agreements(ladder, height, lines.size)
   hint = if lines.size > rows { "↑↓ scroll this one" } else { "Tab" }
   ui.panel("Agreements, in the order they take effect ({hint})", padding: (1, 0), () => {
     app.agreement = ui.list("agreements", count, selected, height: :at_most(rows), at => {
@@ -94,7 +94,7 @@ pub fn show_contradictions(closing: Closing) {
 
   title = "No payouts until these contradictions are settled"
   ui.panel(title, padding: (1, 0), border_style: styles.bad, () => {
-    ui.scroll("contradictions", height: :at_most(max_rows), () => {
+    ui.scroll("contradictions", height: :at_most(max_contradiction_rows), () => {
       for one in found {
         ui.text(wording.contradiction(closing, one), style: styles.bad)
       }

@@ -4,6 +4,7 @@ import extra/tui { Style }
 import ./app { App }
 import ./closing { Closing, Payouts }
 import ./costs { Cost }
+import ./heights { Needs }
 import ./ladder { Rung }
 import ./ladder_row { Row }
 import ./money { Amount }
@@ -42,76 +43,70 @@ const heading = Line {
 // What one row is owed and paid at the expected price.
 data Share { owed: Amount, paid: Amount }
 
-// What the ladder has to show. It's worked out before it's drawn, since the agreements get only the
-// room that it leaves.
-pub type Plan {
-  liens: List<Lien>,
-  rungs: List<Rung>,
-  payouts: Payouts?,
-  shares: List<Share>,
-  layout: Layout,
-  // The heights are in lines, inside the panel's border.
-  usual_height: Size,
-  totals_height: Size,
-  selected_height: Size = 0,
-  details_height: Size = 0,
-  details: List<Text> = [],
+// The figures behind the rows. With no payouts, there are no shares.
+data Sheet { liens: List<Lien>, rungs: List<Rung>, payouts: Payouts?, shares: List<Share> }
+
+fn Sheet.new(closing: Closing) -> Sheet {
+  (rungs, payouts) = (closing.ladder().rungs, closing.expected_payouts())
+  shares = if payouts is some(paid) { shares_of(closing, rungs, paid) } else { [] }
+  Sheet { liens: closing.liens_at_closing(), rungs, payouts, shares }
 }
 
-pub fn Plan.new(app: App, columns: Size) -> Plan {
-  closing = app.closing
-  (liens, rungs) = (closing.liens_at_closing(), closing.ladder().rungs)
-  payouts = closing.expected_payouts()
-  largest = max(
-    max(liens.map(lien => lien.amount).max() else 0, closing.price else 0),
-    closing.costs.filter_map(cost => known_amount(cost, closing.price)).max() else 0,
-  )
-  width = columns - wrapping.border_columns
-  var plan = Plan {
-    liens,
-    rungs,
-    payouts,
-    shares: if payouts is some(paid) { shares_of(closing, rungs, paid) } else { [] },
-    layout: Layout {
-      rank: "{rungs.size}".size,
-      figure: money.figure(largest).size,
-      is_wide: width >= wide_columns,
-    },
-    // Enough for a few rungs and all that's around them. A contradiction leaves out the totals and
-    // the summary.
-    usual_height: if closing.contradictions().is_empty() { 10 + closing.seller_count } else { 6 },
-    totals_height: if payouts is some(paid) { paid.sellers.size + 1 } else { 0 },
-  }
+fn Sheet.first_short(self) -> Size? { @shares.find_where(share => share.paid < share.owed) }
 
-  count = Row.count(closing, rungs)
-  if count == 0 { return plan }
-
-  // The last row may just have been deleted.
-  selected = min(app.row, count - 1)
-  name = plan.layout.row(plan.line(closing, selected)).lines(width)
-  plan.selected_height = name.size + (if plan.first_short() == some(selected) { 1 } else { 0 })
-  plan.details = match Row.at(selected, closing) {
-    :cost(at) => [cost_summary(closing.costs[at])]
-    :rung(at) => claim_details(closing, rungs[at].who)
-  }
-
-  plan.details_height = plan.details.sum(detail => wrapping.lines(detail, width).size)
-  plan
-}
-
-fn Plan.first_short(self) -> Size? { @shares.find_where(share => share.paid < share.owed) }
-
-fn Plan.line(self, closing: Closing, position: Size) -> Line {
+fn Sheet.line(self, closing: Closing, position: Size) -> Line {
   match Row.at(position, closing) {
     :cost(at) => cost_line(closing.costs[at], closing.price)
     :rung(at) => rung_line(at, @rungs[at], @liens[@rungs[at].who])
   }
 }
 
-// The height at which the selected row is whole, with the heading, the separator and all below it.
-fn Plan.whole_height(self) -> Size { 2 + @selected_height + @totals_height + @details_height }
+// What's said of a row below the ladder, while it's selected.
+fn Sheet.details(self, closing: Closing, position: Size) -> List<Text> {
+  match Row.at(position, closing) {
+    :cost(at) => [cost_summary(closing.costs[at])]
+    :rung(at) => claim_details(closing, @rungs[at].who, @payouts)
+  }
+}
 
-pub fn Plan.min_height(self) -> Size { wrapping.border_rows + max(@usual_height, @whole_height()) }
+fn Layout.new(closing: Closing, sheet: Sheet, width: Int) -> Layout {
+  largest = max(
+    max(sheet.liens.map(lien => lien.amount).max() else 0, closing.price else 0),
+    closing.costs.filter_map(cost => known_amount(cost, closing.price)).max() else 0,
+  )
+  Layout {
+    rank: "{sheet.rungs.size}".size,
+    figure: money.figure(largest).size,
+    is_wide: width >= wide_columns,
+  }
+}
+
+// What the ladder has to show. It's worked out before it's drawn, since the agreements get only the
+// room that it leaves.
+pub type Plan { sheet: Sheet, layout: Layout, details: List<Text>, pub readonly needs: Needs }
+
+pub fn Plan.new(app: App, columns: Size) -> Plan {
+  (closing, width) = (app.closing, columns - wrapping.border_columns)
+  sheet = Sheet(closing)
+  layout = Layout(closing, sheet, width)
+
+  // The last row may just have been deleted, and it may have been the only one.
+  selected = Size.of(min(app.row, Row.count(closing, sheet.rungs) - 1))
+  details = selected.map(at => sheet.details(closing, at)) else []
+  selected_height = selected.map(at => {
+    layout.row(sheet.line(closing, at)).lines(width).size + Int(sheet.first_short() == some(at))
+  })
+
+  needs = Needs {
+    selected: selected_height else 0,
+    totals: if sheet.payouts is some(paid) { paid.sellers.size + 1 } else { 0 },
+    details: details.sum(detail => wrapping.lines(detail, width).size),
+    seller_count: closing.seller_count,
+    is_contradicted: not closing.contradictions().is_empty(),
+  }
+
+  Plan { sheet, layout, details, needs }
+}
 
 pub fn show(edit app: App, plan: Plan) {
   ui.panel("Ladder", height: :fill, padding: (1, 0), () => {
@@ -127,37 +122,24 @@ pub fn show(edit app: App, plan: Plan) {
   })
 }
 
-// To make up for further sellers or a tall selected row, the separator gives way, and next the
-// heading. The details are cut only to leave two lines for that row, which are enough for its
-// figures and the line where the money runs out.
 fn contents(edit app: App, plan: Plan, height: Size) {
-  for_sellers = min(plan.usual_height - height, app.closing.seller_count - 1)
-  rows_to_free = max(for_sellers, plan.whole_height() - height)
-  var room = height - plan.totals_height
-  if plan.selected_height > 0 and rows_to_free < 2 {
-    fixed_row(heading, plan.layout, styles.dim)
-    room -= 1
-  }
-
-  has_separator = not plan.details.is_empty() and rows_to_free < 1
-  if has_separator { room -= 1 }
-  details_height = (room - min(plan.selected_height, 2)).clamp(0, plan.details_height)
-  rows(edit app, plan, room - details_height)
-  if plan.payouts is some(paid) { totals(paid, plan.layout) }
-  if has_separator { ui.separator() }
-  ui.column(height: :fixed(details_height), () => {
+  allotted = heights.for_ladder(plan.needs, height)
+  if allotted.has_heading { fixed_row(heading, plan.layout, styles.dim) }
+  rows(edit app, plan.sheet, plan.layout, allotted.list)
+  if plan.sheet.payouts is some(paid) { totals(paid, plan.layout) }
+  if allotted.has_separator { ui.separator() }
+  ui.column(height: :fixed(allotted.details), () => {
     for detail in plan.details { ui.text(detail) }
   })
 }
 
-fn rows(edit app: App, plan: Plan, height: Int) {
-  (layout, first_short) = (plan.layout, plan.first_short())
-  selected = app.row
+fn rows(edit app: App, sheet: Sheet, layout: Layout, height: Int) {
+  (selected, first_short) = (app.row, sheet.first_short())
   has_focus = ui.has_focus("ladder")
-  app.row = ui.list("ladder", Row.count(app.closing, plan.rungs), selected, at => {
-    line = plan.line(app.closing, at)
+  app.row = ui.list("ladder", Row.count(app.closing, sheet.rungs), selected, at => {
+    line = sheet.line(app.closing, at)
     name_style = styles.highlight(has_focus and at == selected)
-    Share { owed, paid } = plan.shares.get(at) else return layout.row(line).show(name_style)
+    Share { owed, paid } = sheet.shares.get(at) else return layout.row(line).show(name_style)
     filled = Line { ..line, paid: money.figure(paid), bar: bar(paid, owed) }
     row = layout.row(filled, styles.paid(paid, owed))
     if first_short != some(at) { return row.show(name_style) }
@@ -184,9 +166,9 @@ fn known_amount(cost: Cost, price: Amount?) -> Amount? {
   if cost.charge is :fixed(amount) { amount } else { cost.amount_at(try price) }
 }
 
-fn claim_details(closing: Closing, who: Size) -> List<Text> {
+fn claim_details(closing: Closing, who: Size, payouts: Payouts?) -> List<Text> {
   var details = List<Text>()
-  if closing.contradictions().is_empty() { details.push(summary(closing, who)) }
+  if closing.contradictions().is_empty() { details.push(summary(closing, who, payouts)) }
   if wording.with_interest(closing, who) is some(parts) { details.push("Owed {parts}.") }
   details
 }
@@ -201,13 +183,10 @@ fn cost_summary(cost: Cost) -> Text {
 }
 
 // The selected claim as a whole, since it may be spread over several rungs.
-fn summary(closing: Closing, who: Size) -> Text {
+fn summary(closing: Closing, who: Size, payouts: Payouts?) -> Text {
   lien = closing.liens[who]
   var text = "{lien.creditor}: "
-  if closing.expected_payouts() is some(payouts) {
-    text += "{money.dollars(payouts.creditors[who])} of "
-  }
-
+  if payouts is some(paid) { text += "{money.dollars(paid.creditors[who])} of " }
   text += money.dollars(closing.owed(who))
   if closing.price_to_clear(who) is some(price) {
     text += ", in full from a price of {money.dollars(price)}"

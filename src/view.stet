@@ -14,9 +14,6 @@ import ./styles
 import ./wording
 import ./wrapping
 
-// What the ladder keeps, however much the selected agreement needs.
-const least_ladder_height = wrapping.border_rows + 1
-
 // This runs again after every key, so change the state only inside a handler.
 pub fn show(edit app: App) {
   // A notice lasts until the next key.
@@ -71,8 +68,7 @@ fn ladder_screen(edit app: App) {
   ui.with_size((columns, rows) => {
     plan = ladder_view.Plan(app, columns)
     ladder_view.show(edit app, plan)
-    spare = rows - plan.min_height()
-    agreements_view.show(edit app, columns, room: spare, max_height: rows - least_ladder_height)
+    agreements_view.show(edit app, columns, rows, plan.needs)
   })
 
   ui.autofocus("ladder")
