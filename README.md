@@ -264,4 +264,5 @@ Finding every circle rests on a library's numbering of the creditors, which is c
 | view, *_view, dialogs, key_help, styles, text_row, wrapping | The screens and keys |
 | heights | Which part of the ladder or the agreements gives way when lines run short |
 | wording, agreement_list | Sentences about agreements, costs, interest and sellers, and the saved list |
-| main | The terminal and the files |
+| disk/ | The folder, and when closing.json and agreements.txt may be replaced |
+| main | The terminal and the exit codes |

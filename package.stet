@@ -4,7 +4,8 @@ stet 55 sha384:26ddffcae810c9e652173bd82c143449b901fbec22662ef3d37be99e9c436ea6b
 limits src/main.stet
   may run nothing
   may edit $1 or .
-  only src/main, test/run may use files
+  only src/disk/, test/run may use files
+  only src/main, src/disk/ may use src/disk/
 
   // A payout has to come by way of Closing, which looks for contradictions first.
   only src/closing may use src/waterfall.pay

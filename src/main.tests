@@ -4,6 +4,8 @@ import sockets { FakeSignals }
 import system { FakeDisk, FakeEnv, FakeLog, FakeStdin, FakeStdout }
 import tasks
 import unix { FakeTerminal }
+import ./agreement_list
+import ./closing { Closing }
 import ./typing { one_lift, two_claims }
 
 with Env = FakeEnv { vars: Map(), arguments: ["elm"] },
@@ -14,22 +16,24 @@ with Env = FakeEnv { vars: Map(), arguments: ["elm"] },
   Stdout, Console = FakeStdout.new(),
   Terminal = FakeTerminal.new()
 
+fn reopened() -> Closing { ClosingKeeper.open("elm").saved }
+
 test "q quits, the terminal is put back, and the next run carries on" {
   // If the q were lost, the program would rightly keep running.
   run_as_written()
   Stdin.after(1s, "{one_lift}q")
   expect main() == 0 and Terminal.mode is :normal
-  expect load("elm").saved.expected_payouts()?.creditors == [70, 50]
+  expect reopened().expected_payouts()?.creditors == [70, 50]
 
   Stdin.after(1s, "p60\rq")
   expect main() == 0
-  expect load("elm").saved.expected_payouts()?.creditors == [10, 50]
+  expect reopened().expected_payouts()?.creditors == [10, 50]
 }
 
 test "Ctrl-C isn't a success, but loses nothing" {
   run_as_written()
   Stdin.after(1s, "p100\r\x03")
-  expect main() == 130 and load("elm").saved.price == 100
+  expect main() == 130 and reopened().price == 100
 }
 
 test "the terminal is put back after SIGTERM, and nothing is lost" {
@@ -37,9 +41,7 @@ test "the terminal is put back after SIGTERM, and nothing is lost" {
   Stdin.after(1s, "p100\rp200\ru")
   Signals.after(2s, :term)
   _ = main()
-  expect Terminal.mode is :normal
-    and Signals.exit_signal == :term
-    and load("elm").saved.price == 100
+  expect Terminal.mode is :normal and Signals.exit_signal == :term and reopened().price == 100
 }
 
 test "a closing that can't be saved says so, and is printed at the end" {
@@ -113,7 +115,7 @@ test "Alt-D in a claim's name deletes a word, and not the claim" {
   Stdin.after(1s, "aOld Bank\r100\r2015-03-02\re\x01\x1bd")
   Stdin.after(2s, "\r\r\r\x03")
   expect main() == 130
-  expect load("elm").saved.liens.map(lien => Text(lien.creditor)) == ["Bank"]
+  expect reopened().liens.map(lien => Text(lien.creditor)) == ["Bank"]
 }
 
 test "no key with Alt closes a dialog or reaches the screen behind it" {
@@ -125,7 +127,7 @@ test "no key with Alt closes a dialog or reaches the screen behind it" {
 
   // While the dialog is open, this q is only typed into it, so the Ctrl-C ends the program.
   Stdin.after(2s, "q\x03")
-  expect main() == 130 and load("elm").saved.expected_payouts()?.creditors == [70, 50]
+  expect main() == 130 and reopened().expected_payouts()?.creditors == [70, 50]
 }
 
 // What may have a file's name, and have no contents to read.
@@ -267,7 +269,7 @@ test "a closing from before costs and interest opens, pays, lists and is saved a
   expect not Stdout.out.contains("out of date")
     and not Stdout.out.lower_ascii().contains("interest")
 
-  opened = load("elm").saved
+  opened = reopened()
   expect opened.expected_payouts()?.creditors == [220_000, 30_000, 30_000]
   expect opened.expected_payouts()?.sellers == [0]
   expect agreement_list.write(opened) == earlier_list
@@ -351,7 +353,7 @@ test "a closing from before there were several sellers opens, pays, lists and is
   expect main() == 0 and Stdout.out.contains("Seller's remainder")
   expect not Stdout.out.contains("out of date")
 
-  opened = load("elm").saved
+  opened = reopened()
   paid = opened.expected_payouts() else panic("nothing contradicts")
   expect paid.costs == [16_800] and paid.creditors == [221_233, 11_967, 30_000]
   expect opened.seller_count == 1 and paid.sellers == [0]
