@@ -44,12 +44,19 @@ const heading = Line {
 data Share { owed: Amount, paid: Amount }
 
 // The figures behind the rows. With no payouts, there are no shares.
-data Sheet { liens: List<Lien>, rungs: List<Rung>, payouts: Payouts?, shares: List<Share> }
+data Sheet {
+  liens: List<Lien>,
+  rungs: List<Rung>,
+  is_contradicted: Bool,
+  payouts: Payouts?,
+  shares: List<Share>,
+}
 
 fn Sheet.new(closing: Closing) -> Sheet {
   (rungs, payouts) = (closing.ladder().rungs, closing.expected_payouts())
   shares = if payouts is some(paid) { shares_of(closing, rungs, paid) } else { [] }
-  Sheet { liens: closing.liens_at_closing(), rungs, payouts, shares }
+  is_contradicted = not closing.contradictions().is_empty()
+  Sheet { liens: closing.liens_at_closing(), rungs, is_contradicted, payouts, shares }
 }
 
 fn Sheet.first_short(self) -> Size? { @shares.find_where(share => share.paid < share.owed) }
@@ -65,7 +72,7 @@ fn Sheet.line(self, closing: Closing, position: Size) -> Line {
 fn Sheet.details(self, closing: Closing, position: Size) -> List<Text> {
   match Row.at(position, closing) {
     :cost(at) => [cost_summary(closing.costs[at])]
-    :rung(at) => claim_details(closing, @rungs[at].who, @payouts)
+    :rung(at) => @claim_details(closing, @rungs[at].who)
   }
 }
 
@@ -102,7 +109,7 @@ pub fn Plan.new(app: App, columns: Size) -> Plan {
     totals: if sheet.payouts is some(paid) { paid.sellers.size + 1 } else { 0 },
     details: details.sum(detail => wrapping.lines(detail, width).size),
     seller_count: closing.seller_count,
-    is_contradicted: not closing.contradictions().is_empty(),
+    is_contradicted: sheet.is_contradicted,
   }
 
   Plan { sheet, layout, details, needs }
@@ -166,9 +173,9 @@ fn known_amount(cost: Cost, price: Amount?) -> Amount? {
   if cost.charge is :fixed(amount) { amount } else { cost.amount_at(try price) }
 }
 
-fn claim_details(closing: Closing, who: Size, payouts: Payouts?) -> List<Text> {
+fn Sheet.claim_details(self, closing: Closing, who: Size) -> List<Text> {
   var details = List<Text>()
-  if closing.contradictions().is_empty() { details.push(summary(closing, who, payouts)) }
+  if not @is_contradicted { details.push(summary(closing, who, @payouts)) }
   if wording.with_interest(closing, who) is some(parts) { details.push("Owed {parts}.") }
   details
 }
@@ -251,15 +258,16 @@ fn totals(payouts: Payouts, layout: Layout) {
 }
 
 // A row outside the list, which leaves room for the list's scrollbar so that the columns line up.
-fn fixed_row(line: Line, layout: Layout, style: Style) {
+fn fixed_row(take line: Line, layout: Layout, style: Style) {
+  row = layout.row(line, style)
   ui.row(height: :fixed(1), style: style, () => {
-    layout.row(line, style).show(style)
+    row.show(style)
     ui.label(" ")
   })
 }
 
 // The ladder's columns.
-fn Layout.row(self, line: Line, paid_style: Style = styles.plain) -> TextRow {
+fn Layout.row(self, take line: Line, paid_style: Style = styles.plain) -> TextRow {
   rank = Cell { text: line.rank, width: @rank, align: :right, style: styles.dim }
   recorded = Cell { text: line.recorded, width: date_width, style: styles.dim }
   owed = Cell { text: line.owed, width: @figure, align: :right }

@@ -17,11 +17,14 @@ pub data Cell {
 
 pub data TextRow { before: List<Cell>, text: Text, after: List<Cell> }
 
-fn Cell.columns(self) -> Size { @width else tui.display_width(@text) }
+// The columns that these cells take, with the gap beside each.
+fn columns_of(cells: [Cell]) -> Int {
+  cells.sum(cell => (cell.width else tui.display_width(cell.text)) + gap)
+}
 
 // The lines that the text takes, in a list that's this wide.
 pub fn TextRow.lines(self, list_width: Int) -> List<Text> {
-  taken = (@before + @after).sum(cell => cell.columns() + gap)
+  taken = columns_of(@before) + columns_of(@after)
   wrapping.lines(@text, list_width - wrapping.scrollbar_columns - taken)
 }
 
