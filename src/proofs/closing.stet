@@ -100,8 +100,7 @@ proof fn can_be_taken_out(liens: [Lien], agreements: [Agreement], at: Int) {
   }
 }
 
-// `can_be_taken_out` is used on both lists. Third parties are paid under the old limit as they
-// would be without the agreement, and under the new one too, so they're paid the same under both.
+// If nothing rests on an agreement, a new limit on it reaches no third party, and is kept to.
 proof fn a_limit_can_be_changed(liens: [Lien], before: [Agreement], after: [Agreement], at: Int) {
   require are_among(before, liens.size), nothing_rests_on(before, at), after.size == before.size
   require after == before.with_item_at(at, Agreement { ..before[at], limit: after[at].limit })
@@ -114,6 +113,8 @@ proof fn a_limit_can_be_changed(liens: [Lien], before: [Agreement], after: [Agre
 
   claim keeps_to_its_limit(liens, after, at)
 
+  // Under the old limit, third parties are paid as they would be without the agreement. So they are
+  // under the new one, and that makes the two the same.
   can_be_taken_out(liens, before, at)
   can_be_taken_out(liens, after, at)
   prove every price: Amount {
